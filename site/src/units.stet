@@ -1,0 +1,127 @@
+// Lengths and areas, as people type them and read them.
+import json { Json }
+
+// Lengths are whole tenths of a millimeter, which makes both a millimeter and an inch exact.
+const millimeter = 10
+const meter = 1000 * millimeter
+const inch = 254
+const foot = 12 * inch
+
+// From 1 mm to 200 m.
+pub type Length = Int where millimeter <= it <= 200 * meter
+
+// A Length times a Length.
+pub type Area = Int where it >= 0
+
+pub table Units | label: Str        | area_sign: Str | length_hint: Str        | base: Int {
+  metric        | "Meters"          | "m²"           | "2.4, 85 cm or 12 mm"   | meter
+  imperial      | "Feet and inches" | "ft²"          | "8, 6' 8\" or 2 1/2 in" | foot
+}
+
+pub Units is Json
+
+table size_of(sign: Str) -> Int? {
+  "mm"                                      => millimeter
+  "cm"                                      => 10 * millimeter
+  "m"                                       => meter
+  "in" or "\"" or "”" or "\u{2033}" or "''" => inch
+  "ft" or "'" or "’" or "′"                 => foot
+  else                                      => none
+}
+
+const number_bytes = ascii_set("0123456789.,/ ")
+
+// Reads a length such as "2.4", "85 cm" or `6' 8"`. A bare number is in meters or in feet.
+pub fn Units.read_length(self, typed: Str) -> Length? {
+  (number, sign, rest) = next_term(typed.trim())
+  size = if sign.is_empty() { @base } else { try size_of(sign.lower_ascii()) }
+  var total = try read_number(number) * F64(size)
+  if not rest.is_empty() {
+    if size != foot { return none }
+    total += try read_inches(rest) * F64(inch)
+  }
+
+  Length.of(try total.round().to_int())
+}
+
+// Splits text into its first number, the sign after that, and whatever is left.
+fn next_term(text: Str) -> (Str, Str, Str) {
+  sign_start = text.skip(0, number_bytes)
+  sign_end = sign_start + text[sign_start..].find_in_or_end(number_bytes)
+  (text[..sign_start], text[sign_start..sign_end], text[sign_end..].trim())
+}
+
+// The inches that follow some feet, with or without their sign.
+fn read_inches(text: Str) -> F64? {
+  (number, sign, rest) = next_term(text)
+  is_inches = sign.is_empty() or size_of(sign.lower_ascii()) == inch
+  if is_inches and rest.is_empty() { read_number(number) } else { none }
+}
+
+fn read_number(text: Str) -> F64? {
+  match text.words().list() {
+    [fraction] if fraction.has('/') => read_fraction(fraction)
+    [decimal] => read_decimal(decimal)
+    [whole, fraction] => F64(try whole.to_int()) + try read_fraction(fraction)
+    else => none
+  }
+}
+
+// A comma can be the decimal mark, except where it might be marking thousands, as in 1,200.
+fn read_decimal(text: Str) -> F64? {
+  if text.cut(',').1 is some(places) and places.size == 3 { return none }
+  text.replace(",", ".").to_float()
+}
+
+fn read_fraction(text: Str) -> F64? {
+  (top, some(bottom)) = text.cut('/') else return none
+  divisor = try bottom.to_int()
+  if divisor == 0 { none } else { F64(try top.to_int()) / F64(divisor) }
+}
+
+// It has enough places to read back exactly, so opening a form and saving it never moves a length.
+pub fn Units.length_text(self, length: Length) -> Text {
+  if self is :metric { return "{trimmed(F64(length) / F64(meter), 4)} m" }
+
+  rounded = feet_and_inches(length, 2)
+  if @read_length(rounded) == length { rounded } else { feet_and_inches(length, 3) }
+}
+
+fn feet_and_inches(length: Length, places: Int) -> Text {
+  (feet, inches) = (length / foot, trimmed(F64(length % foot) / F64(inch), places))
+  if feet == 0 { "{inches}\"" } else if inches == "0" { "{feet}'" } else { "{feet}' {inches}\"" }
+}
+
+fn trimmed(number: F64, places: Int) -> Text {
+  text = number.to_fixed(places)
+  var end = text.size
+  while text[end - 1] == '0' { end -= 1 }
+  if text[end - 1] == '.' { text[..end - 1] } else { text[..end] }
+}
+
+// A small area gets more places, so that an accent never reads as nothing.
+pub fn Units.area_text(self, area: Area) -> Text {
+  squares = F64(area) / F64(@base * @base)
+  number = if area == 0 or squares >= 0.1 {
+    squares.to_fixed(2)
+  } else if squares >= 0.001 {
+    squares.to_fixed(3)
+  } else {
+    "<0.001"
+  }
+
+  "{number} {@area_sign}"
+}
+
+pub fn percent_text(part: Area, whole: Area) -> Text {
+  require whole > 0
+
+  percent = 100.0 * F64(part) / F64(whole)
+  if part == 0 or percent >= 1.0 {
+    "{percent.to_fixed(1)}%"
+  } else if percent >= 0.01 {
+    "{percent.to_fixed(2)}%"
+  } else {
+    "<0.01%"
+  }
+}
