@@ -1,0 +1,98 @@
+// A project's materials. Rooms hold only codes, so a material has one code wherever it's used.
+import json { Json }
+import ./material { Code, Kind, Material }
+
+pub data Entry { key code: Code, material: Material }
+pub data AlreadyListed { code: Code }
+
+// `issued` has the last number that each kind was given.
+pub type Library { pub readonly entries: List<Entry>, issued: Map<Kind, Int> }
+  claim every entry in @entries { entry.code.kind == entry.material.kind() }
+  claim every entry in @entries { entry.code.number <= (@issued.get(entry.code.kind) else 0) }
+  // No code stands for two materials, and no material has two codes.
+  claim every later in 0..@entries.size {
+    every earlier in 0..later {
+      @entries[earlier].code != @entries[later].code
+        and not @entries[earlier].material.is_same_as(@entries[later].material)
+    }
+  }
+
+pub fn Library.new() -> Library { Library { entries: [], issued: Map() } }
+
+fn Library.last_number(self, kind: Kind) -> Int { @issued.get(kind) else 0 }
+
+pub fn Library.get(self, code: Code) -> read Material? {
+  (try @entries.first_where(entry => entry.code == code)).material
+}
+
+// The code that this material already has, if it's been added.
+pub fn Library.code_of(self, wanted: Material) -> Code? {
+  @entries.first_where(entry => entry.material.is_same_as(wanted))?.code
+}
+
+// Adding a material twice gives the code that it got the first time.
+pub fn Library.add(edit self, material: Material) -> Code {
+  claim if old @code_of(material) is some(code) {
+    result == code and identical(self, old self)
+  } else {
+    result.number > old @last_number(material.kind())
+      and @entries == old @entries + [Entry { code: result, material }]
+  }
+
+  claim every kind: Kind { @last_number(kind) >= old @last_number(kind) }
+
+  if @code_of(material) is some(code) { return code }
+  code = Code { kind: material.kind(), number: @last_number(material.kind()) + 1 }
+  @issued[code.kind] = code.number
+  @entries.push(Entry { code, material })
+  code
+}
+
+// Changes a material and keeps its code, unless that would make it the same as another.
+pub fn Library.revise(edit self, code: Code, material: Material) {
+  require code.kind == material.kind()
+  claim identical(@issued, old @issued) and @entries.size == old @entries.size
+  claim every at, entry in old @entries {
+    @entries[at] == if succeeds and entry.code == code { Entry { code, material } } else { entry }
+  }
+
+  if @entries.first_where(it => it.code != code and it.material.is_same_as(material))
+      is some(twin) {
+    fail AlreadyListed { code: twin.code }
+  }
+
+  if @entries.find_where(it => it.code == code) is some(at) { @entries[at].material = material }
+}
+
+// The code isn't given out again, since it may be on a board that has already been printed.
+pub fn Library.remove(edit self, code: Code) {
+  claim identical(@issued, old @issued)
+  claim @entries == (old @entries).filter(entry => entry.code != code)
+
+  @entries.retain(entry => entry.code != code)
+}
+
+pub fn Library.in_order(self) -> List<Entry> { @entries.sorted_by(entry => entry.code.order()) }
+
+// Loading takes the entries one at a time, so it refuses a file that breaks the rules.
+pub Library is Json
+
+pub Library is StandIn {
+  fn stand_in(self) -> (List<Entry>, Map<Kind, Int>) { (@entries, @issued) }
+
+  fn from_stand_in(take saved: (List<Entry>, Map<Kind, Int>)) -> Library? {
+    var library = Library { entries: [], issued: saved.1 }
+    for entry in saved.0 {
+      if not library.has_place_for(entry) { return none }
+      library.entries.push(entry)
+    }
+
+    library
+  }
+}
+
+fn Library.has_place_for(self, entry: Entry) -> Bool {
+  entry.code.kind == entry.material.kind()
+    and entry.code.number <= @last_number(entry.code.kind)
+    and @entries.all(it => it.code != entry.code and not it.material.is_same_as(entry.material))
+}
