@@ -1,0 +1,75 @@
+// What covers each surface under a scheme, and how much there is of each finish.
+import ./library { Library }
+import ./material { Code }
+import ./room { Room, Scheme }
+import ./tiling { Weight }
+import ./units { Area }
+
+// A surface that has no material yet keeps its share of the board, as a blank of its own.
+pub type Finish = material(Code) | bare(surface_id: Int)
+
+pub data Covering { key surface_id: Int, surface: Text, finish: Finish, area: Weight }
+
+// All of one finish.
+pub data Swatch { finish: Finish, area: Weight }
+
+// Removing a material from the library leaves its surfaces bare.
+pub fn finish_of(library: Library, scheme: Scheme, surface_id: Int) -> Finish {
+  if scheme.finishes.get(surface_id) is some(code) and library.get(code) is not none {
+    :material(code)
+  } else {
+    :bare(surface_id)
+  }
+}
+
+pub fn coverings_of(library: Library, room: Room, scheme: Scheme) -> List<Covering> {
+  claim result.size == room.surfaces.size
+  claim every at, it in result {
+    it.surface_id == room.surfaces.key_at(at)
+      and it.area == room.surfaces.value_at(at).measure.net_area()
+      and it.finish == finish_of(library, scheme, it.surface_id)
+  }
+
+  room.surfaces.map((id, surface) => Covering {
+    surface_id: id,
+    surface: surface.name,
+    finish: finish_of(library, scheme, id),
+    area: surface.measure.net_area(),
+  })
+}
+
+pub fn total_area(coverings: [Covering]) -> Area { coverings.sum(it => it.area) }
+
+pub spec fn area_of(coverings: [Covering], finish: Finish) -> Int {
+  coverings.sum(it => if it.finish == finish { it.area } else { 0 })
+}
+
+// Whether each finish has just one swatch, with the area of all its surfaces.
+pub spec fn is_tally(swatches: [Swatch], coverings: [Covering]) -> Bool {
+  (every it in swatches { it.area == area_of(coverings, it.finish) })
+    and (every covering in coverings {
+      any it in swatches { it.finish == covering.finish }
+    })
+    and (every later in 0..swatches.size {
+      every earlier in 0..later { swatches[earlier].finish != swatches[later].finish }
+    })
+    and swatches.sum(it => it.area) == coverings.sum(it => it.area)
+}
+
+// Swatches are in the order of their first surfaces. So two schemes that differ only in which
+// materials they use get the same arrangement, and are easy to compare.
+pub fn tally(coverings: [Covering]) -> List<Swatch> {
+  claim is_tally(result, coverings)
+
+  var swatches = List<Swatch>()
+  for done, covering in coverings {
+    invariant is_tally(swatches, coverings[..done])
+
+    match swatches.find_where(it => it.finish == covering.finish) {
+      some(at) => swatches[at].area += covering.area
+      none => swatches.push(Swatch { finish: covering.finish, area: covering.area })
+    }
+  }
+
+  swatches
+}

@@ -1,0 +1,62 @@
+import colors
+import ./material { Look, Pattern }
+import ./measure { Measure, Piece }
+import ./room { Room, Surface }
+
+const square_meter = 10_000 * 10_000
+
+fn add_material(edit project: Project, name: Str, pattern: Pattern) -> Code {
+  gray = colors.rgb(128, 128, 128)
+  project.library.add(Material { name, look: Look { pattern, color: gray, detail: gray } })
+}
+
+// Each surface has a name, an area in square meters and perhaps a material.
+fn room_with(name: Str, surfaces: [(Str, Int, Code?)]) -> Room {
+  var room = Room(name)
+  for (surface, area, code) in surfaces {
+    measure = Measure.of([Piece { width: 10_000, height: 10_000, count: area }]) else panic("empty")
+    id = room.add_surface(Surface { name: surface, measure })
+    room.set_finish(room.chosen_id, id, code)
+  }
+
+  room
+}
+
+fn summary(project: Project) -> List<Text> {
+  schedule(project.library, usages_of(project)).map(line => {
+    places = line.places.map(it => "{it.room}: {it.surfaces.join("+")}")
+    "{line.code.text()} {line.area / square_meter} {places.join(", ")}"
+  })
+}
+
+test "a material that's in several rooms has one line, and an unused one has none" {
+  var project = Project("Flat", :metric)
+  oak = add_material(edit project, "Oak", :planks)
+  _ = add_material(edit project, "Ash", :planks)
+  chalk = add_material(edit project, "Chalk", :matte)
+  _ = project.add_room(room_with("Hall", [
+    ("Floor", 6, oak),
+    ("Walls", 20, chalk),
+    ("Door", 2, oak),
+  ]))
+  _ = project.add_room(room_with("Den", [("Floor", 11, oak), ("Walls", 30, none)]))
+  expect summary(project) == ["P1 20 Hall: Walls", "W1 19 Hall: Floor+Door, Den: Floor"]
+  expect unfinished(usages_of(project)) == [Place { room: "Den", surfaces: ["Walls"] }]
+
+  project.library.remove(chalk)
+  expect unfinished(usages_of(project)).map(it => it.room) == ["Hall", "Den"]
+}
+
+test "only the chosen scheme is scheduled" {
+  var project = Project("Flat", :metric)
+  (oak, ash) =
+    (add_material(edit project, "Oak", :planks), add_material(edit project, "Ash", :planks))
+  var hall = room_with("Hall", [("Floor", 6, oak)])
+  other = hall.copy_scheme(hall.chosen_id)
+  hall.set_finish(other, hall.surfaces.key_at(0), ash)
+  id = project.add_room(hall)
+  expect summary(project) == ["W1 6 Hall: Floor"]
+
+  project.change_room(id, room => room.choose(other))
+  expect summary(project) == ["W2 6 Hall: Floor"]
+}
