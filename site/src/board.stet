@@ -1,0 +1,143 @@
+// A scheme's board: a tile for each finish, and what became of the finishes that meet.
+import ./arrange { arrange }
+import ./coverage { Covering, Finish, Swatch, area_of, is_tally, tally }
+import ./rect { Rect, are_clear, is_inside, whole_board }
+import ./room { Meeting }
+import ./tiling { Cut, Weight, is_share, tile }
+
+pub data Tile { key finish: Finish, area: Weight, rect: Rect }
+pub data Pair { first: Tile, second: Tile }
+pub data Board { tiles: List<Tile> = [], together: List<Pair> = [], apart: List<Pair> = [] }
+
+pub fn Pair.touches(self) -> Bool { @first.rect.touches(@second.rect) }
+
+pub fn Board.total_area(self) -> Int { @tiles.sum(it => it.area) }
+
+pub fn compose(coverings: [Covering], meetings: [Meeting], seed: u32) -> Board {
+  claim is_proportional(result.tiles, coverings)
+  claim coverings.is_empty() or fills_board(result.tiles)
+
+  // Finishes that meet in the room either touch on the board or are listed, and no others are.
+  claim every pair: Pair {
+    result.apart.has(pair)
+      == (must_meet(pair, result.tiles, coverings, meetings) and not pair.touches())
+  }
+
+  claim every pair: Pair {
+    result.together.has(pair)
+      == (must_meet(pair, result.tiles, coverings, meetings) and pair.touches())
+  }
+
+  tiles = place(coverings, meetings, seed)
+  pairs = neighbors(tiles, coverings, meetings)
+  Board {
+    tiles,
+    together: pairs.filter(pair => pair.touches()),
+    apart: pairs.filter(pair => not pair.touches()),
+  }
+}
+
+// Each finish has one tile, whose share of the board is its surfaces' share of the room.
+spec fn is_proportional(tiles: [Tile], coverings: [Covering]) -> Bool {
+  total = coverings.sum(it => it.area)
+  (every covering in coverings {
+    any it in tiles { it.finish == covering.finish }
+  })
+    and tiles.sum(it => it.area) == total
+    and (every later in 0..tiles.size {
+      every earlier in 0..later { tiles[earlier].finish != tiles[later].finish }
+    })
+    and (every it in tiles {
+      it.area == area_of(coverings, it.finish)
+        and is_share(it.rect.area(), whole_board.area(), it.area, total, tiles.size - 1)
+    })
+}
+
+spec fn fills_board(tiles: [Tile]) -> Bool {
+  (every it in tiles { is_inside(it.rect, whole_board) })
+    and (every later in 0..tiles.size {
+      every earlier in 0..later { are_clear(tiles[earlier].rect, tiles[later].rect) }
+    })
+    and tiles.sum(it => it.rect.area()) == whole_board.area()
+}
+
+spec fn must_meet(pair: Pair, tiles: [Tile], coverings: [Covering], meetings: [Meeting]) -> Bool {
+  meet(pair.first.finish, pair.second.finish, coverings, meetings) and any later in 0..tiles.size {
+    tiles[later] == pair.second and tiles[..later].has(pair.first)
+  }
+}
+
+fn place(coverings: [Covering], meetings: [Meeting], seed: u32) -> List<Tile> {
+  claim is_proportional(result, coverings)
+  claim coverings.is_empty() or fills_board(result)
+
+  swatches = tally(coverings)
+  if swatches.is_empty() { return [] }
+
+  (order, cuts) = propose(swatches, coverings, meetings, seed)
+  lay_out(swatches.sorted_by(it => order.find(it.finish) else 0), cuts, coverings)
+}
+
+fn propose(
+  swatches: [Swatch],
+  coverings: [Covering],
+  meetings: [Meeting],
+  seed: u32,
+) -> (List<Finish>, List<Cut>) {
+  var pairs = List<(Size, Size)>()
+  for later, second in swatches {
+    for earlier, first in swatches[..later] {
+      if meet(first.finish, second.finish, coverings, meetings) { pairs.push((earlier, later)) }
+    }
+  }
+
+  arrangement = arrange(swatches.map(it => it.area), pairs, seed)
+  (arrangement.order.map(at => swatches[at].finish), arrangement.cuts)
+}
+
+fn lay_out(swatches: [Swatch], cuts: [Cut], coverings: [Covering]) -> List<Tile> {
+  proved require is_tally(swatches, coverings)
+  claim is_proportional(result, coverings) and fills_board(result)
+
+  weights = swatches.map(it => it.area)
+  rects = tile(whole_board, weights, cuts)
+  var tiles = List<Tile>()
+  for at, swatch in swatches {
+    invariant tiles.sum(it => it.area) == swatches[..at].sum(it => it.area)
+    invariant tiles.sum(it => it.rect.area()) == rects[..at].sum(it => it.area())
+
+    tiles.push(Tile { finish: swatch.finish, area: swatch.area, rect: rects[at] })
+  }
+
+  tiles
+}
+
+fn neighbors(tiles: [Tile], coverings: [Covering], meetings: [Meeting]) -> List<Pair> {
+  claim every pair: Pair {
+    result.has(pair) == must_meet(pair, tiles, coverings, meetings)
+  }
+
+  var pairs = List<Pair>()
+  for later, second in tiles {
+    invariant every pair: Pair {
+      pairs.has(pair) == must_meet(pair, tiles[..later], coverings, meetings)
+    }
+
+    met = tiles[..later].filter(first => meet(first.finish, second.finish, coverings, meetings))
+    pairs.extend(met.map(first => Pair { first, second }))
+  }
+
+  pairs
+}
+
+// Two finishes meet if any surface of one meets any surface of the other.
+fn meet(one: Finish, other: Finish, coverings: [Covering], meetings: [Meeting]) -> Bool {
+  meetings.any(it => {
+    (covers(one, it.first, coverings) and covers(other, it.second, coverings))
+      or (covers(other, it.first, coverings) and covers(one, it.second, coverings))
+  })
+}
+
+fn covers(finish: Finish, surface_id: Int, coverings: [Covering]) -> Bool {
+  coverings.any(it => it.surface_id == surface_id and it.finish == finish)
+}

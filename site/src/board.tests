@@ -1,0 +1,47 @@
+import ./material { Code }
+
+fn paint(number: Int) -> Finish { :material(Code { kind: :paint, number }) }
+
+// Each surface has its position as its id, and a paint of its own.
+fn surfaces(areas: [Weight]) -> List<Covering> {
+  List.filled_by(areas.size, id => {
+    Covering { surface_id: id, surface: "Surface {id}", finish: paint(id), area: areas[id] }
+  })
+}
+
+fn meetings_of(pairs: [(Int, Int)]) -> List<Meeting> {
+  pairs.map(((first, second)) => Meeting { first, second })
+}
+
+test "an empty room has an empty board, and a room with one finish has one tile" {
+  expect compose([], [], 0) == Board {}
+  expect compose(surfaces([7]), [], 0).tiles.map(it => it.rect) == [whole_board]
+}
+
+test "surfaces with the same material share a tile, and meeting itself isn't a pair" {
+  var coverings = surfaces([10, 20, 10])
+  coverings[2].finish = paint(0)
+  board = compose(coverings, meetings_of([(0, 1), (0, 2), (1, 2)]), 0)
+  expect board.tiles.map(it => it.rect.area()) == [480_000_000_000, 480_000_000_000]
+  expect board.together.size == 1 and board.apart.is_empty()
+}
+
+test "a ring of neighbors is kept together" {
+  ring = meetings_of([(0, 1), (1, 2), (2, 3), (3, 4), (4, 5), (5, 6), (6, 7), (0, 7)])
+  board = compose(surfaces([40, 9, 22, 5, 14, 3, 18, 7]), ring, u32(each(0..5)))
+  expect board.together.size == 8 and board.apart.is_empty()
+}
+
+// Four rectangles can't all touch each other, so eight of these ten pairs is the best there is.
+test "of five finishes that all meet, two pairs are listed as apart" {
+  all = meetings_of([
+    (0, 1), (0, 2), (0, 3), (0, 4), (1, 2), (1, 3), (1, 4), (2, 3), (2, 4), (3, 4),
+  ])
+  board = compose(surfaces([30, 25, 20, 15, 10]), all, u32(each(0..5)))
+  expect (board.together.size, board.apart.size) == (8, 2)
+}
+
+test "the largest surface and the smallest can share a board" {
+  board = compose(surfaces([396_000_000_000_000, 100, 100]), meetings_of([(0, 1), (1, 2)]), 0)
+  expect board.tiles.size == 3 and board.together.size + board.apart.size == 2
+}
