@@ -1,0 +1,49 @@
+// Enlarged copies of the accents, which hang under the board. An accent keeps its true tile too.
+import ./arrange { is_accent }
+import ./board { Board, Tile }
+import ./rect { whole_board }
+import ./tiling { Weight }
+
+pub const largest_side = 140_000
+pub const columns = 4
+
+// A square that has `times` the area that the accent has on the board.
+pub data Enlargement { times: Int, side: Int }
+pub data Callout { tile: Tile, enlargement: Enlargement, column: Int, row: Int }
+
+// Enlarges by a whole number, so that the label is exact.
+fn enlarge(area: Weight, total: Weight) -> Enlargement {
+  require is_accent(area, total)
+  spec labeled = result.times * whole_board.area() * area
+  claim result.side * result.side * total <= labeled < (result.side + 1) * (result.side + 1) * total
+  claim result.times >= 2 and result.side <= largest_side
+
+  share = i128(whole_board.area()) * area
+  times = i128(largest_side * largest_side) * total / share
+  Enlargement { times: Int(times), side: Int(times * share / total).isqrt() }
+}
+
+// They go from left to right as their tiles do, so that their lines seldom cross.
+pub fn callouts_of(board: Board) -> List<Callout> {
+  total = board.total_area()
+  accents = board.tiles
+    .filter(it => is_accent(it.area, total))
+    .sorted_by(it => it.rect.left + it.rect.right)
+  rows = accents.size.ceil_div(columns)
+
+  var callouts = List<Callout>(), next_column = 0
+  for at, tile in accents {
+    // A single row has room to spare, so each can hang near its tile.
+    nearest = (tile.rect.left + tile.rect.right) / 2 * columns / whole_board.width()
+    column = if rows > 1 {
+      at / rows
+    } else {
+      nearest.clamp(next_column, columns - accents.size + at)
+    }
+
+    next_column = column + 1
+    callouts.push(Callout { tile, enlargement: enlarge(tile.area, total), column, row: at % rows })
+  }
+
+  callouts
+}
