@@ -1,5 +1,5 @@
 import test_tabs { css, open_tab }
 
-test "each block of the catalog is drawn" with test_tabs {
-  expect open_tab("/").count(css("figure rect[fill]")) == 31
+test "the first visit shows the example's board" with test_tabs {
+  expect open_tab("/").count(css(".tile")) == 10
 }

@@ -9,7 +9,9 @@ pub const columns = 4
 
 // A square that has `times` the area that the accent has on the board.
 pub data Enlargement { times: Int, side: Int }
-pub data Callout { tile: Tile, enlargement: Enlargement, column: Int, row: Int }
+
+// `pin_x` is where its line starts on the tile.
+pub data Callout { tile: Tile, enlargement: Enlargement, column: Int, row: Int, pin_x: Int }
 
 // Enlarges by a whole number, so that the label is exact.
 fn enlarge(area: Weight, total: Weight) -> Enlargement {
@@ -42,7 +44,11 @@ pub fn callouts_of(board: Board) -> List<Callout> {
     }
 
     next_column = column + 1
-    callouts.push(Callout { tile, enlargement: enlarge(tile.area, total), column, row: at % rows })
+
+    // Accents are often stacked, so lines from their middles would run together.
+    pin_x = tile.rect.left + tile.rect.width() * (at + 1) / (accents.size + 1)
+    enlargement = enlarge(tile.area, total)
+    callouts.push(Callout { tile, enlargement, column, row: at % rows, pin_x })
   }
 
   callouts

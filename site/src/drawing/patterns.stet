@@ -1,6 +1,7 @@
 // Draws materials, as SVG patterns.
 import random
-import ../material { Look, Pattern }
+import ../library { Library }
+import ../material { Code, Look, Pattern }
 import ./hard
 import ./sketch { Ink, Sketch }
 import ./soft
@@ -74,5 +75,30 @@ pub view Sample(number: Int, look: Look) {
     <Definition id="sample-{number}" look={look}/>
     <rect width="200" height="150" style.fill="{look.color}"/>
     <rect width="200" height="150" fill="url(#sample-{number})"/>
+  </svg>
+}
+
+// The patterns of the library's materials. They're drawn once, for every Cloth on the page to use.
+pub view Definitions(library: Library) {
+  <svg width="0" height="0" style.position="absolute" aria-hidden="true">
+    for entry in library.entries {
+      <Definition
+        id="material-{Int(entry.code.kind)}-{entry.code.number}"
+        look={entry.material.look}
+      />
+    }
+  </svg>
+}
+
+// A piece of one of the library's materials, which shows this much of its pattern.
+pub view Cloth(code: Code, look: Look, width: F64 = 120.0, height: F64 = 120.0) {
+  <svg
+    class="cloth"
+    viewBox="0 0 {width} {height}"
+    preserveAspectRatio="xMinYMin slice"
+    aria-hidden="true"
+    style.background-color="{look.color}"
+  >
+    <rect width={width} height={height} fill="url(#material-{Int(code.kind)}-{code.number})"/>
   </svg>
 }

@@ -1,0 +1,130 @@
+// Draws a board, with its callouts underneath. Everything is placed in percentages, so the same
+// markup keeps its proportions on a phone, on a wide screen and on paper.
+import ../arrange { is_accent }
+import ../board { Board, Tile }
+import ../callouts { Callout, callouts_of, columns, largest_side }
+import ../coverage { Covering }
+import ../rect { Rect, board_height, board_width }
+import ../units { percent_text }
+import ./finishes { Fill, code_text, name_of, title_of }
+
+// The gap between the board and its callouts, and the room that each of those has.
+const gap = 44_000
+const indent = 16_000
+const column_width = board_width / columns
+const row_height = largest_side + 16_000
+
+// Patterns are drawn for a board that's 1200 pixels wide.
+fn pixels(length: Int) -> F64 { F64(length) / 1000.0 }
+
+// As a percentage of the board's width, which is what CSS's cqw measures here.
+fn across(length: Int) -> F64 { 100.0 * F64(length) / F64(board_width) }
+
+fn corner_of(callout: Callout) -> (Int, Int) {
+  (callout.column * column_width + indent, board_height + gap + callout.row * row_height)
+}
+
+// How much of its label a tile has room for.
+type LabelSize = full | short | tiny
+
+fn label_size(rect: Rect) -> LabelSize {
+  (width, height) = (pixels(rect.width()), pixels(rect.height()))
+  if (width >= 150.0 and height >= 90.0) or (width >= 300.0 and height >= 50.0) { return :full }
+  if (width >= 90.0 and height >= 90.0) or (width >= 130.0 and height >= 50.0) { return :short }
+  :tiny
+}
+
+pub view Figure(board: Board, coverings: List<Covering>) {
+  live total = board.total_area()
+  live callouts = callouts_of(board)
+  live height = @callouts.map(it => corner_of(it).1 + largest_side).max() else board_height
+
+  <div class="figure" style.aspect-ratio="{board_width} / {@height}">
+    for tile in board.tiles {
+      <Over
+        tile={tile}
+        class="tile"
+        role="img"
+        aria-label="{title_of(tile.finish, coverings)}, {percent_text(tile.area, @total)}"
+      >
+        <Fill
+          finish={tile.finish}
+          width={pixels(tile.rect.width())}
+          height={pixels(tile.rect.height())}
+        />
+      </Over>
+    }
+    <svg class="lines" viewBox="0 0 {pixels(board_width)} {pixels(@height)}" aria-hidden="true">
+      for callout in @callouts key callout.tile.finish { <Leader callout={callout}/> }
+    </svg>
+    for tile in board.tiles {
+      if is_accent(tile.area, @total) { continue }
+      <Over tile={tile} class="label" aria-hidden="true">
+        <span class="tag {label_size(tile.rect).name}">
+          <b>{code_text(tile.finish)}</b>
+          <span class="name">{name_of(tile.finish, coverings)}</span>
+          <span class="share">{percent_text(tile.area, @total)}</span>
+        </span>
+      </Over>
+    }
+    for callout in @callouts key callout.tile.finish {
+      <Enlarged callout={callout} name={name_of(callout.tile.finish, coverings)} total={@total}/>
+    }
+  </div>
+}
+
+// A box in the tile's place.
+view Over(tile: Tile, children: view(), ...div) {
+  <div
+    style.left="{across(tile.rect.left)}cqw"
+    style.top="{across(tile.rect.top)}cqw"
+    style.width="{across(tile.rect.width())}cqw"
+    style.height="{across(tile.rect.height())}cqw"
+    ...
+  >
+    children()
+  </div>
+}
+
+view Enlarged(callout: Callout, name: Str, total: Int) {
+  (left, top) = corner_of(callout)
+  side = callout.enlargement.side
+
+  <div
+    class="callout"
+    style.left="{across(left)}cqw"
+    style.top="{across(top)}cqw"
+    style.width="{across(column_width - indent)}cqw"
+  >
+    <div class="enlarged" style.width="{across(side)}cqw" style.height="{across(side)}cqw">
+      <Fill finish={callout.tile.finish} width={pixels(side)} height={pixels(side)}/>
+    </div>
+    <p>
+      <b>{code_text(callout.tile.finish)}</b>
+      <span class="name">{name}</span>
+      <span class="share">"{percent_text(callout.tile.area, total)} of room"</span>
+      <em>"Enlarged ×{callout.enlargement.times.with_commas()} in area"</em>
+    </p>
+  </div>
+}
+
+// Runs from an accent's true tile to its callout. For a lower row, it passes beside those above.
+view Leader(callout: Callout) {
+  rect = callout.tile.rect
+  (x, y) = (pixels(callout.pin_x), pixels(rect.top + rect.bottom) / 2.0)
+  (left, top) = corner_of(callout)
+  middle = callout.enlargement.side / 2
+  lane = pixels(if callout.row == 0 { left + middle } else { left - indent / 2 })
+  ending = if callout.row == 0 {
+    "V{pixels(top)}"
+  } else {
+    "V{pixels(top + middle)}H{pixels(left)}"
+  }
+
+  path =
+    "M{x} {y}V{pixels(board_height + gap / 5)}L{lane} {pixels(board_height + gap * 4 / 5)}{ending}"
+
+  <path class="halo" d={path}/>
+  <path class="leader" d={path}/>
+  <circle class="pin" cx={x} cy={y} r="4"/>
+}
