@@ -26,3 +26,45 @@
   outline-offset: -1px;
   vertical-align: middle;
 }
+
+/* The frame */
+
+.app { display: grid; grid-template: auto minmax(0, 1fr) / minmax(0, 1fr); height: 100dvh; background: var(--desk) }
+.app main { display: flex; flex-direction: column; min-height: 0 }
+
+.top {
+  display: grid;
+  grid-template-columns: 1fr auto 1fr;
+  align-items: center;
+  gap: .5rem 1rem;
+  padding: .5rem 1rem;
+  border-bottom: 1px solid var(--border);
+  background: var(--background);
+}
+
+.top h1 { display: flex; align-items: center; gap: .65rem; min-width: 0; margin: 0; font-size: 1.25rem; font-weight: 500 }
+.tools { display: flex; grid-column: 3; justify-content: end; align-items: center; gap: .25rem }
+
+.mark {
+  flex: none;
+  width: 30px;
+  height: 22px;
+  border-radius: 2px;
+  background:
+    linear-gradient(#b05a30 0 0) 100% 100% / 5px 8px no-repeat,
+    linear-gradient(#3f5648 0 0) 100% 100% / 13px 8px no-repeat,
+    linear-gradient(#c9a06b 0 0) 100% 0 / 13px 14px no-repeat,
+    #e2c4b0;
+}
+
+.rooms { display: flex; align-items: center; gap: .25rem; padding: 0 1rem; border-bottom: 1px solid var(--border); background: var(--background) }
+.rooms [role=tablist] { min-width: 0; margin: 0 .5rem 0 0; border: 0; box-shadow: none }
+.room { flex: 1; min-height: 0; margin: 0; padding: 0 }
+
+.pills { display: flex; gap: .15rem; min-width: 0; margin: 0; border: 0; box-shadow: none }
+.pills [role=tab] { min-height: 2rem; margin: 0; padding: 0 .8rem; border: 0; border-radius: 1rem; box-shadow: none }
+.pills [role=tab][aria-selected=true] { background: var(--ink); color: white }
+
+.paper { margin: 0; padding: 1.25rem 1.5rem; background: white; box-shadow: 0 1px 2px rgb(60 40 20 / .12), 0 8px 28px rgb(60 40 20 / .08) }
+.paper h2 { margin: 0; font-family: var(--font-heading); font-size: 1.55rem; font-weight: 500; line-height: 1.15 }
+.paper hgroup p { margin: .1rem 0 0; color: var(--soft-ink); font-size: .85rem }

@@ -1,11 +1,67 @@
 // The open project, which is saved in the browser, and which of its rooms and schemes is in view.
 import storage
+import extra/undo { History }
 import ./example { example_project }
+import ./project { Project }
+import ./room { Room }
 
-live store = storage.slot("project", example_project(), area: :unsent)
+var history = History<Project>.new(max_steps: 200)
+var wanted_room: Int? = none
+var wanted_scheme: Int? = none
+
+// Undo would erase another tab's work, so its changes end the history.
+live store =
+  storage.slot("project", example_project(), area: :unsent, on.outside_change: @history.clear())
 
 pub live project = @store.value
 pub live library = @project.library
 pub live units = @project.units
+pub live can_undo = @history.can_undo()
+pub live can_redo = @history.can_redo()
 
-pub live room = @project.rooms.values().first()
+// If what was in view has gone, these fall back on the first room and on its chosen scheme.
+pub live room_id = if @wanted_room is some(id) and @project.rooms.has(id) {
+  id
+} else {
+  @project.rooms.keys().first()
+}
+
+pub live room: Room? = if @room_id is some(id) { @project.rooms[id] } else { none }
+
+pub live scheme_id = if @wanted_scheme is some(id)
+    and @room is some(room)
+    and room.schemes.has(id) {
+  id
+} else {
+  @room?.chosen_id else 0
+}
+
+pub fn show_room(id: Int) { (@wanted_room, @wanted_scheme) = (id, none) }
+
+pub fn show_scheme(id: Int) { @wanted_scheme = id }
+
+// Every change goes through here, and is one step for Undo.
+pub fn change<R: Owned, E>(make_change: pure fn(edit Project) -> R fails E) -> R fails E {
+  (before, answer) = @store.change(project => {
+    before = copy project
+    (before, make_change(edit project))
+  })
+
+  if before != @store.value { @history.record(before) }
+  answer
+}
+
+pub fn change_room(make_change: pure fn(edit Room)) {
+  id = @room_id else return
+  change(project => project.change_room(id, make_change))
+}
+
+pub fn undo() {
+  var version = copy @store.value
+  if @history.undo(edit version) { @store.set(version) }
+}
+
+pub fn redo() {
+  var version = copy @store.value
+  if @history.redo(edit version) { @store.set(version) }
+}

@@ -16,6 +16,9 @@
 .halo { stroke: white; stroke-opacity: .7; stroke-width: 4 }
 .leader { stroke: var(--ink); stroke-width: 1.3 }
 .pin { fill: white; stroke: var(--ink); stroke-width: 1.8 }
+.stitch-halo { stroke: white; stroke-width: 13; stroke-linecap: round }
+.stitch { stroke: var(--ink); stroke-width: 7; stroke-linecap: round }
+.missed { stroke: var(--rust); stroke-width: 3; stroke-dasharray: 9 7 }
 
 .label { pointer-events: none; font-size: max(9px, 1.45cqw) }
 

@@ -34,7 +34,7 @@ fn label_size(rect: Rect) -> LabelSize {
   :tiny
 }
 
-pub view Figure(board: Board, coverings: List<Covering>) {
+pub view Figure(board: Board, coverings: List<Covering>, shows_joins: Bool = false) {
   live total = board.total_area()
   live callouts = callouts_of(board)
   live height = @callouts.map(it => corner_of(it).1 + largest_side).max() else board_height
@@ -54,9 +54,6 @@ pub view Figure(board: Board, coverings: List<Covering>) {
         />
       </Over>
     }
-    <svg class="lines" viewBox="0 0 {pixels(board_width)} {pixels(@height)}" aria-hidden="true">
-      for callout in @callouts key callout.tile.finish { <Leader callout={callout}/> }
-    </svg>
     for tile in board.tiles {
       if is_accent(tile.area, @total) { continue }
       <Over tile={tile} class="label" aria-hidden="true">
@@ -67,6 +64,10 @@ pub view Figure(board: Board, coverings: List<Covering>) {
         </span>
       </Over>
     }
+    <svg class="lines" viewBox="0 0 {pixels(board_width)} {pixels(@height)}" aria-hidden="true">
+      for callout in @callouts key callout.tile.finish { <Leader callout={callout}/> }
+      if shows_joins { <Joins board={board}/> }
+    </svg>
     for callout in @callouts key callout.tile.finish {
       <Enlarged callout={callout} name={name_of(callout.tile.finish, coverings)} total={@total}/>
     }
@@ -127,4 +128,25 @@ view Leader(callout: Callout) {
   <path class="halo" d={path}/>
   <path class="leader" d={path}/>
   <circle class="pin" cx={x} cy={y} r="4"/>
+}
+
+// A stitch across each edge where neighbors touch, and a dashed line between those that don't.
+view Joins(board: Board) {
+  for at, pair in board.together key at {
+    (a, b) = (pair.first.rect, pair.second.rect)
+    x = pixels(max(a.left, b.left) + min(a.right, b.right)) / 2.0
+    y = pixels(max(a.top, b.top) + min(a.bottom, b.bottom)) / 2.0
+    path = if a.overlap(b).0 == 0 { "M{x - 11.0} {y}h22" } else { "M{x} {y - 11.0}v22" }
+    <path class="stitch-halo" d={path}/>
+    <path class="stitch" d={path}/>
+  }
+  for at, pair in board.apart key at {
+    path = "M{middle_of(pair.first.rect)}L{middle_of(pair.second.rect)}"
+    <path class="halo" d={path}/>
+    <path class="missed" d={path}/>
+  }
+}
+
+fn middle_of(rect: Rect) -> Text {
+  "{pixels(rect.left + rect.right) / 2.0} {pixels(rect.top + rect.bottom) / 2.0}"
 }

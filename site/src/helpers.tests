@@ -1,0 +1,63 @@
+// What the page tests share.
+import json
+import test_tabs { BrowserTab, css, open_tab }
+import ./catalog { Block }
+import ./measure { Measure, Opening, Piece }
+import ./project { Project }
+import ./room { Room, Surface }
+
+fn centimeters(width: Int, height: Int) -> Piece {
+  Piece { width: width * 100, height: height * 100 }
+}
+
+pub fn add_surface(
+  edit project: Project,
+  edit room: Room,
+  name: Str,
+  size: (Int, Int),
+  block: Block,
+  openings: List<Opening> = [],
+) -> Int {
+  measure = Measure.of([centimeters(size.0, size.1)], openings) else panic("the openings fit")
+  id = room.add_surface(Surface { name, measure })
+  room.set_finish(room.chosen_id, id, project.library.add(block.material()))
+  id
+}
+
+// The den has 50 m² in all, so a square meter is 2% of it.
+//   Floor 12 m² and Shelves 3 m², in W1 Oak parquet
+//   Walls 32 m² less a 2 m² door, in P1 Sage
+//   Sofa 4.9 m², in F1 Rust velvet
+//   Lamp 0.1 m², in M1 Aged brass
+// The hall has a Floor of 6 m² in W1, and Walls of 18 m² in P2 Chalk.
+pub fn small_flat() -> Project {
+  var project = Project("Small flat", :metric), den = Room("Den"), hall = Room("Hall")
+  door = Opening { kind: :door, size: centimeters(100, 200) }
+  floor = add_surface(edit project, edit den, "Floor", (400, 300), :oak)
+  walls = add_surface(edit project, edit den, "Walls", (1280, 250), :sage, openings: [door])
+  shelves = add_surface(edit project, edit den, "Shelves", (150, 200), :oak)
+  sofa = add_surface(edit project, edit den, "Sofa", (245, 200), :rust)
+  lamp = add_surface(edit project, edit den, "Lamp", (50, 20), :brass)
+  den.set_neighbors(floor, [walls, sofa])
+  den.set_neighbors(shelves, [walls, lamp])
+  _ = add_surface(edit project, edit hall, "Floor", (400, 150), :oak)
+  _ = add_surface(edit project, edit hall, "Walls", (720, 250), :chalk)
+  _ = project.add_room(den)
+  _ = project.add_room(hall)
+  project
+}
+
+pub fn open_project(project: Project) -> BrowserTab {
+  tab = open_tab("/")
+  tab.resize(1440, 900)
+  tab.store(:unsent, "project", json.encode(project))
+  tab.reload()
+  tab
+}
+
+// What each tile says to a screen reader, in alphabetical order.
+pub fn tiles_of(tab: BrowserTab) -> List<Text> {
+  List
+    .filled_by(tab.count(css(".tile")), at => tab.name_of(css(".tile:nth-child({at + 1})")))
+    .sorted()
+}

@@ -1,0 +1,59 @@
+// The board that's being worked on, with the room's schemes above it.
+import icons { Icon }
+import widgets/tabs
+import ../board { compose }
+import ../coverage { Covering }
+import ../room { Room }
+import ../studio
+import ./figure { Figure }
+import ./neighbors { Neighbors }
+
+pub view Stage(room: Room, scheme_id: Int, coverings: List<Covering>) {
+  var shows_joins = false
+
+  // These are named so that the search runs again only when one of them changes.
+  live meetings = room.meetings
+  live seed = room.schemes[scheme_id].seed
+  live board = compose(coverings, @meetings, @seed)
+
+  <section class="stage" aria-label="Board">
+    <div class="toolbar">
+      <tabs.Tabs
+        id="schemes"
+        class="pills"
+        aria-label="Schemes"
+        items={room.schemes.keys()}
+        selected={scheme_id}
+        on.select={studio.show_scheme(value)}
+      >
+        view label(id) { {room.schemes.get(id)?.name else ""} }
+      </tabs.Tabs>
+    </div>
+    <tabs.Panel id="schemes" class="paper">
+      <header>
+        <hgroup>
+          <h2>{room.name}</h2>
+          <p>
+            "{room.schemes[scheme_id].name} · {studio.units.area_text(@board.total_area())} of surfaces"
+          </p>
+        </hgroup>
+        <button
+          class="ghost small"
+          aria-pressed={@shows_joins}
+          on.click={@shows_joins = not @shows_joins}
+        >
+          <Icon name={icons.link}/>"Show joins"
+        </button>
+        <button
+          class="ghost small"
+          disabled={@board.tiles.size < 2}
+          on.click={studio.change_room(it => it.reshuffle(scheme_id))}
+        >
+          <Icon name={icons.shuffle}/>"Rearrange"
+        </button>
+      </header>
+      <Figure board={@board} coverings={coverings} shows_joins={@shows_joins}/>
+      <Neighbors board={@board} coverings={coverings}/>
+    </tabs.Panel>
+  </section>
+}

@@ -1,0 +1,76 @@
+import test_tabs { BoundingBox, css, wait }
+import ../helpers { add_surface, open_project, small_flat, tiles_of }
+import ../catalog { Block }
+import ../project { Project }
+import ../room { Room }
+
+with test_tabs
+
+fn area(box: BoundingBox) -> F64 { box.width * box.height }
+
+test "the board has a tile for each material, with the door left out of the walls" {
+  tab = open_project(small_flat())
+  expect tiles_of(tab)
+    == ["F1 Rust velvet, 9.8%", "M1 Aged brass, 0.20%", "P1 Sage, 60.0%", "W1 Oak parquet, 30.0%"]
+  expect tab.is_visible("Scheme A · 50.00 m² of surfaces")
+  expect tab.texts(css(".tag b")).sorted() == ["F1", "P1", "W1"]
+  expect tab.texts(css(".tag .share")).sorted() == ["30.0%", "60.0%", "9.8%"]
+
+  tab.click("Hall")
+  expect tiles_of(tab) == ["P2 Chalk, 75.0%", "W1 Oak parquet, 25.0%"]
+  expect tab.is_visible("No two of these materials are noted as meeting.")
+}
+
+test "the tiles and the callout measure on screen what their labels say" {
+  tab = open_project(small_flat())
+  width = tab.bounding_box(css(".figure")).width
+  board = width * width * 2.0 / 3.0
+  for (code, share) in [("P1", 0.6), ("W1", 0.3), ("F1", 0.098), ("M1", 0.002)] {
+    expect (area(tab.bounding_box(css(".tile[aria-label^={code}]"))) / board / share - 1.0).abs()
+      < 0.01
+  }
+
+  expect tab.texts(css(".callout p > *"))
+    == ["M1", "Aged brass", "0.20% of room", "Enlarged ×10 in area"]
+  expect (area(tab.bounding_box(css(".enlarged"))) / board / 0.02 - 1.0).abs() < 0.01
+  expect tab.bounding_box(css(".pin")).overlaps(tab.bounding_box(css(".tile[aria-label^=M1]")))
+}
+
+test "a board stays as it is until it's rearranged, and that can be undone" {
+  tab = open_project(small_flat())
+  first = tab.attribute(css(".leader"), "d")
+  tab.reload()
+  expect tab.attribute(css(".leader"), "d") == first
+  tab.click("Rearrange")
+  expect tab.attribute(css(".leader"), "d") != first
+  expect tab.is_visible("Materials that meet in the room are side by side: 3 of 3 pairs.")
+  tab.click("Undo")
+  expect tab.attribute(css(".leader"), "d") == first and tab.is_disabled("Undo")
+}
+
+test "of four materials that all meet, the two that are drawn apart are the two that are listed" {
+  var project = Project("Knot", :metric), room = Room("Knot")
+  for block in [Block.sage, :oak, :rust, :brass] {
+    id = add_surface(edit project, edit room, block.label, (200, 200), block)
+    room.set_neighbors(id, room.surfaces.keys())
+  }
+
+  _ = project.add_room(room)
+  tab = open_project(project)
+  expect tab.is_visible("5 of 6 pairs side by side. These meet in the room, but not on the board:")
+  [listed] = tab.texts(css(".neighbors li")) else panic("one pair is listed")
+  boxes = listed.split_text(" and ")
+    .list()
+    .map(it => tab.bounding_box(css(".tile[aria-label^={it[..2]}]")))
+  grown = BoundingBox {
+    x: boxes[0].x - 2.0,
+    y: boxes[0].y - 2.0,
+    width: boxes[0].width + 4.0,
+    height: boxes[0].height + 4.0,
+  }
+
+  expect not grown.overlaps(boxes[1])
+
+  tab.click("Show joins")
+  expect (tab.count(css(".stitch")), tab.count(css(".missed"))) == (5, 1)
+}
