@@ -68,3 +68,14 @@
 .paper { margin: 0; padding: 1.25rem 1.5rem; background: white; box-shadow: 0 1px 2px rgb(60 40 20 / .12), 0 8px 28px rgb(60 40 20 / .08) }
 .paper h2 { margin: 0; font-family: var(--font-heading); font-size: 1.55rem; font-weight: 500; line-height: 1.15 }
 .paper hgroup p { margin: .1rem 0 0; color: var(--soft-ink); font-size: .85rem }
+
+/* Side panels and dialogs */
+
+.panel { padding: 1rem; background: var(--background) }
+.panel > header { display: flex; align-items: center; justify-content: space-between; gap: .5rem }
+.panel h2, dialog h2 { margin: 0; font-family: var(--font-heading); font-size: 1.2rem; font-weight: 500 }
+.hint { margin: .5rem 0 .6rem; color: var(--soft-ink); font-size: .78rem; line-height: 1.4 }
+
+dialog.editor { width: min(38rem, 100vw - 1rem); max-width: none }
+dialog.editor form { max-width: none }
+dialog .remove { margin-right: auto }

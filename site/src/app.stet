@@ -1,6 +1,7 @@
 // A builder of presentation boards, whose swatches are sized by how much of the room they cover.
 import icons { Icon }
 import widgets/tabs
+import widgets/toasts
 import ./drawing/patterns { Definitions }
 import ./studio
 import ./views/design { Design }
@@ -47,5 +48,6 @@ view Page() {
         </tabs.Panel>
       }
     </main>
+    <toasts.ToastList/>
   </div>
 }

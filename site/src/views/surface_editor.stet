@@ -1,0 +1,176 @@
+// The form for a surface: its name, its sizes, its doors and windows, and what it meets.
+import icons { Icon }
+import text_search
+import widgets/combobox { MultiSelect, Option }
+import widgets/dialog
+import ../measure { Measure, OpeningKind, openings_area, pieces_area }
+import ../measure_draft { MeasureDraft, Row, usual_opening }
+import ../room { Room, Surface }
+import ../studio
+
+// `id` is none for a new surface.
+pub view SurfaceEditor(room: Room, id: Int?, on.save: (Surface, List<Int>), on.remove, on.close) {
+  var name = surface_of(room, id)?.name else ""
+  var draft = if surface_of(room, id) is some(it) {
+    MeasureDraft.of(it.measure, studio.units)
+  } else {
+    MeasureDraft {}
+  }
+
+  var neighbors: List<Int> = if id is some(it) { room.neighbors_of(it) } else { [] }
+  var was_submitted = false
+
+  live measure: Measure? = @draft.read(studio.units) catch _ { none }
+  live problem: Text? = problem_with(@name, @draft)
+
+  fn submit() {
+    @was_submitted = true
+    if @problem is none and @measure is some(valid) {
+      on.save((Surface { name: @name.trim(), measure: valid }, @neighbors))
+    }
+  }
+
+  <dialog.AlertDialog class="editor" aria-label="Surface" on.close={on.close()}>
+    <form on.submit={submit()}>
+      <h2>
+        if id is none { "New surface" } else { "Edit surface" }
+      </h2>
+      <label>
+        "Name"
+        <input autofocus maxlength="60" placeholder="Walls, floor, sofa…" value={edit @name}/>
+      </label>
+      <Sizes draft={edit @draft}/>
+      if @measure is some(valid) { <Sum measure={valid}/> }
+      <Meets room={room} id={id} neighbors={edit @neighbors}/>
+      if @was_submitted and @problem is some(message) {
+        <p class="alert danger" role="alert">{message}</p>
+      }
+      <footer>
+        if id is not none {
+          <button type="button" class="ghost danger remove" on.click={on.remove()}>
+            "Delete surface"
+          </button>
+        }
+        <button type="button" on.click={on.close()}>"Cancel"</button>
+        <button class="primary">"Save"</button>
+      </footer>
+    </form>
+  </dialog.AlertDialog>
+}
+
+fn surface_of(room: Room, id: Int?) -> Surface? { room.surfaces.get(try id) }
+
+fn problem_with(name: Str, draft: MeasureDraft) -> Text? {
+  if name.is_blank() { return "Give the surface a name." }
+  _ = draft.read(studio.units) catch problem { return problem.message(studio.units) }
+  none
+}
+
+view Sizes(edit draft: MeasureDraft) {
+  <fieldset>
+    <legend>"Size " <small>"such as {studio.units.length_hint}"</small></legend>
+    <div class="size heads" aria-hidden="true">
+      <span></span><span>"Width"</span><span>"Height"</span><span>"Count"</span>
+    </div>
+    for at, _ in @draft.pieces key at {
+      <SizeRow
+        label="Part {at + 1}"
+        row={edit @draft.pieces[at]}
+        can_remove={@draft.pieces.size > 1}
+        on.remove={_ = @draft.pieces.remove(at)}
+      />
+    }
+    for at, opening in @draft.openings key at {
+      number = @draft.openings[..at + 1].count(it => it.kind == opening.kind)
+      <SizeRow
+        label="{opening.kind.label} {number}"
+        row={edit @draft.openings[at]}
+        is_opening={true}
+        on.remove={_ = @draft.openings.remove(at)}
+      />
+    }
+    <div class="adders">
+      <button
+        type="button"
+        class="small"
+        aria-label="Add part"
+        on.click={@draft.pieces.push(Row {})}
+      >
+        <Icon name={icons.plus}/>"Part"
+      </button>
+      <span>"Subtract a"</span>
+      for kind in OpeningKind.all {
+        <button
+          type="button"
+          class="small"
+          on.click={@draft.openings.push(usual_opening(kind, studio.units))}
+        >
+          {kind.label}
+        </button>
+      }
+    </div>
+  </fieldset>
+}
+
+view SizeRow(
+  label: Str,
+  edit row: Row,
+  is_opening: Bool = false,
+  can_remove: Bool = true,
+  on.remove,
+) {
+  live area: Text = "{if is_opening { "−" } else { "" }}{studio.units.area_text(@row.read(studio.units).area())}" catch _ {
+    ""
+  }
+
+  <div class="size" class.opening={is_opening}>
+    <span>{label}</span>
+    <input aria-label="{label} width" value={edit @row.width}/>
+    <input aria-label="{label} height" value={edit @row.height}/>
+    <input aria-label="{label} count" inputmode="numeric" value={edit @row.count}/>
+    <span class="area">{@area}</span>
+    <button
+      type="button"
+      class="ghost icon small"
+      aria-label="Remove {label}"
+      disabled={not can_remove}
+      on.click={on.remove()}
+    >
+      <Icon name={icons.x}/>
+    </button>
+  </div>
+}
+
+view Sum(measure: Measure) {
+  units = studio.units
+
+  <p class="sum" role="status">
+    if not measure.openings.is_empty() {
+      "{units.area_text(pieces_area(measure.pieces))} − {units.area_text(openings_area(measure.openings))} = "
+    }
+    <b>{units.area_text(measure.net_area())}</b>
+    " on the board"
+  </p>
+}
+
+view Meets(room: Room, id: Int?, edit neighbors: List<Int>) {
+  var search = ""
+
+  live others = room.surfaces
+    .filter((other, _) => other != id)
+    .map((other, it) => Option { value: "{other}", label: it.name })
+
+  <div class="meets">
+    <label for="meets">"Meets"</label>
+    <MultiSelect
+      id="meets"
+      placeholder="Add a surface that it touches"
+      no_options="No other surfaces"
+      chosen={@neighbors.filter_map(other => @others.first_where(it => it.value == "{other}"))}
+      options={@others.filter(it => text_search.contains(it.label, @search))}
+      on.search={@search = value}
+      on.change={@neighbors = value.filter_map(it => it.value.to_int())}
+    />
+    <small class="muted">"The board tries to put their materials side by side."</small>
+  </div>
+}

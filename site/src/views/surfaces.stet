@@ -1,0 +1,47 @@
+// The list of a room's surfaces, with what each is finished in and how large it is.
+import icons { Icon }
+import ../coverage { Covering, total_area }
+import ../room { Room }
+import ../studio
+import ../units { percent_text }
+import ./finishes { Chip, title_of }
+
+pub view Surfaces(room: Room, coverings: List<Covering>, on.edit: Int, on.add) {
+  <aside class="panel surfaces" aria-label="Surfaces">
+    <header>
+      <h2>"Surfaces"</h2>
+      <button class="small" on.click={on.add()}><Icon name={icons.plus}/>"Add surface"</button>
+    </header>
+    <p class="hint">"Sizes and what meets what are shared by all of this room's schemes."</p>
+    <ul tabindex="-1">
+      for covering in coverings {
+        <li>
+          <Chip finish={covering.finish}/>
+          <button
+            class="plain details"
+            aria-label="Edit {covering.surface}"
+            on.click={on.edit(covering.surface_id)}
+          >
+            <Details room={room} covering={covering} coverings={coverings}/>
+          </button>
+        </li>
+      }
+    </ul>
+  </aside>
+}
+
+view Details(room: Room, covering: Covering, coverings: List<Covering>) {
+  neighbors = room.neighbors_of(covering.surface_id).map(id => room.surfaces[id].name)
+
+  <b>{covering.surface}</b>
+  <span class="area">{studio.units.area_text(covering.area)}</span>
+  <span class="finish">
+    if covering.finish is :bare(_) {
+      "No material yet"
+    } else {
+      {title_of(covering.finish, coverings)}
+    }
+  </span>
+  <span class="share">{percent_text(covering.area, total_area(coverings))}</span>
+  if not neighbors.is_empty() { <span class="meets">"Meets {neighbors.join(", ")}"</span> }
+}
