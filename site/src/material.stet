@@ -11,30 +11,41 @@ pub table Kind | label: Str       | letter: Str {
   metal        | "Metal"          | "M"
 }
 
-pub table Pattern | label: Str    | kind: Kind {
-  matte           | "Matte"       | :paint
-  limewash        | "Limewash"    | :paint
-  paneled         | "Paneled"     | :paint
-  planks          | "Planks"      | :wood
-  herringbone     | "Herringbone" | :wood
-  grain           | "Grain"       | :wood
-  cane            | "Cane"        | :wood
-  weave           | "Weave"       | :fabric
-  velvet          | "Velvet"      | :fabric
-  boucle          | "Bouclé"      | :fabric
-  stripe          | "Stripe"      | :fabric
-  check           | "Check"       | :fabric
-  diamond         | "Diamond"     | :fabric
-  sprig           | "Sprig"       | :fabric
-  marble          | "Marble"      | :stone
-  terrazzo        | "Terrazzo"    | :stone
-  zellige         | "Zellige"     | :stone
-  brushed         | "Brushed"     | :metal
-  hammered        | "Hammered"    | :metal
+// A tonal pattern is drawn in a shade of its own ground, and not in a second color.
+pub table Pattern | label: Str    | kind: Kind | is_tonal: Bool {
+  matte           | "Matte"       | :paint     | true
+  limewash        | "Limewash"    | :paint     | true
+  paneled         | "Paneled"     | :paint     | true
+  planks          | "Planks"      | :wood      | true
+  herringbone     | "Herringbone" | :wood      | true
+  grain           | "Grain"       | :wood      | true
+  cane            | "Cane"        | :wood      | true
+  weave           | "Weave"       | :fabric    | true
+  velvet          | "Velvet"      | :fabric    | true
+  boucle          | "Bouclé"      | :fabric    | true
+  stripe          | "Stripe"      | :fabric    | false
+  check           | "Check"       | :fabric    | false
+  diamond         | "Diamond"     | :fabric    | false
+  sprig           | "Sprig"       | :fabric    | false
+  marble          | "Marble"      | :stone     | false
+  terrazzo        | "Terrazzo"    | :stone     | false
+  zellige         | "Zellige"     | :stone     | false
+  brushed         | "Brushed"     | :metal     | true
+  hammered        | "Hammered"    | :metal     | true
 }
 
 // A pattern is drawn in `detail` on a ground of `color`.
 pub data Look { pattern: Pattern, color: Color, detail: Color }
+
+// A tonal pattern follows its ground, so that a wall that's made blue doesn't keep pink brush
+// marks.
+pub fn Look.with_color(self, color: Color) -> Look {
+  if not @pattern.is_tonal { return Look { ..self, color } }
+
+  (lightness, a, b) = color.to_oklab()
+  shade = if lightness < 0.35 { lightness + 0.1 } else { lightness - 0.14 }
+  Look { ..self, color, detail: colors.oklab(shade, a, b) }
+}
 
 // `product` is whatever a supplier needs to know, such as a range and a sheen.
 pub data Material { name: Text, look: Look, product: Text = "" }

@@ -1,6 +1,7 @@
 // The open project, which is saved in the browser, and which of its rooms and schemes is in view.
 import storage
 import extra/undo { History }
+import ./catalog { Pick }
 import ./example { example_project }
 import ./project { Project }
 import ./room { Room }
@@ -54,6 +55,17 @@ pub fn change<R: Owned, E>(make_change: pure fn(edit Project) -> R fails E) -> R
 pub fn change_room(make_change: pure fn(edit Room)) {
   id = @room_id else return
   change(project => project.change_room(id, make_change))
+}
+
+// Puts a material on these surfaces in the scheme that's in view, or with none, leaves them bare.
+pub fn finish_surfaces(surface_ids: [Int], pick: Pick?) {
+  (in_room, in_scheme) = (@room_id else return, @scheme_id)
+  change(project => {
+    code = if pick is some(it) { it.code_in(edit project.library) } else { none }
+    project.change_room(in_room, room => {
+      for id in surface_ids { room.set_finish(in_scheme, id, code) }
+    })
+  })
 }
 
 pub fn undo() {

@@ -68,13 +68,15 @@ table paint(ink: Ink) -> Literal {
   :shade  => "black"
 }
 
+pub type SampleGroup = shelf | picker | editor | preview | in_hand
+
 // A piece of a material that isn't in the library, so that it has to define its own pattern. No two
-// on the page may have the same number.
-pub view Sample(number: Int, look: Look) {
+// on the page may have the same group and number.
+pub view Sample(group: SampleGroup, number: Int, look: Look) {
   <svg class="cloth" viewBox="0 0 200 150" preserveAspectRatio="xMidYMid slice" aria-hidden="true">
-    <Definition id="sample-{number}" look={look}/>
+    <Definition id="sample-{Int(group)}-{number}" look={look}/>
     <rect width="200" height="150" style.fill="{look.color}"/>
-    <rect width="200" height="150" fill="url(#sample-{number})"/>
+    <rect width="200" height="150" fill="url(#sample-{Int(group)}-{number})"/>
   </svg>
 }
 

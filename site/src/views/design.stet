@@ -2,12 +2,13 @@
 import ../coverage { coverings_of }
 import ../room { Room, Surface }
 import ../studio
+import ./materials { Materials, Picker }
 import ./notices
 import ./stage { Stage }
 import ./surface_editor { SurfaceEditor }
 import ./surfaces { Surfaces }
 
-type Dialog = new_surface | surface(id: Int)
+type Dialog = new_surface | surface(id: Int) | picker(surface_ids: List<Int>)
 
 pub view Design(room: Room, scheme_id: Int) {
   var open: Dialog? = none
@@ -35,17 +36,19 @@ pub view Design(room: Room, scheme_id: Int) {
   }
 
   <div class="design">
-    <aside></aside>
+    <Materials/>
     <Stage room={room} scheme_id={scheme_id} coverings={@coverings}/>
     <Surfaces
       room={room}
       coverings={@coverings}
       on.add={@open = :new_surface}
+      on.choose={@open = :picker([value])}
       on.edit={@open = :surface(value)}
     />
   </div>
   match @open {
     none => {}
+    some(:picker(ids)) => <Picker room={room} surface_ids={ids} on.close={@open = none}/>
     some(:new_surface) => <SurfaceEditor
       room={room}
       id={none}

@@ -6,7 +6,7 @@ import ../studio
 import ../units { percent_text }
 import ./finishes { Chip, title_of }
 
-pub view Surfaces(room: Room, coverings: List<Covering>, on.edit: Int, on.add) {
+pub view Surfaces(room: Room, coverings: List<Covering>, on.edit: Int, on.choose: Int, on.add) {
   <aside class="panel surfaces" aria-label="Surfaces">
     <header>
       <h2>"Surfaces"</h2>
@@ -16,7 +16,13 @@ pub view Surfaces(room: Room, coverings: List<Covering>, on.edit: Int, on.add) {
     <ul tabindex="-1">
       for covering in coverings {
         <li>
-          <Chip finish={covering.finish}/>
+          <button
+            class="plain"
+            aria-label="Choose a material for {covering.surface}"
+            on.click={on.choose(covering.surface_id)}
+          >
+            <Chip finish={covering.finish}/>
+          </button>
           <button
             class="plain details"
             aria-label="Edit {covering.surface}"
