@@ -66,6 +66,13 @@ pub fn Pick.code_in(self, edit library: Library) -> Code {
   }
 }
 
+pub fn Pick.material_in(self, library: Library) -> Material? {
+  match self {
+    :listed(code) => library.get(code)
+    :block(block) => block.material()
+  }
+}
+
 // The project's materials, and then the blocks that aren't among them.
 pub fn choices(library: Library) -> List<(Pick, Material)> {
   unused = Block.all.filter(block => library.code_of(block.material()) is none)

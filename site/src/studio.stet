@@ -4,7 +4,7 @@ import extra/undo { History }
 import ./catalog { Pick }
 import ./example { example_project }
 import ./project { Project }
-import ./room { Room }
+import ./room { Room, Surface }
 
 var history = History<Project>.new(max_steps: 200)
 var wanted_room: Int? = none
@@ -64,6 +64,18 @@ pub fn finish_surfaces(surface_ids: [Int], pick: Pick?) {
     code = if pick is some(it) { it.code_in(edit project.library) } else { none }
     project.change_room(in_room, room => {
       for id in surface_ids { room.set_finish(in_scheme, id, code) }
+    })
+  })
+}
+
+pub fn add_surface(surface: Surface, neighbors: [Int], pick: Pick?) {
+  (in_room, in_scheme) = (@room_id else return, @scheme_id)
+  change(project => {
+    code = if pick is some(it) { it.code_in(edit project.library) } else { none }
+    project.change_room(in_room, room => {
+      id = room.add_surface(surface)
+      room.set_neighbors(id, neighbors)
+      room.set_finish(in_scheme, id, code)
     })
   })
 }

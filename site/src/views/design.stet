@@ -2,6 +2,7 @@
 import ../coverage { coverings_of }
 import ../room { Room, Surface }
 import ../studio
+import ./hand { InHand }
 import ./materials { Materials, Picker }
 import ./notices
 import ./stage { Stage }
@@ -11,13 +12,19 @@ import ./surfaces { Surfaces }
 type Dialog = new_surface | surface(id: Int) | picker(surface_ids: List<Int>)
 
 pub view Design(room: Room, scheme_id: Int) {
-  var open: Dialog? = none
+  var opened: Dialog? = none
 
+  live dialog: Dialog? = if hand.waiting is none { @opened } else { :new_surface }
   live coverings = coverings_of(studio.library, room, room.schemes[scheme_id])
 
+  fn close() {
+    @opened = none
+    hand.stop_waiting()
+  }
+
   fn add_surface(surface: Surface, neighbors: [Int]) {
-    studio.change_room(it => it.set_neighbors(it.add_surface(surface), neighbors))
-    @open = none
+    studio.add_surface(surface, neighbors, hand.waiting)
+    close()
   }
 
   fn revise_surface(id: Int, surface: Surface, neighbors: [Int]) {
@@ -26,34 +33,41 @@ pub view Design(room: Room, scheme_id: Int) {
       it.set_neighbors(id, neighbors)
     })
 
-    @open = none
+    close()
   }
 
   fn remove_surface(id: Int, name: Str) {
     studio.change_room(it => it.remove_surface(id))
     notices.offer_undo("Deleted {name}.")
-    @open = none
+    close()
   }
 
   <div class="design">
     <Materials/>
-    <Stage room={room} scheme_id={scheme_id} coverings={@coverings}/>
+    <Stage
+      room={room}
+      scheme_id={scheme_id}
+      coverings={@coverings}
+      on.choose={@opened = :picker(value)}
+    />
     <Surfaces
       room={room}
       coverings={@coverings}
-      on.add={@open = :new_surface}
-      on.choose={@open = :picker([value])}
-      on.edit={@open = :surface(value)}
+      on.add={@opened = :new_surface}
+      on.choose={@opened = :picker([value])}
+      on.edit={@opened = :surface(value)}
     />
   </div>
-  match @open {
+  <InHand/>
+  match @dialog {
     none => {}
-    some(:picker(ids)) => <Picker room={room} surface_ids={ids} on.close={@open = none}/>
+    some(:picker(ids)) => <Picker room={room} surface_ids={ids} on.close={close()}/>
     some(:new_surface) => <SurfaceEditor
       room={room}
       id={none}
+      material={hand.waiting?.material_in(studio.library)?.name}
       on.save={add_surface(value.0, value.1)}
-      on.close={@open = none}
+      on.close={close()}
     />
     some(:surface(id)) => if room.surfaces.get(id) is some(surface) {
       <SurfaceEditor
@@ -61,7 +75,7 @@ pub view Design(room: Room, scheme_id: Int) {
         id={id}
         on.save={revise_surface(id, value.0, value.1)}
         on.remove={remove_surface(id, surface.name)}
-        on.close={@open = none}
+        on.close={close()}
       />
     }
   }

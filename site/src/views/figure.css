@@ -43,7 +43,7 @@
 .tag.tiny { top: 50%; left: 50%; translate: -50% -50%; max-width: none; padding: .1em .3em }
 
 .callout { display: flex; gap: .9cqw; font-size: max(9px, 1.4cqw); line-height: 1.3 }
-.enlarged { flex: none }
+.enlarged { position: relative; flex: none }
 .callout p { display: grid; align-content: start; min-width: 0; margin: 0; line-height: inherit }
 .callout em { margin-top: .25em; color: var(--rust); font-style: normal; font-weight: 600 }
 

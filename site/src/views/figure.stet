@@ -34,7 +34,13 @@ fn label_size(rect: Rect) -> LabelSize {
   :tiny
 }
 
-pub view Figure(board: Board, coverings: List<Covering>, shows_joins: Bool = false) {
+// `cover` is drawn over each tile, and over each callout.
+pub view Figure(
+  board: Board,
+  coverings: List<Covering>,
+  shows_joins: Bool = false,
+  cover: view(Tile),
+) {
   live total = board.total_area()
   live callouts = callouts_of(board)
   live height = @callouts.map(it => corner_of(it).1 + largest_side).max() else board_height
@@ -44,7 +50,7 @@ pub view Figure(board: Board, coverings: List<Covering>, shows_joins: Bool = fal
       <Over
         tile={tile}
         class="tile"
-        role="img"
+        role="group"
         aria-label="{title_of(tile.finish, coverings)}, {percent_text(tile.area, @total)}"
       >
         <Fill
@@ -52,6 +58,7 @@ pub view Figure(board: Board, coverings: List<Covering>, shows_joins: Bool = fal
           width={pixels(tile.rect.width())}
           height={pixels(tile.rect.height())}
         />
+        cover(tile)
       </Over>
     }
     for tile in board.tiles {
@@ -69,7 +76,9 @@ pub view Figure(board: Board, coverings: List<Covering>, shows_joins: Bool = fal
       if shows_joins { <Joins board={board}/> }
     </svg>
     for callout in @callouts key callout.tile.finish {
-      <Enlarged callout={callout} name={name_of(callout.tile.finish, coverings)} total={@total}/>
+      <Enlarged callout={callout} name={name_of(callout.tile.finish, coverings)} total={@total}>
+        cover(callout.tile)
+      </Enlarged>
     }
   </div>
 }
@@ -87,7 +96,7 @@ view Over(tile: Tile, children: view(), ...div) {
   </div>
 }
 
-view Enlarged(callout: Callout, name: Str, total: Int) {
+view Enlarged(callout: Callout, name: Str, total: Int, children: view()) {
   (left, top) = corner_of(callout)
   side = callout.enlargement.side
 
@@ -99,6 +108,7 @@ view Enlarged(callout: Callout, name: Str, total: Int) {
   >
     <div class="enlarged" style.width="{across(side)}cqw" style.height="{across(side)}cqw">
       <Fill finish={callout.tile.finish} width={pixels(side)} height={pixels(side)}/>
+      children()
     </div>
     <p>
       <b>{code_text(callout.tile.finish)}</b>

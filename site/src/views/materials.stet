@@ -6,6 +6,7 @@ import ../drawing/patterns { Cloth, Sample, SampleGroup }
 import ../material { Code, Kind, Material }
 import ../room { Room }
 import ../studio
+import ./hand
 import ./material_editor { MaterialEditor, new_material }
 
 live shelved = choices(studio.library)
@@ -14,20 +15,24 @@ pub view Materials() {
   var editing: (Code?, Material)? = none
 
   fn open(pick: Pick) {
-    @editing = match pick {
-      :listed(code) => (code, studio.library.get(code) else return)
-      :block(block) => (none, block.material())
-    }
+    material = pick.material_in(studio.library) else return
+    @editing = (if pick is :listed(code) { code } else { none }, material)
   }
 
-  <aside class="panel materials" aria-label="Materials">
+  <aside
+    class="panel materials"
+    aria-label="Materials"
+    on.touchmove={if hand.held is not none { event.prevent_default() }}
+  >
     <header>
       <h2>"Materials"</h2>
       <button class="small" on.click={@editing = (none, new_material())}>
         <Icon name={icons.plus}/>"New material"
       </button>
     </header>
-    <p class="hint">"Click one to edit it. Those with a code are in this project."</p>
+    <p class="hint">
+      "Drag a block onto the board, or click it to edit it. Those with a code are in this project."
+    </p>
     <Shelf group={:shelf} on.pick={open(value)}/>
   </aside>
   if @editing is some((code, material)) {
@@ -73,7 +78,12 @@ view Shelf(group: SampleGroup, on.pick: Pick) {
     <div class="shelf">
       for (pick, material) in @shelved key pick {
         if material.kind() != kind { continue }
-        <button class="plain block" aria-label={label_of(pick, material)} on.click={on.pick(pick)}>
+        <button
+          class="plain block"
+          aria-label={label_of(pick, material)}
+          on.click={on.pick(pick)}
+          on.pointerdown={if group is :shelf { hand.grab(pick, event) }}
+        >
           <span class="face">
             match pick {
               :listed(code) => {

@@ -7,6 +7,8 @@
 .paper { display: grid; gap: .9rem }
 header { display: flex; flex-wrap: wrap; align-items: center; gap: .25rem }
 hgroup { flex: 1; min-width: 12rem }
+.target { position: absolute; inset: 0; min-height: 0; border-radius: 0; background: none; transition: box-shadow .15s }
+.target.lit { box-shadow: inset 0 0 0 2px var(--ink), inset 0 0 0 4px white }
 
 @media (width < 700px) {
   .stage { padding: .75rem }

@@ -2,13 +2,15 @@
 import icons { Icon }
 import widgets/tabs
 import ../board { compose }
-import ../coverage { Covering }
+import ../coverage { Covering, Finish }
 import ../room { Room }
 import ../studio
 import ./figure { Figure }
+import ./finishes { title_of }
+import ./hand
 import ./neighbors { Neighbors }
 
-pub view Stage(room: Room, scheme_id: Int, coverings: List<Covering>) {
+pub view Stage(room: Room, scheme_id: Int, coverings: List<Covering>, on.choose: List<Int>) {
   var shows_joins = false
 
   // These are named so that the search runs again only when one of them changes.
@@ -52,8 +54,27 @@ pub view Stage(room: Room, scheme_id: Int, coverings: List<Covering>) {
           <Icon name={icons.shuffle}/>"Rearrange"
         </button>
       </header>
-      <Figure board={@board} coverings={coverings} shows_joins={@shows_joins}/>
+      <Figure board={@board} coverings={coverings} shows_joins={@shows_joins}>
+        view cover(tile) {
+          <Target finish={tile.finish} coverings={coverings} on.choose={on.choose(value)}/>
+        }
+      </Figure>
       <Neighbors board={@board} coverings={coverings}/>
     </tabs.Panel>
   </section>
+}
+
+// Clicking a tile, or dropping a material on it, changes all the surfaces that it stands for.
+view Target(finish: Finish, coverings: List<Covering>, on.choose: List<Int>) {
+  live ids = coverings.filter(it => it.finish == finish).map(it => it.surface_id)
+
+  <button
+    class="plain target"
+    class.lit={hand.is_lit(@ids)}
+    aria-label="Change {title_of(finish, coverings)}"
+    data-surfaces={hand.attribute_for(@ids)}
+    on.click={on.choose(@ids)}
+    on.pointerenter={hand.point_at(@ids)}
+    on.pointerleave={hand.point_at(none)}
+  ></button>
 }

@@ -8,8 +8,15 @@ import ../measure_draft { MeasureDraft, Row, usual_opening }
 import ../room { Room, Surface }
 import ../studio
 
-// `id` is none for a new surface.
-pub view SurfaceEditor(room: Room, id: Int?, on.save: (Surface, List<Int>), on.remove, on.close) {
+// `id` is none for a new surface, and `material` names the block that was dropped to start it.
+pub view SurfaceEditor(
+  room: Room,
+  id: Int?,
+  material: Text? = none,
+  on.save: (Surface, List<Int>),
+  on.remove,
+  on.close,
+) {
   var name = surface_of(room, id)?.name else ""
   var draft = if surface_of(room, id) is some(it) {
     MeasureDraft.of(it.measure, studio.units)
@@ -34,6 +41,7 @@ pub view SurfaceEditor(room: Room, id: Int?, on.save: (Surface, List<Int>), on.r
     <form on.submit={submit()}>
       <h2>
         if id is none { "New surface" } else { "Edit surface" }
+        if material is some(it) { " in {it}" }
       </h2>
       <label>
         "Name"

@@ -5,6 +5,7 @@ import ../room { Room }
 import ../studio
 import ../units { percent_text }
 import ./finishes { Chip, title_of }
+import ./hand
 
 pub view Surfaces(room: Room, coverings: List<Covering>, on.edit: Int, on.choose: Int, on.add) {
   <aside class="panel surfaces" aria-label="Surfaces">
@@ -12,10 +13,22 @@ pub view Surfaces(room: Room, coverings: List<Covering>, on.edit: Int, on.choose
       <h2>"Surfaces"</h2>
       <button class="small" on.click={on.add()}><Icon name={icons.plus}/>"Add surface"</button>
     </header>
-    <p class="hint">"Sizes and what meets what are shared by all of this room's schemes."</p>
+    <div
+      class="landing"
+      class.ready={hand.held is not none}
+      class.lit={hand.pointed is some([])}
+      data-surfaces=""
+    >
+      "Drop a block here to enter a new surface for it"
+    </div>
     <ul tabindex="-1">
       for covering in coverings {
-        <li>
+        <li
+          class.lit={hand.is_lit([covering.surface_id])}
+          data-surfaces={hand.attribute_for([covering.surface_id])}
+          on.pointerenter={hand.point_at([covering.surface_id])}
+          on.pointerleave={hand.point_at(none)}
+        >
           <button
             class="plain"
             aria-label="Choose a material for {covering.surface}"
@@ -33,6 +46,7 @@ pub view Surfaces(room: Room, coverings: List<Covering>, on.edit: Int, on.choose
         </li>
       }
     </ul>
+    <p class="hint">"All of this room's schemes share these sizes, and what meets what."</p>
   </aside>
 }
 
