@@ -61,8 +61,11 @@
 .rooms [role=tablist] { min-width: 0; margin: 0 .5rem 0 0; border: 0; box-shadow: none }
 .room { flex: 1; min-height: 0; margin: 0; padding: 0 }
 
+.empty { margin: auto; padding: 3rem 1.5rem; text-align: center }
+.empty h2 { font-family: var(--font-heading); font-size: 1.6rem; font-weight: 500 }
+
 .pills { display: flex; gap: .15rem; min-width: 0; margin: 0; border: 0; box-shadow: none }
-.pills [role=tab] { min-height: 2rem; margin: 0; padding: 0 .8rem; border: 0; border-radius: 1rem; box-shadow: none }
+.pills [role=tab] { min-height: 2rem; margin: 0; gap: .3rem; padding: 0 .8rem; border: 0; border-radius: 1rem; box-shadow: none }
 .pills [role=tab][aria-selected=true] { background: var(--ink); color: white }
 
 .paper { margin: 0; padding: 1.25rem 1.5rem; background: white; box-shadow: 0 1px 2px rgb(60 40 20 / .12), 0 8px 28px rgb(60 40 20 / .08) }

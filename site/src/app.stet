@@ -1,10 +1,10 @@
 // A builder of presentation boards, whose swatches are sized by how much of the room they cover.
 import icons { Icon }
-import widgets/tabs
 import widgets/toasts
 import ./drawing/patterns { Definitions }
 import ./studio
 import ./views/design { Design }
+import ./views/rooms { Rooms }
 
 view Page() {
   <div class="app light">
@@ -31,22 +31,11 @@ view Page() {
       </div>
     </header>
     <main>
-      if studio.room_id is some(room_id) and studio.room is some(room) {
-        <div class="rooms">
-          <tabs.Tabs
-            id="rooms"
-            aria-label="Rooms"
-            items={studio.project.rooms.keys()}
-            selected={room_id}
-            on.select={studio.show_room(value)}
-          >
-            view label(id) { {studio.project.rooms.get(id)?.name else ""} }
-          </tabs.Tabs>
-        </div>
-        <tabs.Panel id="rooms" class="room">
-          <Design key={room_id} room={room} scheme_id={studio.scheme_id}/>
-        </tabs.Panel>
-      }
+      <Rooms>
+        view body(id, room) {
+          <Design key={id} room={room} scheme_id={studio.scheme_id}/>
+        }
+      </Rooms>
     </main>
     <toasts.ToastList/>
   </div>

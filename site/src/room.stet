@@ -2,7 +2,8 @@
 // facts about the room, so all its schemes share them.
 import json { Json }
 import ./material { Code }
-import ./measure { Measure }
+import ./measure { Measure, Piece }
+import ./units { Length }
 
 pub data Surface { name: Text, measure: Measure }
 
@@ -32,6 +33,22 @@ pub fn Room.new(name: Str) -> Room {
   var schemes = Map<Int, Scheme>()
   schemes[0] = Scheme { name: "Scheme A" }
   Room { name, surfaces: Map(), meetings: [], schemes, chosen_id: 0, next_id: 1 }
+}
+
+// A plain rectangular room, whose walls meet its floor and its ceiling.
+pub fn Room.box(name: Str, length: Length, width: Length, height: Length) -> Room {
+  plan = [Piece { width: length, height: width }]
+  sides = [Piece { width: length, height, count: 2 }, Piece { width, height, count: 2 }]
+  var room = Room(name)
+  floor = room.add_surface(unbroken("Floor", plan))
+  walls = room.add_surface(unbroken("Walls", sides))
+  ceiling = room.add_surface(unbroken("Ceiling", plan))
+  room.set_neighbors(walls, [floor, ceiling])
+  room
+}
+
+fn unbroken(name: Str, pieces: [Piece]) -> Surface {
+  Surface { name, measure: Measure.of(pieces) else panic("there are no openings to subtract") }
 }
 
 fn Room.new_id(edit self) -> Int {

@@ -80,6 +80,13 @@ pub fn add_surface(surface: Surface, neighbors: [Int], pick: Pick?) {
   })
 }
 
+// The copy is put in view, ready to be changed.
+pub fn copy_scheme() {
+  original = @scheme_id
+  change_room(it => _ = it.copy_scheme(original))
+  @wanted_scheme = @room?.schemes.keys().last()
+}
+
 pub fn undo() {
   var version = copy @store.value
   if @history.undo(edit version) { @store.set(version) }

@@ -1,9 +1,8 @@
 .stage { display: grid; align-content: start; justify-items: center; gap: .75rem; padding: .9rem 1.5rem 1.5rem }
 
 /* The width is limited by the window's height, so that a board and its callouts fit on one screen. */
-.stage > * { width: 100%; max-width: max(36rem, (100dvh - 17.5rem) * 1.22 + 3rem) }
+.stage > :global(*) { width: 100%; max-width: max(36rem, (100dvh - 17.5rem) * 1.22 + 3rem) }
 
-.toolbar { display: flex; flex-wrap: wrap; align-items: center; gap: .25rem }
 .paper { display: grid; gap: .9rem }
 header { display: flex; flex-wrap: wrap; align-items: center; gap: .25rem }
 hgroup { flex: 1; min-width: 12rem }

@@ -9,6 +9,7 @@ import ./figure { Figure }
 import ./finishes { title_of }
 import ./hand
 import ./neighbors { Neighbors }
+import ./schemes { Schemes }
 
 pub view Stage(room: Room, scheme_id: Int, coverings: List<Covering>, on.choose: List<Int>) {
   var shows_joins = false
@@ -19,18 +20,7 @@ pub view Stage(room: Room, scheme_id: Int, coverings: List<Covering>, on.choose:
   live board = compose(coverings, @meetings, @seed)
 
   <section class="stage" aria-label="Board">
-    <div class="toolbar">
-      <tabs.Tabs
-        id="schemes"
-        class="pills"
-        aria-label="Schemes"
-        items={room.schemes.keys()}
-        selected={scheme_id}
-        on.select={studio.show_scheme(value)}
-      >
-        view label(id) { {room.schemes.get(id)?.name else ""} }
-      </tabs.Tabs>
-    </div>
+    <Schemes room={room} id={scheme_id}/>
     <tabs.Panel id="schemes" class="paper">
       <header>
         <hgroup>
@@ -54,12 +44,16 @@ pub view Stage(room: Room, scheme_id: Int, coverings: List<Covering>, on.choose:
           <Icon name={icons.shuffle}/>"Rearrange"
         </button>
       </header>
-      <Figure board={@board} coverings={coverings} shows_joins={@shows_joins}>
-        view cover(tile) {
-          <Target finish={tile.finish} coverings={coverings} on.choose={on.choose(value)}/>
-        }
-      </Figure>
-      <Neighbors board={@board} coverings={coverings}/>
+      if coverings.is_empty() {
+        <p class="empty">"This room has no surfaces yet. Add one, and it will fill the board."</p>
+      } else {
+        <Figure board={@board} coverings={coverings} shows_joins={@shows_joins}>
+          view cover(tile) {
+            <Target finish={tile.finish} coverings={coverings} on.choose={on.choose(value)}/>
+          }
+        </Figure>
+        <Neighbors board={@board} coverings={coverings}/>
+      }
     </tabs.Panel>
   </section>
 }

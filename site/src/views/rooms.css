@@ -1,0 +1,2 @@
+.three { display: grid; grid-template-columns: repeat(3, minmax(0, 1fr)); gap: .75rem }
+.hint { margin: 0 }
