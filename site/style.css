@@ -30,7 +30,8 @@
 /* The frame */
 
 .app { display: grid; grid-template: auto minmax(0, 1fr) / minmax(0, 1fr); height: 100dvh; background: var(--desk) }
-.app main { display: flex; flex-direction: column; min-height: 0 }
+.app main { min-height: 0 }
+.screen { display: flex; flex-direction: column; height: 100%; margin: 0; padding: 0 }
 
 .top {
   display: grid;
@@ -68,7 +69,7 @@
 .pills [role=tab] { min-height: 2rem; margin: 0; gap: .3rem; padding: 0 .8rem; border: 0; border-radius: 1rem; box-shadow: none }
 .pills [role=tab][aria-selected=true] { background: var(--ink); color: white }
 
-.paper { margin: 0; padding: 1.25rem 1.5rem; background: white; box-shadow: 0 1px 2px rgb(60 40 20 / .12), 0 8px 28px rgb(60 40 20 / .08) }
+.paper { --background: white; margin: 0; padding: 1.25rem 1.5rem; background: white; box-shadow: 0 1px 2px rgb(60 40 20 / .12), 0 8px 28px rgb(60 40 20 / .08) }
 .paper h2 { margin: 0; font-family: var(--font-heading); font-size: 1.55rem; font-weight: 500; line-height: 1.15 }
 .paper hgroup p { margin: .1rem 0 0; color: var(--soft-ink); font-size: .85rem }
 

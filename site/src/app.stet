@@ -1,16 +1,35 @@
 // A builder of presentation boards, whose swatches are sized by how much of the room they cover.
 import icons { Icon }
+import widgets/tabs
 import widgets/toasts
 import ./drawing/patterns { Definitions }
 import ./studio
+import ./views/compare { Compare }
 import ./views/design { Design }
 import ./views/rooms { Rooms }
+
+table Screen | label: Str {
+  design     | "Design"
+  compare    | "Compare"
+}
+
+var screen = Screen.design
 
 view Page() {
   <div class="app light">
     <Definitions library={studio.library}/>
     <header class="top">
       <h1><span class="mark"></span>{studio.project.name}</h1>
+      <tabs.Tabs
+        id="screens"
+        class="pills"
+        aria-label="Screens"
+        items={Screen.all}
+        selected={@screen}
+        on.select={@screen = value}
+      >
+        view label(it) { {it.label} }
+      </tabs.Tabs>
       <div class="tools">
         <button
           class="ghost icon"
@@ -31,11 +50,16 @@ view Page() {
       </div>
     </header>
     <main>
-      <Rooms>
-        view body(id, room) {
-          <Design key={id} room={room} scheme_id={studio.scheme_id}/>
-        }
-      </Rooms>
+      <tabs.Panel id="screens" class="screen">
+        <Rooms>
+          view body(id, room) {
+            match @screen {
+              :design => <Design key={id} room={room} scheme_id={studio.scheme_id}/>
+              :compare => <Compare key={id} room={room} on.edit={@screen = :design}/>
+            }
+          }
+        </Rooms>
+      </tabs.Panel>
     </main>
     <toasts.ToastList/>
   </div>

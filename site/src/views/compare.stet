@@ -1,0 +1,116 @@
+// A room's schemes, side by side.
+import fields
+import extra/data_table
+import ../board { compose }
+import ../coverage { coverings_of, finish_of }
+import ../room { Room }
+import ../studio
+import ../tone { tone_of }
+import ./figure { Figure }
+import ./finishes { Chip, title_of }
+import ./neighbors { Neighbors }
+import ./schemes { Choice }
+
+pub view Compare(room: Room, on.edit) {
+  fn edit_scheme(id: Int) {
+    studio.show_scheme(id)
+    on.edit()
+  }
+
+  <div class="compare">
+    <div class="boards">
+      for id, _ in room.schemes key id {
+        <Candidate room={room} id={id} on.edit={edit_scheme(id)}/>
+      }
+      if room.schemes.size == 1 {
+        <div class="empty">
+          <p>
+            "This room has only one scheme. Copy it and change a material or two, and they'll be side by side here."
+          </p>
+          <button
+            on.click={
+              studio.copy_scheme()
+              on.edit()
+            }
+          >
+            "New scheme"
+          </button>
+        </div>
+      }
+    </div>
+    if room.schemes.size > 1 { <Differences room={room}/> }
+  </div>
+}
+
+view Candidate(room: Room, id: Int, on.edit) {
+  live scheme = room.schemes[id]
+  live coverings = coverings_of(studio.library, room, @scheme)
+  live meetings = room.meetings
+  live seed = @scheme.seed
+  live board = compose(@coverings, @meetings, @seed)
+
+  <section class="paper" aria-label={@scheme.name}>
+    <header>
+      <h2>{@scheme.name}</h2>
+      <button class="ghost small" aria-label="Edit {@scheme.name}" on.click={on.edit()}>
+        "Edit"
+      </button>
+      <Choice room={room} id={id}/>
+    </header>
+    <Figure board={@board} coverings={@coverings}/>
+    <footer>
+      if tone_of(studio.library, @coverings) is some(tone) {
+        <p class="tone">
+          <span class="swatch" style.background-color="{tone.color}"></span>
+          "Overall tone, reflecting about {tone.reflectance.to_fixed(0)}% of light"
+        </p>
+      }
+      <Neighbors board={@board} coverings={@coverings}/>
+    </footer>
+  </section>
+}
+
+pub data SurfaceRow { id: Int, name: Text, area: Int }
+pub SurfaceRow is fields.Fields
+
+view Differences(room: Room) {
+  live rows =
+    room.surfaces.map((id, it) => SurfaceRow { id, name: it.name, area: it.measure.net_area() })
+  live columns = [data_table.column("name", "Surface"), data_table.column("area", "Area")]
+    + room.schemes.map((id, it) => data_table.column("{id}", it.name, has_data: false))
+  live table = data_table.table(@rows, row => "{row.id}", @columns, is_paged: false)
+
+  <section class="paper differences">
+    <hgroup>
+      <h2>"Surface by surface"</h2>
+      <p>"Bold marks what differs from {room.chosen().name}, the chosen scheme."</p>
+    </hgroup>
+    <data_table.Table
+      table={@table}
+      label="Surface by surface"
+      empty="This room has no surfaces yet."
+    >
+      view cell(row, field) {
+        match field {
+          "name" => "{row.name}"
+          "area" => "{studio.units.area_text(row.area)}"
+          else => if field.to_int() is some(id) {
+            <FinishCell room={room} scheme_id={id} surface_id={row.id}/>
+          }
+        }
+      }
+    </data_table.Table>
+  </section>
+}
+
+view FinishCell(room: Room, scheme_id: Int, surface_id: Int) {
+  finish = finish_of(studio.library, room.schemes.get(scheme_id) else return, surface_id)
+
+  <span
+    class="finish"
+    class.differs={finish != finish_of(studio.library, room.chosen(), surface_id)}
+  >
+    <Chip finish={finish}/>
+    if finish is :bare(_) { "No material" } else { {title_of(finish, [])} }
+  </span>
+}

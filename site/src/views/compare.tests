@@ -1,0 +1,39 @@
+import test_tabs { css }
+import ../helpers { open_project, small_flat, tiles_of }
+
+with test_tabs
+
+test "two schemes are shown side by side, with what differs between them" {
+  tab = open_project(small_flat())
+  tab.click("Compare")
+  tab.click("New scheme")
+  tab.click("Choose a material for Shelves")
+  tab.click(css(".picker [aria-label='P2 Chalk']"))
+  tab.click("Compare")
+  expect tab.texts(css("[aria-label='Scheme A'] .tag .share")).sorted()
+    == ["30.0%", "60.0%", "9.8%"]
+  expect tab.texts(css("[aria-label='Scheme B'] .tag .share")).sorted()
+    == ["24.0%", "6.0%", "60.0%", "9.8%"]
+  expect tab.texts(css("tbody td"))[8..12] == ["Shelves", "3.00 m²", "W1 Oak parquet", "P2 Chalk"]
+  expect tab.texts(css(".differs")) == ["P2 Chalk"]
+
+  tab.click("Choose Scheme B")
+  expect tab.texts(css(".differs")) == ["W1 Oak parquet"]
+  tab.click("Edit Scheme A")
+  expect tiles_of(tab).has("W1 Oak parquet, 30.0%")
+}
+
+test "the overall tone follows the areas, and waits until nothing is bare" {
+  tab = open_project(small_flat())
+  tab.click("Hall")
+  tab.click("Compare")
+
+  // Chalk reflects 86.5% and has three quarters of the hall. The oak reflects 38.6%.
+  expect tab.texts(css(".tone")) == ["Overall tone, reflecting about 75% of light"]
+
+  tab.click("Design")
+  tab.click("Choose a material for Floor")
+  tab.click("Leave bare")
+  tab.click("Compare")
+  expect tab.count(css(".tone")) == 0
+}
