@@ -83,3 +83,12 @@
 dialog.editor { width: min(38rem, 100vw - 1rem); max-width: none }
 dialog.editor form { max-width: none }
 dialog .remove { margin-right: auto }
+
+/* Sheets of paper on a desk */
+
+.desk { display: grid; grid-template-columns: minmax(0, 68rem); justify-content: center; align-content: start; gap: 1.25rem; height: 100%; padding: 1.25rem; overflow-y: auto }
+.desk-bar { display: flex; align-items: center; justify-content: space-between; gap: 1rem }
+.desk-bar p { margin: 0; color: var(--soft-ink) }
+.desk-bar button { flex: none }
+.sheet { padding: clamp(1rem, 3vw, 2.25rem) }
+.sheet > * + * { margin-top: 1rem }

@@ -7,10 +7,12 @@ import ./studio
 import ./views/compare { Compare }
 import ./views/design { Design }
 import ./views/rooms { Rooms }
+import ./views/schedule_table { Schedule }
 
 table Screen | label: Str {
   design     | "Design"
   compare    | "Compare"
+  schedule   | "Schedule"
 }
 
 var screen = Screen.design
@@ -51,14 +53,19 @@ view Page() {
     </header>
     <main>
       <tabs.Panel id="screens" class="screen">
-        <Rooms>
-          view body(id, room) {
-            match @screen {
-              :design => <Design key={id} room={room} scheme_id={studio.scheme_id}/>
-              :compare => <Compare key={id} room={room} on.edit={@screen = :design}/>
+        match @screen {
+          :design => <Rooms>
+            view body(id, room) {
+              <Design key={id} room={room} scheme_id={studio.scheme_id}/>
             }
-          }
-        </Rooms>
+          </Rooms>
+          :compare => <Rooms>
+            view body(id, room) {
+              <Compare key={id} room={room} on.edit={@screen = :design}/>
+            }
+          </Rooms>
+          :schedule => <Schedule/>
+        }
       </tabs.Panel>
     </main>
     <toasts.ToastList/>

@@ -99,9 +99,12 @@ fn trimmed(number: F64, places: Int) -> Text {
   if text[end - 1] == '.' { text[..end - 1] } else { text[..end] }
 }
 
+// In square meters or square feet.
+pub fn Units.squares(self, area: Area) -> F64 { F64(area) / F64(@base * @base) }
+
 // A small area gets more places, so that an accent never reads as nothing.
 pub fn Units.area_text(self, area: Area) -> Text {
-  squares = F64(area) / F64(@base * @base)
+  squares = @squares(area)
   number = if area == 0 or squares >= 0.1 {
     squares.to_fixed(2)
   } else if squares >= 0.001 {

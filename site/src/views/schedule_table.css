@@ -1,0 +1,6 @@
+.code { --swatch: 2.1rem; display: flex; align-items: center; gap: .65rem }
+.unfinished { margin: 0; color: var(--rust); font-size: .9em }
+
+@media print {
+  .code { --swatch: 6.5mm }
+}

@@ -1,0 +1,113 @@
+// The schedule of finishes for the whole project, on screen and as a spreadsheet.
+import browser
+import csv
+import fields
+import icons { Icon }
+import extra/data_table
+import ../material { Code }
+import ../schedule { Line, Place, schedule, unfinished, usages_of }
+import ../studio
+import ./finishes { Chip }
+
+live usages = usages_of(studio.project)
+live rows = schedule(studio.library, @usages).map(row_of)
+
+pub data Row {
+  code: Code,
+  material: Text,
+  kind: Text,
+  product: Text,
+  places: List<Text>,
+  area: Int,
+}
+
+pub Row is fields.Fields
+
+fn row_of(line: Line) -> Row {
+  Row {
+    code: line.code,
+    material: line.material.name,
+    kind: line.code.kind.label,
+    product: line.material.product,
+    places: line.places.map(place_text),
+    area: line.area,
+  }
+}
+
+fn place_text(place: Place) -> Text { "{place.room}: {place.surfaces.join(", ")}" }
+
+pub view Schedule() {
+  <div class="desk">
+    <div class="desk-bar">
+      <p>"Each material appears once, with its total from every room's chosen scheme."</p>
+      <button disabled={@rows.is_empty()} on.click={download()}>
+        <Icon name={icons.download}/>"Download CSV"
+      </button>
+    </div>
+    <ScheduleSheet is_sortable={true}/>
+  </div>
+}
+
+pub view ScheduleSheet(is_sortable: Bool) {
+  live columns = [
+    data_table.column("key", "Code", has_data: false),
+    data_table.column("material", "Material", sortable: is_sortable, cell_class: "wrap"),
+    data_table.column("kind", "Kind", sortable: is_sortable),
+    data_table.column("product", "Product", sortable: false, cell_class: "wrap"),
+    data_table.column("where", "Where", cell_class: "wrap", has_data: false),
+    data_table.column("area", "Net area", sortable: is_sortable),
+  ]
+  live table = data_table.table(@rows, row => row.code.text(), @columns, is_paged: false)
+  live bare = unfinished(@usages)
+
+  <section class="paper sheet schedule">
+    <hgroup>
+      <h2>"Schedule of finishes"</h2>
+      <p>"{studio.project.name} · Areas are net of openings, with no allowance for waste"</p>
+    </hgroup>
+    <data_table.Table
+      table={@table}
+      label="Schedule of finishes"
+      empty="No surface has a material yet."
+    >
+      view cell(row, field) {
+        match field {
+          "key" => <b class="code"><Chip finish={:material(row.code)}/>{row.code.text()}</b>
+          "where" => for at, place in row.places key at { <div>{place}</div> }
+          "area" => "{studio.units.area_text(row.area)}"
+          else => "{@table.cell_text(row, field)}"
+        }
+      }
+    </data_table.Table>
+    if not @bare.is_empty() {
+      <p class="unfinished">"Still without a material. {@bare.map(place_text).join(". ")}."</p>
+    }
+  </section>
+}
+
+fn download() {
+  var sheet =
+    csv.Writer.for_people(',', columns: [:words, :words, :words, :words, :words, :general])
+  sheet.write_row([
+    "Code",
+    "Material",
+    "Kind",
+    "Product",
+    "Where",
+    "Net area ({studio.units.area_sign})",
+  ])
+  for row in @rows {
+    area = studio.units.squares(row.area).to_fixed(4)
+    sheet.write_row([
+      row.code.text(),
+      row.material,
+      row.kind,
+      row.product,
+      row.places.join("; "),
+      area,
+    ])
+  }
+
+  // Excel needs the byte-order mark to read the file as UTF-8.
+  Files.download(File(["\u{feff}{sheet.take_text()}"], "{studio.project.name} schedule.csv"))
+}

@@ -1,0 +1,47 @@
+import test_tabs { BrowserTab, css }
+import ../helpers { open_project, small_flat }
+
+with test_tabs
+
+fn column(tab: BrowserTab, number: Int) -> List<Text> {
+  tab.texts(css("tbody td:nth-child({number})"))
+}
+
+test "each material is scheduled once, with its area from every room" {
+  tab = open_project(small_flat())
+  tab.click("Schedule")
+  expect column(tab, 1) == ["P1", "P2", "W1", "F1", "M1"]
+  expect column(tab, 2) == ["Sage", "Chalk", "Oak parquet", "Rust velvet", "Aged brass"]
+  expect column(tab, 5)[2] == "Den: Floor, Shelves Hall: Floor"
+  expect column(tab, 6) == ["30.00 m²", "18.00 m²", "21.00 m²", "4.90 m²", "0.10 m²"]
+
+  tab.click("Net area")
+  expect column(tab, 1) == ["M1", "F1", "P2", "W1", "P1"]
+}
+
+test "a scheme is scheduled only once it's chosen, and what it leaves bare is named" {
+  tab = open_project(small_flat())
+  tab.click("New scheme")
+  tab.click("Choose a material for Sofa")
+  tab.click("Leave bare")
+  tab.click("Schedule")
+  expect column(tab, 1).has("F1") and tab.count(css(".unfinished")) == 0
+
+  tab.click("Design")
+  tab.click("Choose Scheme B")
+  tab.click("Schedule")
+  expect column(tab, 1) == ["P1", "P2", "W1", "M1"]
+  expect tab.texts(css(".unfinished")) == ["Still without a material. Den: Sofa."]
+}
+
+test "the spreadsheet has the same lines" {
+  tab = open_project(small_flat())
+  tab.click("Schedule")
+  tab.click("Download CSV")
+  [file] = tab.downloads() else panic("one file is downloaded")
+  lines = file.text().replace("\"", "").lines().map(it => Text(it))
+  expect file.name == "Small flat schedule.csv" and lines.size == 6
+  expect lines[0].ends_with("Where,Net area (m²)")
+  expect lines[3]
+    == "W1,Oak parquet,Wood,Oiled, 70 × 350 mm,Den: Floor, Shelves; Hall: Floor,21.0000"
+}
