@@ -69,7 +69,8 @@
 .pills [role=tab] { min-height: 2rem; margin: 0; gap: .3rem; padding: 0 .8rem; border: 0; border-radius: 1rem; box-shadow: none }
 .pills [role=tab][aria-selected=true] { background: var(--ink); color: white }
 
-.paper { --background: white; margin: 0; padding: 1.25rem 1.5rem; background: white; box-shadow: 0 1px 2px rgb(60 40 20 / .12), 0 8px 28px rgb(60 40 20 / .08) }
+.paper { margin: 0; padding: 1.25rem 1.5rem; background: white; box-shadow: 0 1px 2px rgb(60 40 20 / .12), 0 8px 28px rgb(60 40 20 / .08) }
+.paper :is(tr, th, td) { --row-background: white; background: white }
 .paper h2 { margin: 0; font-family: var(--font-heading); font-size: 1.55rem; font-weight: 500; line-height: 1.15 }
 .paper hgroup p { margin: .1rem 0 0; color: var(--soft-ink); font-size: .85rem }
 
@@ -92,3 +93,17 @@ dialog .remove { margin-right: auto }
 .desk-bar button { flex: none }
 .sheet { padding: clamp(1rem, 3vw, 2.25rem) }
 .sheet > * + * { margin-top: 1rem }
+
+/* Paper */
+
+@page { size: landscape; margin: 11mm }
+
+@media print {
+  :root, body { background: white }
+  .top, .rooms, .desk-bar, .panel, .toasts { display: none }
+  .app, .screen, .desk { display: block; height: auto; padding: 0; overflow: visible; background: none }
+  .paper { padding: 0; box-shadow: none }
+  .swatch { print-color-adjust: exact }
+  .schedule table { font-size: .74rem }
+  .schedule :is(td, th) { height: auto; padding-block: .9mm }
+}

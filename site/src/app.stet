@@ -6,6 +6,7 @@ import ./drawing/patterns { Definitions }
 import ./studio
 import ./views/compare { Compare }
 import ./views/design { Design }
+import ./views/print { Print }
 import ./views/rooms { Rooms }
 import ./views/schedule_table { Schedule }
 
@@ -13,6 +14,7 @@ table Screen | label: Str {
   design     | "Design"
   compare    | "Compare"
   schedule   | "Schedule"
+  print      | "Print"
 }
 
 var screen = Screen.design
@@ -65,6 +67,7 @@ view Page() {
             }
           </Rooms>
           :schedule => <Schedule/>
+          :print => <Print/>
         }
       </tabs.Panel>
     </main>

@@ -61,6 +61,9 @@ pub view Figure(
         cover(tile)
       </Over>
     }
+    <svg class="lines" viewBox="0 0 {pixels(board_width)} {pixels(@height)}" aria-hidden="true">
+      for callout in @callouts key callout.tile.finish { <Leader callout={callout}/> }
+    </svg>
     for tile in board.tiles {
       if is_accent(tile.area, @total) { continue }
       <Over tile={tile} class="label" aria-hidden="true">
@@ -71,10 +74,11 @@ pub view Figure(
         </span>
       </Over>
     }
-    <svg class="lines" viewBox="0 0 {pixels(board_width)} {pixels(@height)}" aria-hidden="true">
-      for callout in @callouts key callout.tile.finish { <Leader callout={callout}/> }
-      if shows_joins { <Joins board={board}/> }
-    </svg>
+    if shows_joins {
+      <svg class="lines" viewBox="0 0 {pixels(board_width)} {pixels(@height)}" aria-hidden="true">
+        <Joins board={board}/>
+      </svg>
+    }
     for callout in @callouts key callout.tile.finish {
       <Enlarged callout={callout} name={name_of(callout.tile.finish, coverings)} total={@total}>
         cover(callout.tile)

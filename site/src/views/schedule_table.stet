@@ -40,7 +40,7 @@ pub view Schedule() {
   <div class="desk">
     <div class="desk-bar">
       <p>"Each material appears once, with its total from every room's chosen scheme."</p>
-      <button disabled={@rows.is_empty()} on.click={download()}>
+      <button class="primary" disabled={@rows.is_empty()} on.click={download()}>
         <Icon name={icons.download}/>"Download CSV"
       </button>
     </div>
@@ -50,12 +50,12 @@ pub view Schedule() {
 
 pub view ScheduleSheet(is_sortable: Bool) {
   live columns = [
-    data_table.column("key", "Code", has_data: false),
+    data_table.column("key", "Code", width: 96, has_data: false),
     data_table.column("material", "Material", sortable: is_sortable, cell_class: "wrap"),
-    data_table.column("kind", "Kind", sortable: is_sortable),
+    data_table.column("kind", "Kind", sortable: is_sortable, width: 124),
     data_table.column("product", "Product", sortable: false, cell_class: "wrap"),
-    data_table.column("where", "Where", cell_class: "wrap", has_data: false),
-    data_table.column("area", "Net area", sortable: is_sortable),
+    data_table.column("where", "Where", width: 270, cell_class: "wrap", has_data: false),
+    data_table.column("area", "Net area", sortable: is_sortable, width: 104),
   ]
   live table = data_table.table(@rows, row => row.code.text(), @columns, is_paged: false)
   live bare = unfinished(@usages)

@@ -1,0 +1,40 @@
+import test_tabs { css }
+import ../helpers { open_project, small_flat }
+
+with test_tabs
+
+test "each room gets a sheet whose key matches its board" {
+  tab = open_project(small_flat())
+  tab.click("Print")
+  expect tab.texts(css(".sheet h2")) == ["Den", "Hall", "Schedule of finishes"]
+  expect tab.texts(css("[aria-label=Den] .key b")) == ["P1", "W1", "F1", "M1"]
+  expect tab.texts(css("[aria-label=Den] .figure b")).sorted() == ["F1", "M1", "P1", "W1"]
+  expect tab.texts(css("[aria-label=Den] .amount"))
+    == ["30.00 m² 60.0%", "15.00 m² 30.0%", "4.90 m² 9.8%", "0.10 m² 0.20%"]
+  expect tab.texts(css("[aria-label=Den] .what small"))[1] == "Floor, Shelves · Oiled, 70 × 350 mm"
+  expect tab.texts(css("[aria-label=Hall] .key b")) == ["P2", "W1"]
+  expect tab.texts(css("[aria-label=Hall] .amount")) == ["18.00 m² 75.0%", "6.00 m² 25.0%"]
+}
+
+test "the sheet has the chosen scheme as it was arranged, and keys what's still bare" {
+  tab = open_project(small_flat())
+  tab.click("New scheme")
+  tab.click("Choose a material for Sofa")
+  tab.click("Leave bare")
+  tab.click("Rearrange")
+  tab.click("Choose Scheme B")
+  leader = tab.attribute(css(".leader"), "d")
+  tab.click("Scheme A")
+  tab.click("Print")
+  expect tab.attribute(css(".leader"), "d") == leader
+  expect tab.texts(css("[aria-label=Den] .what")).last() == "No material yet Sofa"
+}
+
+test "paper gets the sheets and what's enlarged, and none of the controls" {
+  tab = open_project(small_flat())
+  tab.click("Print")
+  expect tab.is_visible("Print boards")
+  tab.set_printing(true)
+  expect not tab.is_visible("Print boards") and not tab.is_visible("Compare")
+  expect tab.is_visible("Enlarged ×10 in area") and tab.count(css("tbody b")) == 5
+}
