@@ -1,5 +1,33 @@
 import test_tabs { css, open_tab }
+import ./helpers { open_project, small_flat, tiles_of }
 
-test "the first visit shows the example's board" with test_tabs {
-  expect open_tab("/").count(css(".tile")) == 10
+with test_tabs
+
+test "the first visit shows the example, with all its neighbors together" {
+  tab = open_tab("/")
+  expect tab.count(css(".tile")) == 10
+
+  // The walls are 50.76 m², less 13.13 m² of openings, in a room of 101.12 m².
+  expect tiles_of(tab).has("P1 Plaster pink, 37.2%")
+  expect tab.is_visible("Materials that meet in the room are side by side: 10 of 10 pairs.")
+}
+
+test "the keys undo, redo and print" {
+  tab = open_project(small_flat())
+  tab.click("Choose a material for Sofa")
+  tab.click("Leave bare")
+  tab.press("ctrl+z")
+  expect tiles_of(tab).has("F1 Rust velvet, 9.8%")
+  tab.press("ctrl+shift+z")
+  expect tiles_of(tab).has("Sofa (no material), 9.8%")
+  tab.press("ctrl+p")
+  expect tab.count(css(".room-sheet")) == 2
+}
+
+test "a saved project that can't be read is owned up to" {
+  tab = open_tab("/")
+  expect tab.count(css(".alert")) == 0
+  tab.store(:unsent, "project", "[1, 2")
+  tab.reload()
+  expect tab.has_text(css(".alert"), "can't be read")
 }

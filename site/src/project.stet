@@ -11,6 +11,7 @@ pub type Project {
   pub readonly rooms: Map<Int, Room>,
   next_id: Int,
 }
+  claim @rooms.all((id, _) => id < @next_id)
 
 pub Project is Json
 

@@ -23,6 +23,7 @@ pub type Room {
   next_id: Int,
 }
   claim @schemes.has(@chosen_id)
+  claim @surfaces.all((id, _) => id < @next_id) and @schemes.all((id, _) => id < @next_id)
   claim every meeting in @meetings {
     @surfaces.has(meeting.first) and @surfaces.has(meeting.second)
   }

@@ -17,6 +17,7 @@ live store =
 pub live project = @store.value
 pub live library = @project.library
 pub live units = @project.units
+pub live is_unreadable = @store.is_unreadable
 pub live can_undo = @history.can_undo()
 pub live can_redo = @history.can_redo()
 
@@ -85,6 +86,11 @@ pub fn copy_scheme() {
   original = @scheme_id
   change_room(it => _ = it.copy_scheme(original))
   @wanted_scheme = @room?.schemes.keys().last()
+}
+
+pub fn replace_project(next: Project) {
+  change(it => it = copy next)
+  (@wanted_room, @wanted_scheme) = (none, none)
 }
 
 pub fn undo() {

@@ -1,4 +1,4 @@
-// Deleting asks no questions. It says what went, and offers to bring it back.
+// Deleting part of a project asks no questions. It says what went, and offers to bring it back.
 import widgets/toasts
 import ../studio
 

@@ -1,0 +1,59 @@
+import test_tabs { BrowserTab, css }
+import ../helpers { open_project, small_flat, tiles_of }
+
+with test_tabs
+
+fn choose(tab: BrowserTab, item: Str) {
+  tab.click("Project")
+  tab.click(item)
+}
+
+fn upload(tab: BrowserTab, name: Str, contents: [u8]) {
+  tab.add_file(name, "application/json", contents)
+  tab.type("Open a project file", name)
+}
+
+test "a project that's saved to a file opens as it was" {
+  tab = open_project(small_flat())
+  choose(tab, "Rename project")
+  tab.type("Name", "Flat 2")
+  tab.click("Rename")
+  choose(tab, "Save to a file")
+  [file] = tab.downloads() else panic("one file is downloaded")
+  expect file.name == "Flat 2.json"
+
+  choose(tab, "Start a new project")
+  tab.click("Replace")
+  expect tab.is_visible("Start with a room")
+  upload(tab, file.name, file.body)
+  tab.click("Replace")
+  expect tab.texts(css("h1")) == ["Flat 2"] and tiles_of(tab).has("P1 Sage, 60.0%")
+}
+
+test "a refusal, or a file that isn't a project, leaves the project alone" {
+  tab = open_project(small_flat())
+  choose(tab, "Open the example")
+  tab.click("Cancel")
+  upload(tab, "notes.json", `{"name": "Shopping"}`)
+  expect tab.is_visible("That isn't a project file from this page, or it's damaged.")
+  expect tab.texts(css("h1")) == ["Small flat"] and tab.is_disabled("Undo")
+}
+
+test "feet change how sizes are written, and not what they are" {
+  tab = open_project(small_flat())
+  choose(tab, "Feet and inches")
+  expect tab.texts(css(".details .area"))[..2] == ["129.17 ft²", "322.92 ft²"]
+  tab.click("Edit Walls")
+  tab.click("Save")
+
+  // Saving changed nothing, so the one step to undo is the change of units.
+  tab.click("Undo")
+  expect tab.is_disabled("Undo")
+
+  tab.click("Redo")
+  tab.click("Edit Floor")
+  tab.type("Part 1 width", `12' 6"`)
+  tab.type("Part 1 height", "10")
+  tab.click("Save")
+  expect tab.texts(css(".details .area"))[0] == "125.00 ft²"
+}
