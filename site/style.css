@@ -35,7 +35,7 @@
 
 .top {
   display: grid;
-  grid-template-columns: 1fr auto 1fr;
+  grid-template-columns: minmax(0, 1fr) auto minmax(0, 1fr);
   align-items: center;
   gap: .5rem 1rem;
   padding: .5rem 1rem;
@@ -44,6 +44,7 @@
 }
 
 .top h1 { display: flex; align-items: center; gap: .65rem; min-width: 0; margin: 0; font-size: 1.25rem; font-weight: 500 }
+.title { overflow: hidden; line-height: 1.5; text-overflow: ellipsis; white-space: nowrap }
 .tools { display: flex; grid-column: 3; justify-content: end; align-items: center; gap: .25rem }
 
 .mark {
@@ -93,6 +94,21 @@ dialog .remove { margin-right: auto }
 .desk-bar button { flex: none }
 .sheet { padding: clamp(1rem, 3vw, 2.25rem) }
 .sheet > * + * { margin-top: 1rem }
+
+/* Narrow screens, on which the whole page scrolls as one */
+
+@media screen and (width < 1000px) {
+  .app { height: auto; min-height: 100dvh }
+}
+
+@media screen and (width < 700px) {
+  .top { grid-template-columns: minmax(0, 1fr) auto; gap: .25rem }
+  .top .pills { grid-area: 2 / 1 / 3 / 3; justify-content: space-between }
+  .tools { grid-area: 1 / 2; gap: 0 }
+  .top h1 { font-size: 1.05rem }
+  .paper { padding: .75rem }
+  .desk { padding: .75rem }
+}
 
 /* Paper */
 

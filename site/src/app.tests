@@ -1,5 +1,5 @@
 import test_tabs { css, open_tab }
-import ./helpers { open_project, small_flat, tiles_of }
+import ./helpers { crowded_flat, open_project, small_flat, tiles_of }
 
 with test_tabs
 
@@ -30,4 +30,28 @@ test "a saved project that can't be read is owned up to" {
   tab.store(:unsent, "project", "[1, 2")
   tab.reload()
   expect tab.has_text(css(".alert"), "can't be read")
+}
+
+test "every screen fits a phone, and still says what's enlarged" {
+  tab = open_project(crowded_flat())
+  tab.resize(360, 740)
+  for name in ["Schedule", "Compare", "Print", "Design"] {
+    tab.click(name)
+    expect not tab.overflows_horizontally(css("html"))
+  }
+
+  expect tab.texts(css(".callout em")).count(it => it.starts_with("Enlarged ×")) == 9
+}
+
+test "a long schedule is printed in full" {
+  tab = open_project(crowded_flat())
+  tab.click("Print")
+  tab.set_printing(true)
+  expect tab.count(css(".key li")) == 22 and tab.count(css("tbody b")) == 22
+}
+
+test "random use never breaks the page" {
+  set_time_limit(120s)
+  tab = open_project(small_flat())
+  tab.run_random_steps(120)
 }

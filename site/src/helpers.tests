@@ -61,3 +61,18 @@ pub fn tiles_of(tab: BrowserTab) -> List<Text> {
     .filled_by(tab.count(css(".tile")), at => tab.name_of(css(".tile:nth-child({at + 1})")))
     .sorted()
 }
+
+// A room at the far end of what's likely: 22 materials, 9 of them accents, and many that meet.
+pub fn crowded_flat() -> Project {
+  var project = Project("The old customs house on Wherry Lane, first floor", :metric)
+  var room = Room("Drawing room and library")
+  for at in 0..22 {
+    size = if at < 13 { (900 / (at + 1), 400) } else { (4 * at - 45, 60) }
+    block = Block.all[at * 2]
+    id = add_surface(edit project, edit room, "{block.label} work", size, block)
+    room.set_neighbors(id, [1, id - 1, id - 3])
+  }
+
+  _ = project.add_room(room)
+  project
+}

@@ -13,9 +13,9 @@ pub type Length = Int where millimeter <= it <= 200 * meter
 // A Length times a Length.
 pub type Area = Int where it >= 0
 
-pub table Units | label: Str        | area_sign: Str | length_hint: Str        | base: Int {
-  metric        | "Meters"          | "m²"           | "2.4, 85 cm or 12 mm"   | meter
-  imperial      | "Feet and inches" | "ft²"          | "8, 6' 8\" or 2 1/2 in" | foot
+pub table Units | label: Str        | area_sign: Str | length_hint: Str               | base: Int {
+  metric        | "Meters"          | "m²"           | "2.4 (meters), 85 cm or 12 mm" | meter
+  imperial      | "Feet and inches" | "ft²"          | "8 (feet), 6' 8\" or 2 1/2 in" | foot
 }
 
 pub Units is Json

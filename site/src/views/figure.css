@@ -47,10 +47,15 @@
 .callout p { display: grid; align-content: start; min-width: 0; margin: 0; line-height: inherit }
 .callout em { margin-top: .25em; color: var(--rust); font-style: normal; font-weight: 600 }
 
-/* A small board drops the words that its key repeats, but always says what's enlarged. */
+/* A smaller board drops some words, but always keeps its codes and says what's enlarged. */
+@container (width < 630px) {
+  .callout .share { display: none }
+}
+
 @container (width < 520px) {
   .callout { font-size: max(7px, 2cqw); line-height: 1.15 }
-  .name, .callout .share, .short .share { display: none }
+  .name, .short .share { display: none }
+  .full.bare .name { display: block }
   .tag { top: .3em; left: .3em; padding: .1em .3em }
 }
 

@@ -67,7 +67,7 @@ pub view Figure(
     for tile in board.tiles {
       if is_accent(tile.area, @total) { continue }
       <Over tile={tile} class="label" aria-hidden="true">
-        <span class="tag {label_size(tile.rect).name}">
+        <span class="tag {label_size(tile.rect).name}" class.bare={tile.finish is :bare(_)}>
           <b>{code_text(tile.finish)}</b>
           <span class="name">{name_of(tile.finish, coverings)}</span>
           <span class="share">{percent_text(tile.area, @total)}</span>
@@ -129,7 +129,8 @@ view Leader(callout: Callout) {
   (x, y) = (pixels(callout.pin_x), pixels(rect.top + rect.bottom) / 2.0)
   (left, top) = corner_of(callout)
   middle = callout.enlargement.side / 2
-  lane = pixels(if callout.row == 0 { left + middle } else { left - indent / 2 })
+  lane =
+    pixels(if callout.row == 0 { left + middle } else { left - min(5000 * callout.row, indent) })
   ending = if callout.row == 0 {
     "V{pixels(top)}"
   } else {

@@ -26,8 +26,8 @@ pub view Materials() {
   >
     <header>
       <h2>"Materials"</h2>
-      <button class="small" on.click={@editing = (none, new_material())}>
-        <Icon name={icons.plus}/>"New material"
+      <button class="small" aria-label="New material" on.click={@editing = (none, new_material())}>
+        <Icon name={icons.plus}/>"New"
       </button>
     </header>
     <p class="hint">

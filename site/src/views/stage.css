@@ -1,7 +1,7 @@
 .stage { display: grid; align-content: start; justify-items: center; gap: .75rem; padding: .9rem 1.5rem 1.5rem }
 
 /* The width is limited by the window's height, so that a board and its callouts fit on one screen. */
-.stage > :global(*) { width: 100%; max-width: max(36rem, (100dvh - 17.5rem) * 1.22 + 3rem) }
+.stage > :global(*) { width: 100%; max-width: max(42rem, (100dvh - 17.5rem) * 1.22 + 3rem) }
 
 .paper { display: grid; gap: .9rem }
 header { display: flex; flex-wrap: wrap; align-items: center; gap: .25rem }
@@ -11,4 +11,5 @@ hgroup { flex: 1; min-width: 12rem }
 
 @media (width < 700px) {
   .stage { padding: .75rem }
+  hgroup { flex-basis: 100% }
 }

@@ -26,7 +26,7 @@ pub view Stage(room: Room, scheme_id: Int, coverings: List<Covering>, on.choose:
         <hgroup>
           <h2>{room.name}</h2>
           <p>
-            "{room.schemes[scheme_id].name} · {studio.units.area_text(@board.total_area())} of surfaces"
+            "{room.schemes[scheme_id].name} · {studio.units.area_text(@board.total_area())} of surfaces, shown in proportion"
           </p>
         </hgroup>
         <button

@@ -16,4 +16,6 @@ legend small { margin-left: .4rem; color: var(--soft-ink); font-weight: 400 }
 @media (width < 560px) {
   .size { grid-template-columns: 4.2rem 1fr 1fr 2.8rem 1.8rem; gap: .25rem; font-size: .8rem }
   .area { display: none }
+  .adders { gap: .25rem }
+  .adders button { padding-inline: .45rem }
 }

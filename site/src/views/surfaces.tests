@@ -57,7 +57,9 @@ test "a form with a mistake says what it is, and saves nothing" {
   enter_size(tab, "Part 1", "1", "")
   expect tab.is_visible("Each row needs both a width and a height.")
   enter_size(tab, "Part 1", "1", "2400")
-  expect tab.is_visible("“2400” isn't a length from 1 mm to 200 m. Try 2.4, 85 cm or 12 mm.")
+  expect tab.is_visible(
+    "“2400” isn't a length from 1 mm to 200 m. Try 2.4 (meters), 85 cm or 12 mm."
+  )
   enter_size(tab, "Part 1", "1", "1")
   tab.type("Part 1 count", "0")
   expect tab.is_visible("A count has to be a whole number from 1 to 99.")
