@@ -1,18 +1,20 @@
 // Looks for an order and a set of cuts that put neighbors side by side in well-shaped tiles, by
 // simulated annealing. It only proposes. The board works out for itself which tiles touch.
 import random { Rng }
-import ./rect { Rect, board_height, whole_board }
+import ./rect { Rect, board_height, board_width, whole_board }
 import ./tiling { Cut, Weight, tile }
 
 // `order` has the weights' positions, in the order that they're to be tiled.
 pub data Arrangement { order: List<Size>, cuts: List<Cut> }
 
-data Puzzle { weights: List<Weight>, pairs: List<(Size, Size)> }
+// Each tile leans a little to the left or the right. Without that, every seed would find a small
+// room the same best board, and there would be no rearranging it.
+data Puzzle { weights: List<Weight>, pairs: List<(Size, Size)>, leanings: List<F64> }
 
 const restarts = 4
 const steps_per_tile = 300
 const most_steps = 3600
-const first_temperature = 0.6
+const first_temperature = 0.8
 const last_temperature = 0.01
 
 // The same arguments always give the same answer, so a board looks the same each time it's opened.
@@ -20,7 +22,8 @@ pub fn arrange(weights: [Weight], pairs: [(Size, Size)], seed: u32) -> Arrangeme
   require not weights.is_empty()
 
   var rng = random.new(seed)
-  puzzle = Puzzle { weights: in_millionths(weights), pairs }
+  leanings = weights.map(_ => 0.1 * (rng.float() - 0.5))
+  puzzle = Puzzle { weights: in_millionths(weights), pairs, leanings }
   var attempts = List<Arrangement>()
   for _ in 0..restarts { attempts.push(puzzle.anneal(edit rng)) }
   attempts.min_by(it => puzzle.cost(it)) else panic("there's always an attempt")
@@ -80,27 +83,30 @@ fn Arrangement.nudged(self, edit rng: Rng) -> Arrangement {
   next
 }
 
-// Each pair that's apart costs 1, which is more than all but the worst of shapes.
+// A pair that's apart costs more than any accent's shape, and than all but the thinnest of tiles.
 fn Puzzle.cost(self, arrangement: Arrangement) -> F64 {
   tiles = tile(whole_board, arrangement.order.map(at => @weights[at]), arrangement.cuts)
   var places = List.filled(tiles.size, 0), cost = 0.0
   for place, at in arrangement.order {
     places[at] = place
     cost += awkwardness(tiles[place], is_accent(@weights[at], 1_000_000))
+    cost += @leanings[at] * F64(tiles[place].left) / F64(board_width)
   }
 
   for (first, second) in @pairs {
-    if not tiles[places[first]].touches(tiles[places[second]]) { cost += 1.0 }
+    if not tiles[places[first]].touches(tiles[places[second]]) { cost += 1.5 }
   }
 
   cost
 }
 
-// An accent can be thin, since it has a callout. That's under the board, so lower is better.
+// An accent can be thin, since it has a callout. That's under the board, so lower is better, and
+// so is lying flat, since the line down to the callout would hide an upright sliver.
 fn awkwardness(tile: Rect, is_small: Bool) -> F64 {
   stretch = (F64(tile.width() + 1) / F64(tile.height() + 1)).ln()
   if is_small {
-    0.05 * stretch * stretch + 0.2 * F64(board_height - tile.bottom) / F64(board_height)
+    min(max(0.16 * stretch, -0.24 * stretch), 1.0)
+      + 0.35 * F64(board_height - tile.bottom) / F64(board_height)
   } else {
     0.14 * stretch * stretch
   }

@@ -37,6 +37,17 @@ pub fn compose(coverings: [Covering], meetings: [Meeting], seed: u32) -> Board {
   }
 }
 
+// Two seeds often lead to the same board, so this looks a little further for one that doesn't.
+pub fn Board.another_seed(self, coverings: [Covering], meetings: [Meeting], seed: u32) -> u32 {
+  var next = seed +% 1
+  for _ in 0..8 {
+    if place(coverings, meetings, next).any(it => not @tiles.has(it)) { break }
+    next = next +% 1
+  }
+
+  next
+}
+
 // Each finish has one tile, whose share of the board is its surfaces' share of the room.
 spec fn is_proportional(tiles: [Tile], coverings: [Covering]) -> Bool {
   total = coverings.sum(it => it.area)

@@ -45,3 +45,10 @@ test "the largest surface and the smallest can share a board" {
   board = compose(surfaces([396_000_000_000_000, 100, 100]), meetings_of([(0, 1), (1, 2)]), 0)
   expect board.tiles.size == 3 and board.together.size + board.apart.size == 2
 }
+
+// Slivers would be squarer huddled together, and the search once preferred that to their neighbors.
+test "the tiniest accents still go beside what they meet" {
+  meetings = meetings_of([(0, 1), (1, 2), (0, 3), (1, 4), (2, 5)])
+  board = compose(surfaces([50_000, 30_000, 20_000, 5, 4, 3]), meetings, u32(each(0..5)))
+  expect board.apart.is_empty()
+}

@@ -62,6 +62,15 @@ pub fn tiles_of(tab: BrowserTab) -> List<Text> {
     .sorted()
 }
 
+// Where the den's four tiles are, on the first board that shows.
+pub fn arrangement_of(tab: BrowserTab) -> List<List<Text>> {
+  List.filled_by(4, at => {
+    tile = css(":is(.stage, [aria-label=Den]) .tile:nth-child({at + 1})")
+    style = tab.attribute(tile, "style") else panic("a tile has a place")
+    style.split(';').list().map(it => Text(it.trim())).sorted()
+  })
+}
+
 // A room at the far end of what's likely: 22 materials, 9 of them accents, and many that meet.
 pub fn crowded_flat() -> Project {
   var project = Project("The old customs house on Wherry Lane, first floor", :metric)

@@ -30,7 +30,7 @@ pub spec fn are_clear(a: Rect, b: Rect) -> Bool {
   a.right <= b.left or b.right <= a.left or a.bottom <= b.top or b.bottom <= a.top
 }
 
-// Whether the two share a good stretch of edge. For a sliver, half of its side is enough.
+// Whether the two share a good stretch of edge. For a tiny tile, half of its length is enough.
 pub fn Rect.touches(self, other: Rect) -> Bool {
   // A gap or a corner never counts, and a long shared edge always does.
   spec across = min(@right, other.right) - max(@left, other.left)
@@ -39,13 +39,11 @@ pub fn Rect.touches(self, other: Rect) -> Bool {
   claim if min(across, down) == 0 and max(across, down) >= 32_000 { result }
 
   (wide, tall) = @overlap(other)
-  (wide == 0 and is_contact(tall, min(@height(), other.height())))
-    or (tall == 0 and is_contact(wide, min(@width(), other.width())))
+  enough = min(least_contact, min(@length(), other.length()) / 2)
+  min(wide, tall) == 0 and max(wide, tall) >= max(enough, 1)
 }
 
-fn is_contact(shared: Int, shorter_side: Coordinate) -> Bool {
-  shared > 0 and shared >= min(least_contact, shorter_side / 2)
-}
+fn Rect.length(self) -> Coordinate { max(@width(), @height()) }
 
 // How far the two overlap, across and down. A gap between them is negative.
 pub fn Rect.overlap(self, other: Rect) -> (Int, Int) {

@@ -128,8 +128,8 @@ pub fn Room.rename_scheme(edit self, id: Int, name: Str) {
   if edit @schemes.get(id) is some(scheme) { scheme.name = name }
 }
 
-pub fn Room.reshuffle(edit self, id: Int) {
-  if edit @schemes.get(id) is some(scheme) { scheme.seed = scheme.seed +% 1 }
+pub fn Room.set_seed(edit self, id: Int, seed: u32) {
+  if edit @schemes.get(id) is some(scheme) { scheme.seed = seed }
 }
 
 pub fn Room.choose(edit self, id: Int) {

@@ -15,8 +15,10 @@ test "tiles that share an edge touch, and those that share a corner don't" {
   expect tiles.map(other => tiles[0].touches(other)) == [false, true, true, false]
 }
 
-test "large tiles that barely share an edge don't touch" {
+test "large tiles that barely share an edge don't touch, and a sliver's tip doesn't either" {
   left = Rect { left: 0, top: 0, right: 500_000, bottom: 400_000 }
   expect not left.touches(Rect { left: 500_000, top: 399_000, right: 900_000, bottom: 800_000 })
-  expect left.touches(Rect { left: 500_000, top: 399_000, right: 900_000, bottom: 400_000 })
+  expect not left.touches(Rect { left: 500_000, top: 399_000, right: 900_000, bottom: 400_000 })
+  expect left.touches(Rect { left: 500_000, top: 0, right: 501_000, bottom: 400_000 })
+  expect left.touches(Rect { left: 500_000, top: 0, right: 501_000, bottom: 1000 })
 }

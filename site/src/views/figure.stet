@@ -42,11 +42,15 @@ pub view Figure(
   cover: view(Tile),
 ) {
   live total = board.total_area()
+
+  // In a steady order, tiles glide to their new places, and Tab follows the list of surfaces.
+  live tiles =
+    board.tiles.sorted_by(tile => coverings.find_where(it => it.finish == tile.finish) else 0)
   live callouts = callouts_of(board)
   live height = @callouts.map(it => corner_of(it).1 + largest_side).max() else board_height
 
   <div class="figure" style.aspect-ratio="{board_width} / {@height}">
-    for tile in board.tiles {
+    for tile in @tiles {
       <Over
         tile={tile}
         class="tile"
@@ -64,7 +68,7 @@ pub view Figure(
     <svg class="lines" viewBox="0 0 {pixels(board_width)} {pixels(@height)}" aria-hidden="true">
       for callout in @callouts key callout.tile.finish { <Leader callout={callout}/> }
     </svg>
-    for tile in board.tiles {
+    for tile in @tiles {
       if is_accent(tile.area, @total) { continue }
       <Over tile={tile} class="label" aria-hidden="true">
         <span class="tag {label_size(tile.rect).name}" class.bare={tile.finish is :bare(_)}>

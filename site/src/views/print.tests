@@ -1,5 +1,5 @@
 import test_tabs { css }
-import ../helpers { open_project, small_flat }
+import ../helpers { arrangement_of, open_project, small_flat }
 
 with test_tabs
 
@@ -23,10 +23,10 @@ test "the sheet has the chosen scheme as it was arranged, and keys what's still 
   tab.click("Leave bare")
   tab.click("Rearrange")
   tab.click("Choose Scheme B")
-  leader = tab.attribute(css(".leader"), "d")
+  arranged = arrangement_of(tab)
   tab.click("Scheme A")
   tab.click("Print")
-  expect tab.attribute(css(".leader"), "d") == leader
+  expect arrangement_of(tab) == arranged
   expect tab.texts(css("[aria-label=Den] .what")).last() == "No material yet Sofa"
 }
 

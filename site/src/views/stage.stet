@@ -19,6 +19,11 @@ pub view Stage(room: Room, scheme_id: Int, coverings: List<Covering>, on.choose:
   live seed = room.schemes[scheme_id].seed
   live board = compose(coverings, @meetings, @seed)
 
+  fn rearrange() {
+    (id, next) = (scheme_id, @board.another_seed(coverings, @meetings, @seed))
+    studio.change_room(it => it.set_seed(id, next))
+  }
+
   <section class="stage" aria-label="Board">
     <Schemes room={room} id={scheme_id}/>
     <tabs.Panel id="schemes" class="paper">
@@ -36,11 +41,7 @@ pub view Stage(room: Room, scheme_id: Int, coverings: List<Covering>, on.choose:
         >
           <Icon name={icons.link}/>"Show joins"
         </button>
-        <button
-          class="ghost small"
-          disabled={@board.tiles.size < 2}
-          on.click={studio.change_room(it => it.reshuffle(scheme_id))}
-        >
+        <button class="ghost small" disabled={@board.tiles.size < 2} on.click={rearrange()}>
           <Icon name={icons.shuffle}/>"Rearrange"
         </button>
       </header>

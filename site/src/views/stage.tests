@@ -1,5 +1,5 @@
-import test_tabs { BoundingBox, css, wait }
-import ../helpers { add_surface, open_project, small_flat, tiles_of }
+import test_tabs { BoundingBox, css }
+import ../helpers { add_surface, arrangement_of, open_project, small_flat, tiles_of }
 import ../catalog { Block }
 import ../project { Project }
 import ../room { Room }
@@ -38,14 +38,14 @@ test "the tiles and the callout measure on screen what their labels say" {
 
 test "a board stays as it is until it's rearranged, and that can be undone" {
   tab = open_project(small_flat())
-  first = tab.attribute(css(".leader"), "d")
+  first = arrangement_of(tab)
   tab.reload()
-  expect tab.attribute(css(".leader"), "d") == first
+  expect arrangement_of(tab) == first
   tab.click("Rearrange")
-  expect tab.attribute(css(".leader"), "d") != first
+  expect arrangement_of(tab) != first
   expect tab.is_visible("Materials that meet in the room are side by side: 3 of 3 pairs.")
   tab.click("Undo")
-  expect tab.attribute(css(".leader"), "d") == first and tab.is_disabled("Undo")
+  expect arrangement_of(tab) == first and tab.is_disabled("Undo")
 }
 
 test "of four materials that all meet, the two that are drawn apart are the two that are listed" {
