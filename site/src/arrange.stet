@@ -113,4 +113,8 @@ fn awkwardness(tile: Rect, is_small: Bool) -> F64 {
 }
 
 // An accent has less than a hundredth of the room.
-pub fn is_accent(area: Int, total: Int) -> Bool { area <= (total - 1) / 100 }
+pub fn is_accent(area: Weight, total: Int) -> Bool {
+  claim result == (100 * area < total)
+
+  area <= (total - 1) / 100
+}

@@ -64,6 +64,7 @@ spec fn is_proportional(tiles: [Tile], coverings: [Covering]) -> Bool {
     })
 }
 
+// There's no gap and no overlap.
 spec fn fills_board(tiles: [Tile]) -> Bool {
   (every it in tiles { is_inside(it.rect, whole_board) })
     and (every later in 0..tiles.size {
@@ -72,6 +73,7 @@ spec fn fills_board(tiles: [Tile]) -> Bool {
     and tiles.sum(it => it.rect.area()) == whole_board.area()
 }
 
+// Whether these are two of the tiles, with the earlier one first, and their finishes meet.
 spec fn must_meet(pair: Pair, tiles: [Tile], coverings: [Covering], meetings: [Meeting]) -> Bool {
   meet(pair.first.finish, pair.second.finish, coverings, meetings) and any later in 0..tiles.size {
     tiles[later] == pair.second and tiles[..later].has(pair.first)
@@ -89,6 +91,7 @@ fn place(coverings: [Covering], meetings: [Meeting], seed: u32) -> List<Tile> {
   lay_out(swatches.sorted_by(it => order.find(it.finish) else 0), cuts, coverings)
 }
 
+// Nothing is proved about the search, so its order is used only to sort the swatches by.
 fn propose(
   swatches: [Swatch],
   coverings: [Covering],
@@ -143,6 +146,14 @@ fn neighbors(tiles: [Tile], coverings: [Covering], meetings: [Meeting]) -> List<
 
 // Two finishes meet if any surface of one meets any surface of the other.
 fn meet(one: Finish, other: Finish, coverings: [Covering], meetings: [Meeting]) -> Bool {
+  claim result == any a in coverings {
+    any b in coverings {
+      a.finish == one and b.finish == other and any it in meetings {
+        it.first == min(a.surface_id, b.surface_id) and it.second == max(a.surface_id, b.surface_id)
+      }
+    }
+  }
+
   meetings.any(it => {
     (covers(one, it.first, coverings) and covers(other, it.second, coverings))
       or (covers(other, it.first, coverings) and covers(one, it.second, coverings))

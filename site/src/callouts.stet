@@ -13,12 +13,16 @@ pub data Enlargement { times: Int, side: Int }
 // `pin_x` is where its line starts on the tile.
 pub data Callout { tile: Tile, enlargement: Enlargement, column: Int, row: Int, pin_x: Int }
 
+// Whether the square is as large as its label says, to the nearest unit of its side.
+spec fn is_truthful(it: Enlargement, area: Int, total: Int) -> Bool {
+  labeled = it.times * whole_board.area() * area
+  it.times >= 2 and it.side * it.side * total <= labeled < (it.side + 1) * (it.side + 1) * total
+}
+
 // Enlarges by a whole number, so that the label is exact.
 fn enlarge(area: Weight, total: Weight) -> Enlargement {
   require is_accent(area, total)
-  spec labeled = result.times * whole_board.area() * area
-  claim result.side * result.side * total <= labeled < (result.side + 1) * (result.side + 1) * total
-  claim result.times >= 2 and result.side <= largest_side
+  claim is_truthful(result, area, total) and result.side <= largest_side
 
   share = i128(whole_board.area()) * area
   times = i128(largest_side * largest_side) * total / share
@@ -27,6 +31,15 @@ fn enlarge(area: Weight, total: Weight) -> Enlargement {
 
 // They go from left to right as their tiles do, so that their lines seldom cross.
 pub fn callouts_of(board: Board) -> List<Callout> {
+  // Every accent has a callout, and nothing else does.
+  claim is_permutation(
+    result.map(it => it.tile),
+    board.tiles.filter(it => is_accent(it.area, board.total_area())),
+  )
+  claim every it in result {
+    is_truthful(it.enlargement, it.tile.area, board.total_area())
+  }
+
   total = board.total_area()
   accents = board.tiles
     .filter(it => is_accent(it.area, total))
@@ -35,6 +48,8 @@ pub fn callouts_of(board: Board) -> List<Callout> {
 
   var callouts = List<Callout>(), next_column = 0
   for at, tile in accents {
+    invariant callouts.map(it => it.tile) == accents[..at]
+
     // A single row has room to spare, so each can hang near its tile.
     nearest = (tile.rect.left + tile.rect.right) / 2 * columns / whole_board.width()
     column = if rows > 1 {

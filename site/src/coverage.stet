@@ -15,6 +15,9 @@ pub data Swatch { finish: Finish, area: Weight }
 
 // Removing a material from the library leaves its surfaces bare.
 pub fn finish_of(library: Library, scheme: Scheme, surface_id: Int) -> Finish {
+  // Whatever is on a board is in the library, and so can be scheduled.
+  claim if result is :material(code) { library.entries.any(it => it.code == code) }
+
   if scheme.finishes.get(surface_id) is some(code) and library.get(code) is not none {
     :material(code)
   } else {
