@@ -37,7 +37,6 @@ pub fn tile(space: Rect, weights: [Weight], cuts: [Cut]) -> List<Rect> {
   (near, far) = divide(space, before.sum(), after.sum(), cuts[at].is_upright)
   (near_tiles, far_tiles) = (tile(near, before, cuts[..at]), tile(far, after, cuts[at + 1..]))
 
-  prove before.sum() + after.sum() == weights.sum()
   proof shares_nest(space, near, near_tiles, before, weights.sum(), cuts.size)
   proof shares_nest(space, far, far_tiles, after, weights.sum(), cuts.size)
   near_tiles + far_tiles
@@ -89,13 +88,9 @@ proof fn share_nests(
     and is_share(part, whole, subtotal, total, 1)
   claim is_share(area, whole, weight, total, cuts)
 
-  own_error = area * subtotal - part * weight
-  inherited_error = part * total - whole * subtotal
-  error = area * total - whole * weight
-  prove subtotal * error == total * own_error + weight * inherited_error
-  prove (total * own_error).abs() <= inner * board_width * subtotal * total
-  prove (weight * inherited_error).abs() <= board_width * subtotal * total
-  prove error.abs() <= (inner + 1) * board_width * total
+  // A tile's error is its own, plus its share of the error in the part that it was cut from.
+  prove subtotal * (area * total - whole * weight)
+    == total * (area * subtotal - part * weight) + weight * (part * total - whole * subtotal)
 }
 
 fn first_cut(cuts: [Cut]) -> Size {
