@@ -65,10 +65,22 @@ pub fn tiles_of(tab: BrowserTab) -> List<Text> {
 // Where the den's four tiles are, on the first board that shows.
 pub fn arrangement_of(tab: BrowserTab) -> List<List<Text>> {
   List.filled_by(4, at => {
-    tile = css(":is(.stage, [aria-label=Den]) .tile:nth-child({at + 1})")
+    tile = css(":is(.stage, [aria-label=Den], [aria-label='Scheme B']) .tile:nth-child({at + 1})")
     style = tab.attribute(tile, "style") else panic("a tile has a place")
     style.split(';').list().map(it => Text(it.trim())).sorted()
   })
+}
+
+// Four materials that all meet, which is one pair more than a board can join.
+pub fn knot() -> Project {
+  var project = Project("Knot", :metric), room = Room("Knot")
+  for block in [Block.sage, :oak, :rust, :brass] {
+    id = add_surface(edit project, edit room, block.label, (200, 200), block)
+    room.set_neighbors(id, room.surfaces.keys())
+  }
+
+  _ = project.add_room(room)
+  project
 }
 
 // A room at the far end of what's likely: 22 materials, 9 of them accents, and many that meet.

@@ -1,5 +1,5 @@
 import test_tabs { css }
-import ../helpers { open_project, small_flat, tiles_of }
+import ../helpers { arrangement_of, open_project, small_flat, tiles_of }
 
 with test_tabs
 
@@ -36,4 +36,13 @@ test "the overall tone follows the areas, and waits until nothing is bare" {
   tab.click("Leave bare")
   tab.click("Compare")
   expect tab.count(css(".tone")) == 0
+}
+
+test "a scheme is compared as it was arranged" {
+  tab = open_project(small_flat())
+  tab.click("New scheme")
+  tab.click("Rearrange")
+  arranged = arrangement_of(tab)
+  tab.click("Compare")
+  expect arrangement_of(tab) == arranged
 }

@@ -76,3 +76,14 @@ test "deleting a material leaves its surfaces bare, and its code unused" {
   expect tiles_of(tab).has("W2 Pale ash, 24.0%")
     and tiles_of(tab).has("Shelves (no material), 6.0%")
 }
+
+test "brush marks follow a new color, and a stripe keeps its own" {
+  tab = open_project(small_flat())
+  tab.click("Red clay")
+  tab.type("Color", "#808080")
+  expect tab.value("Pattern color") == "#585858"
+  tab.click("Cancel")
+  tab.click("Blue ticking")
+  tab.type("Color", "#808080")
+  expect tab.value("Pattern color") == "#4d6683"
+}

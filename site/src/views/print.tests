@@ -1,5 +1,5 @@
 import test_tabs { css }
-import ../helpers { arrangement_of, open_project, small_flat }
+import ../helpers { arrangement_of, knot, open_project, small_flat }
 
 with test_tabs
 
@@ -37,4 +37,11 @@ test "paper gets the sheets and what's enlarged, and none of the controls" {
   tab.set_printing(true)
   expect not tab.is_visible("Print boards") and not tab.is_visible("Compare")
   expect tab.is_visible("Enlarged ×10 in area") and tab.count(css("tbody b")) == 5
+}
+
+test "neighbors that are apart are listed on the sheet too" {
+  tab = open_project(knot())
+  listed = tab.texts(css(".neighbors li"))
+  tab.click("Print")
+  expect listed.size == 1 and tab.texts(css(".room-sheet .neighbors li")) == listed
 }

@@ -12,6 +12,7 @@ test "each material is scheduled once, with its area from every room" {
   tab.click("Schedule")
   expect column(tab, 1) == ["P1", "P2", "W1", "F1", "M1"]
   expect column(tab, 2) == ["Sage", "Chalk", "Oak parquet", "Rust velvet", "Aged brass"]
+  expect tab.texts(css("tbody b:has([fill='url(#material-1-1)'])")) == ["W1"]
   expect column(tab, 5)[2] == "Den: Floor, Shelves Hall: Floor"
   expect column(tab, 6) == ["30.00 m²", "18.00 m²", "21.00 m²", "4.90 m²", "0.10 m²"]
 

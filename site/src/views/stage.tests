@@ -1,8 +1,5 @@
 import test_tabs { BoundingBox, css }
-import ../helpers { add_surface, arrangement_of, open_project, small_flat, tiles_of }
-import ../catalog { Block }
-import ../project { Project }
-import ../room { Room }
+import ../helpers { arrangement_of, knot, open_project, small_flat, tiles_of }
 
 with test_tabs
 
@@ -33,6 +30,7 @@ test "the tiles and the callout measure on screen what their labels say" {
   expect tab.texts(css(".callout p > *"))
     == ["M1", "Aged brass", "0.20% of room", "Enlarged ×10 in area"]
   expect (area(tab.bounding_box(css(".enlarged"))) / board / 0.02 - 1.0).abs() < 0.01
+  expect tab.attribute(css(".enlarged rect"), "fill") == "url(#material-4-1)"
   expect tab.bounding_box(css(".pin")).overlaps(tab.bounding_box(css(".tile[aria-label^=M1]")))
 }
 
@@ -49,14 +47,7 @@ test "a board stays as it is until it's rearranged, and that can be undone" {
 }
 
 test "of four materials that all meet, the two that are drawn apart are the two that are listed" {
-  var project = Project("Knot", :metric), room = Room("Knot")
-  for block in [Block.sage, :oak, :rust, :brass] {
-    id = add_surface(edit project, edit room, block.label, (200, 200), block)
-    room.set_neighbors(id, room.surfaces.keys())
-  }
-
-  _ = project.add_room(room)
-  tab = open_project(project)
+  tab = open_project(knot())
   expect tab.is_visible("5 of 6 pairs side by side. These meet in the room, but not on the board:")
   [listed] = tab.texts(css(".neighbors li")) else panic("one pair is listed")
   boxes = listed.split_text(" and ")
@@ -73,4 +64,11 @@ test "of four materials that all meet, the two that are drawn apart are the two 
 
   tab.click("Show joins")
   expect (tab.count(css(".stitch")), tab.count(css(".missed"))) == (5, 1)
+
+  // Each stitch lies across the edge between two tiles.
+  tiles = tab.bounding_boxes(css(".tile"))
+  for stitch in tab.bounding_boxes(css(".stitch")) {
+    inked = BoundingBox { ..stitch, width: max(stitch.width, 1.0), height: max(stitch.height, 1.0) }
+    expect tiles.count(it => it.overlaps(inked)) == 2
+  }
 }

@@ -47,6 +47,17 @@ test "a new surface takes its share as a blank, beside what it meets" {
   expect tab.is_visible("Materials that meet in the room are side by side: 4 of 4 pairs.")
 }
 
+test "what a surface meets can be changed, and the other surfaces follow" {
+  tab = open_project(small_flat())
+  tab.click("Edit Lamp")
+  tab.click(css(".chip-remove"))
+  tab.type("Meets", "sof")
+  tab.click(role(:option, "Sofa"))
+  tab.click("Save")
+  expect tab.texts(css(".details .meets"))[2..]
+    == ["Meets Walls", "Meets Floor, Lamp", "Meets Sofa"]
+}
+
 test "a form with a mistake says what it is, and saves nothing" {
   tab = open_project(small_flat())
   tab.click("Add surface")
