@@ -29,7 +29,13 @@
 
 /* The frame */
 
-.app { display: grid; grid-template: auto minmax(0, 1fr) / minmax(0, 1fr); height: 100dvh; background: var(--desk) }
+.app {
+  display: grid;
+  grid-template: auto minmax(0, 1fr) / minmax(0, 1fr);
+  height: 100dvh;
+  background: var(--desk);
+}
+
 .app main { min-height: 0 }
 .screen { display: flex; flex-direction: column; height: 100%; margin: 0; padding: 0 }
 
@@ -43,7 +49,16 @@
   background: var(--background);
 }
 
-.top h1 { display: flex; align-items: center; gap: .65rem; min-width: 0; margin: 0; font-size: 1.25rem; font-weight: 500 }
+.top h1 {
+  display: flex;
+  align-items: center;
+  gap: .65rem;
+  min-width: 0;
+  margin: 0;
+  font-size: 1.25rem;
+  font-weight: 500;
+}
+
 .title { overflow: hidden; line-height: 1.5; text-overflow: ellipsis; white-space: nowrap }
 .tools { display: flex; grid-column: 3; justify-content: end; align-items: center; gap: .25rem }
 
@@ -59,7 +74,15 @@
     #e2c4b0;
 }
 
-.rooms { display: flex; align-items: center; gap: .25rem; padding: 0 1rem; border-bottom: 1px solid var(--border); background: var(--background) }
+.rooms {
+  display: flex;
+  align-items: center;
+  gap: .25rem;
+  padding: 0 1rem;
+  border-bottom: 1px solid var(--border);
+  background: var(--background);
+}
+
 .rooms [role=tablist] { min-width: 0; margin: 0 .5rem 0 0; border: 0; box-shadow: none }
 .room { flex: 1; min-height: 0; margin: 0; padding: 0 }
 
@@ -67,19 +90,51 @@
 .empty h2 { font-family: var(--font-heading); font-size: 1.6rem; font-weight: 500 }
 
 .pills { display: flex; gap: .15rem; min-width: 0; margin: 0; border: 0; box-shadow: none }
-.pills [role=tab] { min-height: 2rem; margin: 0; gap: .3rem; padding: 0 .8rem; border: 0; border-radius: 1rem; box-shadow: none }
+
+.pills [role=tab] {
+  min-height: 2rem;
+  margin: 0;
+  gap: .3rem;
+  padding: 0 .8rem;
+  border: 0;
+  border-radius: 1rem;
+  box-shadow: none;
+}
+
 .pills [role=tab][aria-selected=true] { background: var(--ink); color: white }
 
-.paper { margin: 0; padding: 1.25rem 1.5rem; background: white; box-shadow: 0 1px 2px rgb(60 40 20 / .12), 0 8px 28px rgb(60 40 20 / .08) }
+.paper {
+  margin: 0;
+  padding: 1.25rem 1.5rem;
+  background: white;
+  box-shadow: 0 1px 2px rgb(60 40 20 / .12), 0 8px 28px rgb(60 40 20 / .08);
+}
+
 .paper :is(tr, th, td) { --row-background: white; background: white }
-.paper h2 { margin: 0; font-family: var(--font-heading); font-size: 1.55rem; font-weight: 500; line-height: 1.15 }
+
+.paper h2 {
+  margin: 0;
+  font-family: var(--font-heading);
+  font-size: 1.55rem;
+  font-weight: 500;
+  line-height: 1.15;
+  overflow-wrap: anywhere;
+}
+
 .paper hgroup p { margin: .1rem 0 0; color: var(--soft-ink); font-size: .85rem }
 
 /* Side panels and dialogs */
 
 .panel { padding: 1rem; background: var(--background) }
 .panel > header { display: flex; align-items: center; justify-content: space-between; gap: .5rem }
-.panel h2, dialog h2 { margin: 0; font-family: var(--font-heading); font-size: 1.2rem; font-weight: 500 }
+
+.panel h2, dialog h2 {
+  margin: 0;
+  font-family: var(--font-heading);
+  font-size: 1.2rem;
+  font-weight: 500;
+}
+
 .hint { margin: .5rem 0 .6rem; color: var(--soft-ink); font-size: .78rem; line-height: 1.4 }
 
 dialog.editor { width: min(38rem, 100vw - 1rem); max-width: none }
@@ -88,7 +143,17 @@ dialog .remove { margin-right: auto }
 
 /* Sheets of paper on a desk */
 
-.desk { display: grid; grid-template-columns: minmax(0, 68rem); justify-content: center; align-content: start; gap: 1.25rem; height: 100%; padding: 1.25rem; overflow-y: auto }
+.desk {
+  display: grid;
+  grid-template-columns: minmax(0, 68rem);
+  justify-content: center;
+  align-content: start;
+  gap: 1.25rem;
+  height: 100%;
+  padding: 1.25rem;
+  overflow-y: auto;
+}
+
 .desk-bar { display: flex; align-items: center; justify-content: space-between; gap: 1rem }
 .desk-bar p { margin: 0; color: var(--soft-ink) }
 .desk-bar button { flex: none }

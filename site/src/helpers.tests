@@ -1,6 +1,6 @@
 // What the page tests share.
 import json
-import test_tabs { BrowserTab, css, open_tab }
+import test_tabs { BrowserTab, css, open_blank_tab }
 import ./catalog { Block }
 import ./measure { Measure, Opening, Piece }
 import ./project { Project }
@@ -47,8 +47,10 @@ pub fn small_flat() -> Project {
   project
 }
 
-pub fn open_project(project: Project) -> BrowserTab {
-  tab = open_tab("/")
+pub fn open_project(project: Project, has_touch: Bool = false) -> BrowserTab {
+  tab = open_blank_tab()
+  if has_touch { tab.add_touch_screen() }
+  tab.visit("/")
   tab.resize(1440, 900)
   tab.store(:unsent, "project", json.encode(project))
   tab.reload()

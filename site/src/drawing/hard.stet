@@ -1,7 +1,7 @@
 // The patterns of paint, wood, stone and metal.
 import math { tau }
 import random { Rng }
-import ./sketch { Sketch, between, box, point, ring }
+import ./sketch { Ink, Sketch, between, box, point, ring }
 
 pub fn matte(edit rng: Rng) -> Sketch {
   var it = Sketch { width: 110.0, height: 110.0 }
@@ -18,12 +18,8 @@ pub fn limewash(edit rng: Rng) -> Sketch {
       "q{point(across * 0.7, down * 0.1)} {point(across, down)}"
     })
 
-    it.stroke(
-      if coat % 2 == 0 { :detail } else { :light },
-      if coat % 2 == 0 { 0.06 } else { 0.02 },
-      22.0 + 2.5 * F64(coat),
-      strokes,
-    )
+    (ink, opacity) = if coat % 2 == 0 { (Ink.detail, 0.06) } else { (Ink.light, 0.02) }
+    it.stroke(ink, opacity, 22.0 + 2.5 * F64(coat), strokes)
   }
 
   it
@@ -37,6 +33,11 @@ pub fn paneled() -> Sketch {
 }
 
 data Plank { x: F64, y: F64, width: F64, height: F64 }
+
+// A move along the plank and across it, whichever way it lies.
+fn Plank.step(self, along: F64, across: F64) -> Text {
+  if @width > @height { point(along, across) } else { point(across, along) }
+}
 
 pub fn planks(edit rng: Rng) -> Sketch {
   var boards = List<Plank>()
@@ -76,18 +77,8 @@ fn plank_grain(plank: Plank, edit rng: Rng) -> Text {
   for _ in 0..7 {
     (start, offset) = (between(edit rng, 0.0, length * 0.4), between(edit rng, 2.0, breadth - 2.0))
     (run, bow) = (between(edit rng, 0.5, 1.0) * (length - start), between(edit rng, -4.0, 4.0))
-    [from, bend, to, back] = [
-      (start, offset),
-      (run / 2.0, bow),
-      (run, 0.0),
-      (-start - run, -offset),
-    ].map(((along, across)) => if plank.width > plank.height {
-      point(along, across)
-    } else {
-      point(across, along)
-    })[..] else panic("there are four points")
-
-    path.add("m{from}q{bend} {to}m{back}")
+    path.add("m{plank.step(start, offset)}q{plank.step(run / 2.0, bow)} {plank.step(run, 0.0)}")
+    path.add("m{plank.step(-start - run, -offset)}")
   }
 
   path

@@ -1,12 +1,41 @@
-.compare { display: grid; align-content: start; gap: 1.25rem; height: 100%; padding: 1.25rem; overflow-y: auto }
+.compare {
+  display: grid;
+  align-content: start;
+  gap: 1.25rem;
+  height: 100%;
+  padding: 1.25rem;
+  overflow-y: auto;
+}
+
 .compare > * { min-width: 0 }
-.boards { display: grid; grid-template-columns: repeat(auto-fit, minmax(min(24rem, 100%), 1fr)); gap: 1.25rem }
+
+.boards {
+  display: grid;
+  grid-template-columns: repeat(auto-fit, minmax(min(24rem, 100%), 1fr));
+  gap: 1.25rem;
+}
 
 .paper { display: flex; flex-direction: column; gap: .8rem; padding: 1.1rem }
-.paper h2 { min-width: 0; font-size: 1.3rem; overflow-wrap: anywhere }
+.paper h2 { min-width: 0; font-size: 1.3rem }
 header { display: flex; align-items: center; gap: .4rem; min-height: 2rem }
 footer { display: grid; gap: .4rem; margin-top: auto }
 
-.tone { --swatch: 2.2em; display: flex; align-items: center; gap: .5em; margin: 0; color: var(--soft-ink); font-size: .85em }
-.finish { --swatch: 1.5rem; display: flex; align-items: center; gap: .55rem; color: var(--soft-ink) }
+.tone {
+  --swatch: 2.2em;
+  display: flex;
+  align-items: center;
+  gap: .5em;
+  margin: 0;
+  color: var(--soft-ink);
+  font-size: .85em;
+}
+
+.finish {
+  --swatch: 1.5rem;
+  display: flex;
+  align-items: center;
+  gap: .55rem;
+  color: var(--soft-ink);
+}
+
 .differs { color: var(--ink); font-weight: 600 }

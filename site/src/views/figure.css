@@ -2,6 +2,7 @@
   position: relative;
   container-type: inline-size;
   color: var(--ink);
+  break-inside: avoid;
   print-color-adjust: exact;
 }
 

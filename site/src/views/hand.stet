@@ -11,7 +11,7 @@ pub var held: Pick? = none
 // The surfaces that are under the pointer, which the board and the list both light up.
 pub var pointed: List<Int>? = none
 
-// A material that was dropped on "Add surface", and is waiting for that surface to be measured.
+// A material that was dropped in for a new surface, and is waiting for that to be measured.
 pub var waiting: Pick? = none
 
 live drag = dragging.drag<Pick>(

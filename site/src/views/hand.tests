@@ -1,4 +1,4 @@
-import test_tabs { BrowserTab, css }
+import test_tabs { BrowserTab, css, wait }
 import ../helpers { open_project, small_flat, tiles_of }
 
 with test_tabs
@@ -53,4 +53,16 @@ test "a click on a tile does the same as a drop, for those who can't drag" {
   expect tab.is_visible("Material for Floor, Shelves")
   tab.click(css(".picker [aria-label=Cherry]"))
   expect tiles_of(tab).has("W2 Cherry, 30.0%")
+}
+
+test "a finger that rests on a block can drag it, unless the browser takes the touch away" {
+  tab = open_project(small_flat(), has_touch: true)
+  for is_interrupted in [true, false] {
+    tab.finger_down("Ochre", 20.0, 20.0)
+    wait(1s)
+    tab.finger_move("Change P1 Sage", 60.0, 60.0)
+    if is_interrupted { tab.cancel_touch() } else { tab.finger_up() }
+    expect tiles_of(tab).has("P3 Ochre, 60.0%") != is_interrupted
+    expect tab.count(css(".in-hand, dialog")) == 0
+  }
 }

@@ -1,12 +1,44 @@
 header { display: flex; align-items: baseline; justify-content: space-between; gap: 1rem }
 hgroup { display: flex; flex-wrap: wrap; align-items: baseline; gap: 0 .8rem }
-.project { margin: 0; color: var(--soft-ink); font-size: .72rem; letter-spacing: .12em; text-align: right; text-transform: uppercase }
 
-.spread { display: grid; grid-template-columns: minmax(0, 2.1fr) minmax(0, 1fr); align-items: start; gap: 1.6rem }
+.project {
+  margin: 0;
+  color: var(--soft-ink);
+  font-size: .72rem;
+  letter-spacing: .12em;
+  text-align: right;
+  text-transform: uppercase;
+}
+
+.spread {
+  display: grid;
+  grid-template-columns: minmax(0, 2.1fr) minmax(0, 1fr);
+  align-items: start;
+  gap: 1.6rem;
+}
+
 .board { display: grid; gap: .8rem }
 
-.key { --swatch: 2.3em; margin: 0; padding: 0; border-top: 1px solid var(--ink); font-size: .82rem; line-height: 1.25; list-style: none }
-.key li { display: flex; align-items: center; gap: .65em; margin: 0; padding: .42em 0; border-bottom: 1px solid var(--border); break-inside: avoid }
+.key {
+  --swatch: 2.3em;
+  margin: 0;
+  padding: 0;
+  border-top: 1px solid var(--ink);
+  font-size: .82rem;
+  line-height: 1.25;
+  list-style: none;
+}
+
+.key li {
+  display: flex;
+  align-items: center;
+  gap: .65em;
+  margin: 0;
+  padding: .42em 0;
+  border-bottom: 1px solid var(--border);
+  break-inside: avoid;
+}
+
 .key b { min-width: 1.9em }
 .key small { display: block; color: var(--soft-ink); font-size: .84em; line-height: inherit }
 .what { flex: 1; min-width: 0; overflow-wrap: anywhere }
