@@ -39,14 +39,15 @@ The proofs are about the figures that the page is drawn from. Drawing them is on
 | It's in the schedule once | A material has one line if it covers anything in the rooms that the schedule is given, and none otherwise. The line has its total area. | schedule.stet |
 | Neighbors that are apart are listed | Two materials are listed exactly when their surfaces meet and their swatches don't touch. A corner or a gap never counts as touching, and an edge of 4% of the board's height always does. | board.stet, rect.stet |
 
-It's also proved that the page opens another project only after a yes to its question.
+It's also proved that starting or opening another project waits for a yes. Undo and Redo don't ask.
 
 These are only tested:
 
 - **The search for an arrangement.** It favors neighbors, and then well-shaped swatches. It can miss
   an arrangement that exists, most often in a crowded room, and Rearrange tries for another. Some
   rooms have none, since four rectangles can't all touch each other.
-- **Reading lengths and writing areas,** and giving the schedule each room's chosen scheme.
+- **What feeds the proved rules:** reading lengths, comparing names, looking up a surface's material
+  in its scheme, and giving the schedule each room's chosen scheme.
 - **The page.** Tests read back its lists and figures, measure the swatches on screen, and try
   dragging, mistakes in forms, two tabs, files, a phone's width and the print styles.
 
