@@ -22,11 +22,21 @@ pub fn Library.new() -> Library { Library { entries: [], issued: Map() } }
 fn Library.last_number(self, kind: Kind) -> Int { @issued.get(kind) else 0 }
 
 pub fn Library.get(self, code: Code) -> read Material? {
+  claim (result is none) == every entry in @entries { entry.code != code }
+  claim every entry in @entries {
+    if entry.code == code { result == entry.material }
+  }
+
   (try @entries.first_where(entry => entry.code == code)).material
 }
 
 // The code that this material already has, if it's been added.
 pub fn Library.code_of(self, wanted: Material) -> Code? {
+  claim (result is none) == every entry in @entries { not entry.material.is_same_as(wanted) }
+  claim if result is some(code) {
+    any entry in @entries { entry.code == code and entry.material.is_same_as(wanted) }
+  }
+
   @entries.first_where(entry => entry.material.is_same_as(wanted))?.code
 }
 
@@ -51,6 +61,7 @@ pub fn Library.add(edit self, material: Material) -> Code {
 // Changes a material and keeps its code, unless that would make it the same as another.
 pub fn Library.revise(edit self, code: Code, material: Material) {
   require code.kind == material.kind()
+  claim fails == any it in old @entries { it.code != code and it.material.is_same_as(material) }
   claim identical(@issued, old @issued) and @entries.size == old @entries.size
   claim every at, entry in old @entries {
     @entries[at] == if succeeds and entry.code == code { Entry { code, material } } else { entry }
@@ -72,7 +83,11 @@ pub fn Library.remove(edit self, code: Code) {
   @entries.retain(entry => entry.code != code)
 }
 
-pub fn Library.in_order(self) -> List<Entry> { @entries.sorted_by(entry => entry.code.order()) }
+pub fn Library.in_order(self) -> List<Entry> {
+  claim is_permutation(result, @entries)
+
+  @entries.sorted_by(entry => entry.code.order())
+}
 
 // Loading takes the entries one at a time, so it refuses a file that breaks the rules.
 pub Library is Json

@@ -32,6 +32,13 @@ test "a material can be renamed, but not to another's name" {
   expect library.get(ash) == named("Elm", :grain)
 }
 
+test "a material can be revised without being renamed" {
+  var library = Library()
+  oak = library.add(named("Oak", :planks))
+  library.revise(oak, named("Oak", :grain))
+  expect library.get(oak) == named("Oak", :grain)
+}
+
 test "a file that gives one code to two materials, or two codes to one, isn't loaded" {
   var library = Library()
   _ = library.add(named("Oak", :planks))
