@@ -59,7 +59,9 @@ These are only tested:
 - Looking at a scheme doesn't choose it. Only the chosen one is printed and scheduled.
 - A material's kind is part of its code, so it can't be changed. Deleting one leaves its surfaces
   bare. Undoing the step that added one does free its code.
-- Two materials are the same if their kinds and names are, ignoring case and surrounding spaces.
+- Two materials are the same if their kinds are, and their names read alike: case, extra spaces and
+  characters that aren't drawn don't count. If an earlier version saved two such names, both keep
+  their codes, and the later one opens with its code added, as in "plaster pink (P6)".
 - Areas have no allowance for waste or pattern repeats, and patterns aren't drawn to scale.
 - "Overall tone" mixes the materials' ground colors by area. It's an estimate from screen colors.
 - The page is always light, since a dark ground would change how the colors read.

@@ -1,5 +1,6 @@
 // A project's materials. Rooms hold only codes, so a material has one code wherever it's used.
 import json { Json }
+import unicode
 import ./material { Code, Kind, Material }
 
 pub data Entry { key code: Code, material: Material }
@@ -96,14 +97,37 @@ pub Library is StandIn {
   fn stand_in(self) -> (List<Entry>, Map<Kind, Int>) { (@entries, @issued) }
 
   fn from_stand_in(take saved: (List<Entry>, Map<Kind, Int>)) -> Library? {
+    if has_repeated_name(saved.0) { return none }
+
     var library = Library { entries: [], issued: saved.1 }
-    for entry in saved.0 {
+    for it in saved.0 {
+      entry = library.told_apart(it)
       if not library.has_place_for(entry) { return none }
       library.entries.push(entry)
     }
 
     library
   }
+}
+
+// No version of the page has saved two names that differ only in case or in surrounding spaces.
+fn has_repeated_name(entries: [Entry]) -> Bool {
+  names = entries.map(it => (it.material.kind(), unicode.name_key(it.material.name)))
+  Set.of(names).size < entries.size
+}
+
+// An earlier version did save names that differ only in their inner spaces or in what isn't drawn.
+// Refusing those would lose the project, so the later of the two has its code added to its name.
+fn Library.told_apart(self, take entry: Entry) -> Entry {
+  claim result.code == entry.code and result.material.look == entry.material.look
+  claim if @code_of(entry.material) is none { result == entry }
+
+  var renamed = entry
+  while @code_of(renamed.material) is not none {
+    renamed.material.name.add(" ({renamed.code.text()})")
+  }
+
+  renamed
 }
 
 fn Library.has_place_for(self, entry: Entry) -> Bool {

@@ -48,3 +48,45 @@ test "a file that gives one code to two materials, or two codes to one, isn't lo
   expect json.try_decode<Library>(saved.replace(`"number":2`, `"number":1`)) is none
   expect json.try_decode<Library>(saved.replace("Ash", "oak")) is none
 }
+
+test "names that read alike have one code" {
+  name = each(
+    "plaster  pink",
+    "Plaster\tpink",
+    "Plaster\u{a0}pink",
+    " Plaster \u{2009}pink\u{a0}",
+    "Plas\u{ad}ter pink",
+    "Plaster \u{200b} pink\u{200e}",
+  )
+
+  var library = Library()
+  (pink, chalk) = (library.add(named("Plaster pink", :matte)), library.add(named("Chalk", :matte)))
+  expect library.add(named(name, :limewash)) == pink
+  expect library.revise(chalk, named(name, :matte)) fails AlreadyListed { code: pink }
+}
+
+test "names that read differently have a code each" {
+  var library = Library()
+  names = [
+    "Rose pink", "Rosepink", "Rosé pink", "Rose pink 2", "Rose-pink", "Pink rose", "玫瑰", "粉",
+  ]
+  for at, name in names { expect library.add(named(name, :matte)).number == at + 1 }
+}
+
+test "no spacing makes a new material of an old one" (first: Text, second: Text) {
+  expect named("{first} {second}", :matte).is_same_as(named(" {first}   {second} ", :matte))
+}
+
+test "names that an earlier version let read alike are told apart, and keep their codes" {
+  var library = Library()
+  for name in ["Old oak", "Second", "Old oak (W2)"] { _ = library.add(named(name, :planks)) }
+  loaded = json.decode<Library>(json.encode(library).replace("Second", "old  oak"))
+  expect loaded.entries.map(it => "{it.code.text()} {it.material.name}")
+    == ["W1 Old oak", "W2 old  oak (W2)", "W3 Old oak (W2) (W3)"]
+}
+
+test "a library loads as it was saved" (materials: List<(Text, Pattern)>) {
+  var library = Library()
+  for (name, pattern) in materials { _ = library.add(named(name, pattern)) }
+  expect json.try_decode<Library>(json.encode(library)) == library
+}

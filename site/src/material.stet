@@ -54,9 +54,20 @@ pub Material is Json
 
 pub fn Material.kind(self) -> Kind { @look.pattern.kind }
 
-// Names are compared as a reader would, so "Oak" is "oak ". A paint and a wood can share a name.
+// Names are compared as a reader would, so "Old oak" is "old  oak ". A paint and a wood can share a
+// name.
 pub fn Material.is_same_as(self, other: Material) -> Bool {
-  @kind() == other.kind() and unicode.name_key(@name) == unicode.name_key(other.name)
+  claim if @kind() != other.kind() { not result } else if @name == other.name { result }
+
+  @kind() == other.kind() and as_read(@name) == as_read(other.name)
+}
+
+pub fn Material.has_name(self) -> Bool { not as_read(@name).is_empty() }
+
+// A page draws any run of spaces as one, and doesn't draw a character such as a soft hyphen at all.
+fn as_read(name: Str) -> Text {
+  drawn = unicode.split_where(name, it => unicode.is_default_ignorable(it)).join("")
+  unicode.name_key(unicode.words(drawn).join(" "))
 }
 
 // Such as P1 or W3.

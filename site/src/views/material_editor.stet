@@ -16,7 +16,7 @@ pub view MaterialEditor(code: Code?, initial: Material, on.add: Code, on.close) 
 
   fn submit() {
     material = Material { ..@draft, name: @draft.name.trim(), product: @draft.product.trim() }
-    if material.name.is_empty() {
+    if not material.has_name() {
       @problem = "Give the material a name."
     } else if studio.library.code_of(material) is some(twin) and twin != code {
       @problem = "{twin.text()} already has that name. A material has just one code, so use {twin.text()} or choose another name."

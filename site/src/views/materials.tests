@@ -1,4 +1,4 @@
-import test_tabs { BrowserTab, css }
+import test_tabs { BrowserTab, css, open_tab }
 import ../helpers { open_project, small_flat, tiles_of }
 
 with test_tabs
@@ -64,6 +64,19 @@ test "a material needs a name that no other of its kind has" {
   expect tab.has_text(css(".alert"), "P2 already has that name.")
   tab.click("Cancel")
   expect codes(tab) == ["P1", "P2", "W1", "F1", "M1"]
+}
+
+test "a name isn't made new by more spaces, or made a name by what isn't drawn" {
+  tab = open_tab("/")
+  tab.click("New material")
+  tab.type("Name", "plaster  pink")
+  tab.click("Add to project")
+  expect tab.has_text(css(".alert"), "P1 already has that name.")
+  tab.type("Name", "\u{a0}\u{200b}")
+  tab.click("Add to project")
+  expect tab.is_visible("Give the material a name.")
+  tab.click("Cancel")
+  expect tab.is_disabled("Undo")
 }
 
 test "deleting a material leaves its surfaces bare, and its code unused" {
