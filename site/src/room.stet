@@ -27,10 +27,38 @@ pub type Room {
   claim every meeting in @meetings {
     @surfaces.has(meeting.first) and @surfaces.has(meeting.second)
   }
+  // Otherwise a new surface could turn up with a material that nobody gave it.
+  claim every _, scheme in @schemes {
+    every id, _ in scheme.finishes { @surfaces.has(id) }
+  }
 
 pub Room is Json
 
+// Whether these two surfaces are noted as meeting, whichever is named first.
+pub spec fn Room.meets(self, one: Int, other: Int) -> Bool {
+  one != other and @meetings.has(Meeting { first: min(one, other), second: max(one, other) })
+}
+
+// The code that a scheme gives a surface. It's none if there's no such scheme or surface.
+pub spec fn Room.code_on(self, scheme_id: Int, surface_id: Int) -> Code? {
+  (try @schemes.get(scheme_id)).finishes.get(surface_id)
+}
+
+// Whether the two rooms are alike in everything but what their schemes put on the surfaces.
+pub spec fn Room.differs_only_in_finishes(self, other: Room) -> Bool {
+  identical(self, Room { ..other, schemes: @schemes }) and @has_schemes_of(other)
+}
+
+// Whether the two rooms have the same schemes, leaving aside what those put on the surfaces.
+spec fn Room.has_schemes_of(self, other: Room) -> Bool {
+  @schemes.keys() == other.schemes.keys() and every id, it in other.schemes {
+    @schemes[id].name == it.name and @schemes[id].seed == it.seed
+  }
+}
+
 pub fn Room.new(name: Str) -> Room {
+  claim result.name == name and result.surfaces.is_empty() and result.schemes.size == 1
+
   var schemes = Map<Int, Scheme>()
   schemes[0] = Scheme { name: "Scheme A" }
   Room { name, surfaces: Map(), meetings: [], schemes, chosen_id: 0, next_id: 1 }
@@ -57,9 +85,25 @@ fn Room.new_id(edit self) -> Int {
   @next_id - 1
 }
 
-pub fn Room.chosen(self) -> read Scheme { @schemes[@chosen_id] }
+pub fn Room.chosen(self) -> read Scheme {
+  claim identical(result, @schemes[@chosen_id])
 
+  @schemes[@chosen_id]
+}
+
+// It starts bare in every scheme, and meeting nothing.
 pub fn Room.add_surface(edit self, take surface: Surface) -> Int {
+  claim not (old @surfaces).has(result) and @surfaces.get(result) == surface
+  claim every other: Int {
+    other == result or @surfaces.get(other) == (old @surfaces).get(other)
+  }
+
+  claim every other: Int {
+    @code_on(other, result) is none and not @meets(result, other)
+  }
+
+  claim identical(self, Room { ..old self, surfaces: @surfaces, next_id: @next_id })
+
   id = @new_id()
   @surfaces[id] = surface
   id
@@ -67,16 +111,44 @@ pub fn Room.add_surface(edit self, take surface: Surface) -> Int {
 
 // This and the changes below do nothing to what has gone, as it may have in another tab.
 pub fn Room.revise_surface(edit self, id: Int, take surface: Surface) {
+  claim @surfaces.keys() == (old @surfaces).keys()
+  claim every other, it in old @surfaces {
+    @surfaces[other] == if other == id { surface } else { it }
+  }
+
+  claim identical(self, Room { ..old self, surfaces: @surfaces })
+
   if @surfaces.has(id) { @surfaces[id] = surface }
 }
 
+// Its meetings and its finishes go with it, and all the others stay.
 pub fn Room.remove_surface(edit self, id: Int) {
+  claim every other: Int {
+    @surfaces.get(other) == if other == id { none } else { (old @surfaces).get(other) }
+  }
+
+  claim every a: Int {
+    every b: Int {
+      @meets(a, b) == (a != id and b != id and (old self).meets(a, b))
+    }
+  }
+
+  claim every scheme_id: Int {
+    every other: Int {
+      other == id or @code_on(scheme_id, other) == (old self).code_on(scheme_id, other)
+    }
+  }
+
+  claim @name == old @name and @chosen_id == old @chosen_id and @has_schemes_of(old self)
+
   @meetings.retain(meeting => meeting.first != id and meeting.second != id)
   @surfaces.retain((other, _) => other != id)
   for _, edit scheme in @schemes { scheme.finishes.swap_remove(id) }
 }
 
 pub fn Room.neighbors_of(self, id: Int) -> List<Int> {
+  claim every other: Int { result.has(other) == @meets(id, other) }
+
   @surfaces.keys().filter(other => {
     other != id and @meetings.has(Meeting { first: min(id, other), second: max(id, other) })
   })
@@ -84,10 +156,31 @@ pub fn Room.neighbors_of(self, id: Int) -> List<Int> {
 
 // Meeting goes both ways, so this changes what the others meet too.
 pub fn Room.set_neighbors(edit self, id: Int, neighbors: [Int]) {
+  claim every other: Int {
+    @meets(id, other)
+      == (neighbors.has(other) and other != id and @surfaces.has(id) and @surfaces.has(other))
+  }
+
+  claim every a: Int {
+    every b: Int { a == id or b == id or @meets(a, b) == (old self).meets(a, b) }
+  }
+
+  claim identical(self, Room { ..old self, meetings: @meetings })
+
   if not @surfaces.has(id) { return }
 
   var meetings = @meetings.filter(meeting => meeting.first != id and meeting.second != id)
   for other, _ in @surfaces {
+    invariant every it: Meeting {
+      meetings.has(it)
+        == if it.first == id or it.second == id {
+          far = if it.first == id { it.second } else { it.first }
+          neighbors.has(far) and @surfaces.has(far) and not _rest.has(far)
+        } else {
+          @meetings.has(it)
+        }
+    }
+
     if other != id and neighbors.has(other) {
       meetings.push(Meeting { first: min(id, other), second: max(id, other) })
     }
@@ -99,6 +192,20 @@ pub fn Room.set_neighbors(edit self, id: Int, neighbors: [Int]) {
 }
 
 pub fn Room.set_finish(edit self, scheme_id: Int, surface_id: Int, code: Code?) {
+  claim if @schemes.has(scheme_id) and @surfaces.has(surface_id) {
+    @code_on(scheme_id, surface_id) == code
+  }
+
+  // No other surface changes, and nor does this one in any other scheme.
+  claim every scheme: Int {
+    every surface: Int {
+      (scheme == scheme_id and surface == surface_id)
+        or @code_on(scheme, surface) == (old self).code_on(scheme, surface)
+    }
+  }
+
+  claim @differs_only_in_finishes(old self)
+
   if not @surfaces.has(surface_id) { return }
   edit scheme = @schemes.get(scheme_id) else return
   match code {
@@ -109,6 +216,15 @@ pub fn Room.set_finish(edit self, scheme_id: Int, surface_id: Int, code: Code?) 
 
 // Starts a scheme as a copy of another, and returns its id.
 pub fn Room.copy_scheme(edit self, original_id: Int) -> Int {
+  claim not (old @schemes).has(result) and @schemes.keys() == (old @schemes).keys() + [result]
+  claim if (old @schemes).get(original_id) is some(original) {
+    identical(@schemes[result].finishes, original.finishes)
+      and @schemes[result].seed == original.seed
+  }
+
+  claim every id, it in old @schemes { identical(@schemes[id], it) }
+  claim identical(self, Room { ..old self, schemes: @schemes, next_id: @next_id })
+
   scheme = Scheme { ..(@schemes.get(original_id) else @chosen()), name: @unused_scheme_name() }
   id = @new_id()
   @schemes[id] = scheme
@@ -125,19 +241,44 @@ fn Room.unused_scheme_name(self) -> Text {
 }
 
 pub fn Room.rename_scheme(edit self, id: Int, name: Str) {
+  claim @schemes.keys() == (old @schemes).keys()
+  claim every other, it in old @schemes {
+    identical(@schemes[other], if other == id { Scheme { ..it, name } } else { it })
+  }
+
+  claim identical(self, Room { ..old self, schemes: @schemes })
+
   if edit @schemes.get(id) is some(scheme) { scheme.name = name }
 }
 
 pub fn Room.set_seed(edit self, id: Int, seed: u32) {
+  claim @schemes.keys() == (old @schemes).keys()
+  claim every other, it in old @schemes {
+    identical(@schemes[other], if other == id { Scheme { ..it, seed } } else { it })
+  }
+
+  claim identical(self, Room { ..old self, schemes: @schemes })
+
   if edit @schemes.get(id) is some(scheme) { scheme.seed = seed }
 }
 
 pub fn Room.choose(edit self, id: Int) {
+  claim @chosen_id == if @schemes.has(id) { id } else { old @chosen_id }
+  claim identical(self, Room { ..old self, chosen_id: @chosen_id })
+
   if @schemes.has(id) { @chosen_id = id }
 }
 
 // A room's last scheme stays.
 pub fn Room.remove_scheme(edit self, id: Int) {
+  claim every other: Int {
+    @schemes.has(other) == ((old @schemes).has(other) and (other != id or (old @schemes).size == 1))
+  }
+
+  claim every other, it in @schemes { identical(it, (old @schemes)[other]) }
+  claim id == old @chosen_id or @chosen_id == old @chosen_id
+  claim identical(self, Room { ..old self, schemes: @schemes, chosen_id: @chosen_id })
+
   if id == @chosen_id {
     @chosen_id = @schemes.keys().first_where(other => other != id) else return
   }

@@ -1,3 +1,4 @@
+import json
 import ./measure { Piece }
 
 const oak = Code { kind: :wood, number: 1 }
@@ -39,4 +40,13 @@ test "removing the chosen scheme chooses another, and the last one stays" {
   expect room.chosen_id == second
   room.remove_scheme(second)
   expect room.schemes.keys() == [second]
+}
+
+// The next surface to be added would get that id, and the material with it.
+test "a saved room whose scheme finishes a surface that isn't there isn't loaded" {
+  var room = Room("Hall")
+  room.set_finish(room.chosen_id, add(edit room, "Floor"), oak)
+  saved = json.encode(room)
+  expect json.try_decode<Room>(saved) == room
+  expect json.try_decode<Room>(saved.replace(`"finishes":[[1,`, `"finishes":[[2,`)) is none
 }
