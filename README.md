@@ -59,6 +59,8 @@ These are only tested:
 - Looking at a scheme doesn't choose it. Only the chosen one is printed and scheduled.
 - A material's kind is part of its code, so it can't be changed. Deleting one leaves its surfaces
   bare. Undoing the step that added one does free its code.
+- Dropping a material that has gone, as by Undo in the middle of a drag, changes nothing. If a saved
+  project gives a surface a code that was never issued, it opens with that surface bare for good.
 - Two materials are the same if their kinds are, and their names read alike: case, extra spaces and
   characters that aren't drawn don't count. If an earlier version saved two such names, both keep
   their codes, and the later one opens with its code added, as in "plaster pink (P6)".

@@ -58,14 +58,6 @@ pub fn Block.material(self) -> Material {
 // What can be put on a surface: one of the project's materials, or a block that has no code yet.
 pub type Pick = listed(Code) | block(Block)
 
-// A block joins the library when it's first used.
-pub fn Pick.code_in(self, edit library: Library) -> Code {
-  match self {
-    :listed(code) => code
-    :block(block) => library.add(block.material())
-  }
-}
-
 pub fn Pick.material_in(self, library: Library) -> Material? {
   match self {
     :listed(code) => library.get(code)

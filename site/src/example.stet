@@ -179,7 +179,7 @@ fn furnish(edit project: Project, name: Str, schemes: [Str], parts: [Part]) {
     id = if at == 0 { room.chosen_id } else { room.copy_scheme(room.chosen_id) }
     room.rename_scheme(id, scheme)
     for position, surface_id in room.surfaces.keys() {
-      room.set_finish(id, surface_id, project.library.add(parts[position].blocks[at].material()))
+      room.set_finish(id, surface_id, project.add_material(parts[position].blocks[at].material()))
     }
   }
 

@@ -20,7 +20,7 @@ pub fn add_surface(
 ) -> Int {
   measure = Measure.of([centimeters(size.0, size.1)], openings) else panic("the openings fit")
   id = room.add_surface(Surface { name, measure })
-  room.set_finish(room.chosen_id, id, project.library.add(block.material()))
+  room.set_finish(room.chosen_id, id, project.add_material(block.material()))
   id
 }
 

@@ -22,6 +22,9 @@ pub fn Library.new() -> Library { Library { entries: [], issued: Map() } }
 
 fn Library.last_number(self, kind: Kind) -> Int { @issued.get(kind) else 0 }
 
+// A code that has been issued is never given to another material, even if its own has been removed.
+pub fn Library.has_issued(self, code: Code) -> Bool { code.number <= @last_number(code.kind) }
+
 pub fn Library.get(self, code: Code) -> read Material? {
   claim (result is none) == every entry in @entries { entry.code != code }
   claim every entry in @entries {

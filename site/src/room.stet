@@ -1,6 +1,7 @@
 // A room's surfaces, which of them meet, and the schemes that finish them. Sizes and meetings are
 // facts about the room, so all its schemes share them.
 import json { Json }
+import ./library { Library }
 import ./material { Code }
 import ./measure { Measure, Piece }
 import ./units { Length }
@@ -53,6 +54,26 @@ pub spec fn Room.differs_only_in_finishes(self, other: Room) -> Bool {
 spec fn Room.has_schemes_of(self, other: Room) -> Bool {
   @schemes.keys() == other.schemes.keys() and every id, it in other.schemes {
     @schemes[id].name == it.name and @schemes[id].seed == it.seed
+  }
+}
+
+pub spec fn Room.has_only_codes_from(self, library: Library) -> Bool {
+  every _, scheme in @schemes {
+    every _, code in scheme.finishes { library.has_issued(code) }
+  }
+}
+
+// Whether this is the other room, with just the codes that were never issued taken off it.
+pub spec fn Room.is_same_but_for_unissued(self, other: Room, library: Library) -> Bool {
+  @differs_only_in_finishes(other) and every scheme: Int {
+    every surface: Int {
+      @code_on(scheme, surface)
+        == if other.code_on(scheme, surface) is some(it) and library.has_issued(it) {
+          it
+        } else {
+          none
+        }
+    }
   }
 }
 
@@ -211,6 +232,42 @@ pub fn Room.set_finish(edit self, scheme_id: Int, surface_id: Int, code: Code?) 
   match code {
     some(chosen) => scheme.finishes[surface_id] = chosen
     none => _ = scheme.finishes.swap_remove(surface_id)
+  }
+}
+
+pub fn Room.set_finishes(edit self, scheme_id: Int, surface_ids: [Int], code: Code?) {
+  claim @is_refinished(old self, scheme_id, surface_ids, code)
+
+  for done, id in surface_ids {
+    invariant @is_refinished(old self, scheme_id, surface_ids[..done], code)
+
+    @set_finish(scheme_id, id, code)
+  }
+}
+
+// Whether these surfaces have this code in this scheme, and all else is as it was before.
+pub spec fn Room.is_refinished(
+  self,
+  before: Room,
+  scheme_id: Int,
+  surface_ids: [Int],
+  code: Code?,
+) -> Bool {
+  @differs_only_in_finishes(before) and every scheme: Int {
+    every surface: Int {
+      is_named = scheme == scheme_id and surface_ids.has(surface)
+      is_there = before.schemes.has(scheme) and before.surfaces.has(surface)
+      @code_on(scheme, surface)
+        == if is_named and is_there { code } else { before.code_on(scheme, surface) }
+    }
+  }
+}
+
+pub fn Room.forget_unissued(edit self, library: Library) {
+  claim @has_only_codes_from(library) and @is_same_but_for_unissued(old self, library)
+
+  for _, edit scheme in @schemes {
+    scheme.finishes.retain((_, code) => library.has_issued(code))
   }
 }
 

@@ -7,7 +7,7 @@ const square_meter = 10_000 * 10_000
 
 fn add_material(edit project: Project, name: Str, pattern: Pattern) -> Code {
   gray = colors.rgb(128, 128, 128)
-  project.library.add(Material { name, look: Look { pattern, color: gray, detail: gray } })
+  project.add_material(Material { name, look: Look { pattern, color: gray, detail: gray } })
 }
 
 // Each surface has a name, an area in square meters and perhaps a material.
@@ -43,7 +43,7 @@ test "a material that's in several rooms has one line, and an unused one has non
   expect summary(project) == ["P1 20 Hall: Walls", "W1 19 Hall: Floor+Door, Den: Floor"]
   expect unfinished(usages_of(project)) == [Place { room: "Den", surfaces: ["Walls"] }]
 
-  project.library.remove(chalk)
+  project.remove_material(chalk)
   expect unfinished(usages_of(project)).map(it => it.room) == ["Hall", "Den"]
 }
 

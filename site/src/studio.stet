@@ -61,24 +61,12 @@ pub fn change_room(make_change: pure fn(edit Room)) {
 // Puts a material on these surfaces in the scheme that's in view, or with none, leaves them bare.
 pub fn finish_surfaces(surface_ids: [Int], pick: Pick?) {
   (in_room, in_scheme) = (@room_id else return, @scheme_id)
-  change(project => {
-    code = if pick is some(it) { it.code_in(edit project.library) } else { none }
-    project.change_room(in_room, room => {
-      for id in surface_ids { room.set_finish(in_scheme, id, code) }
-    })
-  })
+  change(it => it.finish_surfaces(in_room, in_scheme, surface_ids, pick))
 }
 
 pub fn add_surface(surface: Surface, neighbors: [Int], pick: Pick?) {
   (in_room, in_scheme) = (@room_id else return, @scheme_id)
-  change(project => {
-    code = if pick is some(it) { it.code_in(edit project.library) } else { none }
-    project.change_room(in_room, room => {
-      id = room.add_surface(surface)
-      room.set_neighbors(id, neighbors)
-      room.set_finish(in_scheme, id, code)
-    })
-  })
+  change(it => it.add_surface(in_room, in_scheme, surface, neighbors, pick))
 }
 
 // The copy is put in view, ready to be changed.

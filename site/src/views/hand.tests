@@ -47,6 +47,17 @@ test "a drag lights up what it would change, and changes nothing if it's given u
   expect tab.is_disabled("Undo") and tab.count(css(".in-hand, dialog")) == 0
 }
 
+test "a material that's undone in the middle of its drag changes nothing, then or later" {
+  tab = open_project(small_flat())
+  tab.drag("Ochre", "Edit Shelves")
+  hold_over(tab, css(".block[aria-label^=P3]"), "Edit Walls")
+  tab.press("ctrl+z")
+  tab.pointer_up()
+  expect tab.texts(css(".details .finish"))[..3] == ["W1 Oak parquet", "P1 Sage", "W1 Oak parquet"]
+  tab.drag("Forest", "Edit Floor")
+  expect tab.texts(css(".details .finish"))[..3] == ["P3 Forest", "P1 Sage", "W1 Oak parquet"]
+}
+
 test "a click on a tile does the same as a drop, for those who can't drag" {
   tab = open_project(small_flat())
   tab.click("Change W1 Oak parquet")

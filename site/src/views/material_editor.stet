@@ -28,15 +28,15 @@ pub view MaterialEditor(code: Code?, initial: Material, on.add: Code, on.close) 
 
   fn save(material: Material) {
     match code {
-      none => on.add(studio.change(it => it.library.add(material)))
-      some(kept) => studio.change(it => it.library.revise(kept, material)) catch twin {
+      none => on.add(studio.change(it => it.add_material(material)))
+      some(kept) => studio.change(it => it.revise_material(kept, material)) catch twin {
         toasts.show("Another tab has just given that name to {twin.code.text()}.", kind: :error)
       }
     }
   }
 
   fn remove(doomed: Code) {
-    studio.change(it => it.library.remove(doomed))
+    studio.change(it => it.remove_material(doomed))
     notices.offer_undo("Deleted {doomed.text()} {initial.name}. Its surfaces are now bare.")
     on.close()
   }

@@ -1,4 +1,6 @@
+import json
 import test_tabs { BrowserTab, css }
+import ../example { example_project }
 import ../helpers { open_project, small_flat, tiles_of }
 
 with test_tabs
@@ -28,6 +30,21 @@ test "a project that's saved to a file opens as it was" {
   upload(tab, file.name, file.body)
   tab.click("Replace")
   expect tab.texts(css("h1")) == ["Flat 2"] and tiles_of(tab).has("P1 Sage, 60.0%")
+}
+
+test "a code that a file never issued doesn't come to life when a material is given it" {
+  walls_in = `[2,{"kind":"paint","number":`
+  tab = open_project(small_flat())
+  upload(
+    tab,
+    "house.json",
+    json.encode(example_project()).replace("{walls_in}1\}", "{walls_in}6\}"),
+  )
+  tab.click("Replace")
+  expect tab.texts(css(".details .finish"))[1..3] == ["No material yet", "P2 Chalk"]
+  tab.click("Choose a material for Ceiling")
+  tab.click(css(".picker [aria-label=Ochre]"))
+  expect tab.texts(css(".details .finish"))[1..3] == ["No material yet", "P6 Ochre"]
 }
 
 test "a refusal, or a file that isn't a project, leaves the project alone" {
