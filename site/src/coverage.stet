@@ -13,10 +13,25 @@ pub data Covering { key surface_id: Int, surface: Text, finish: Finish, area: We
 // All of one finish.
 pub data Swatch { finish: Finish, area: Weight }
 
+// It's none for a blank.
+pub fn Finish.code(self) -> Code? {
+  claim every code: Code { (result == code) == (self == :material(code)) }
+
+  if self is :material(code) { code } else { none }
+}
+
+// The code that the scheme gives this surface, if the library still has that material.
+pub spec fn material_on(library: Library, scheme: Scheme, surface_id: Int) -> Code? {
+  code = try scheme.finishes.get(surface_id)
+  if any it in library.entries { it.code == code } { code } else { none }
+}
+
 // Removing a material from the library leaves its surfaces bare.
 pub fn finish_of(library: Library, scheme: Scheme, surface_id: Int) -> Finish {
   // Whatever is on a board is in the library, and so can be scheduled.
   claim if result is :material(code) { library.entries.any(it => it.code == code) }
+  claim if result is :bare(id) { id == surface_id }
+  claim result.code() == material_on(library, scheme, surface_id)
 
   if scheme.finishes.get(surface_id) is some(code) and library.get(code) is not none {
     :material(code)
@@ -25,13 +40,23 @@ pub fn finish_of(library: Library, scheme: Scheme, surface_id: Int) -> Finish {
   }
 }
 
-pub fn coverings_of(library: Library, room: Room, scheme: Scheme) -> List<Covering> {
-  claim result.size == room.surfaces.size
-  claim every at, it in result {
+// Whether these are the room's surfaces, in order, each with its net area and its finish.
+pub spec fn are_coverings_of(
+  coverings: [Covering],
+  library: Library,
+  room: Room,
+  scheme: Scheme,
+) -> Bool {
+  coverings.size == room.surfaces.size and every at, it in coverings {
     it.surface_id == room.surfaces.key_at(at)
+      and it.surface == room.surfaces.value_at(at).name
       and it.area == room.surfaces.value_at(at).measure.net_area()
       and it.finish == finish_of(library, scheme, it.surface_id)
   }
+}
+
+pub fn coverings_of(library: Library, room: Room, scheme: Scheme) -> List<Covering> {
+  claim are_coverings_of(result, library, room, scheme)
 
   room.surfaces.map((id, surface) => Covering {
     surface_id: id,
@@ -45,6 +70,21 @@ pub fn total_area(coverings: [Covering]) -> Area { coverings.sum(it => it.area) 
 
 pub spec fn area_of(coverings: [Covering], finish: Finish) -> Int {
   coverings.sum(it => if it.finish == finish { it.area } else { 0 })
+}
+
+// The net area of the surfaces that the scheme gives this code, from the room as it's saved.
+pub spec fn area_given(room: Room, scheme: Scheme, code: Code) -> Int {
+  room.surfaces.entry_list()
+    .sum(it => if scheme.finishes.get(it.key) == code { it.value.measure.net_area() } else { 0 })
+}
+
+pub proof fn coverings_add_up(coverings: [Covering], library: Library, room: Room, scheme: Scheme) {
+  require are_coverings_of(coverings, library, room, scheme)
+  claim every it in library.entries {
+    area_of(coverings, :material(it.code)) == area_given(room, scheme, it.code)
+  }
+
+  claim coverings.sum(it => it.area) == room.surfaces.values().sum(it => it.measure.net_area())
 }
 
 // Whether each finish has just one swatch, with the area of all its surfaces.

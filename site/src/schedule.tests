@@ -23,7 +23,7 @@ fn room_with(name: Str, surfaces: [(Str, Int, Code?)]) -> Room {
 }
 
 fn summary(project: Project) -> List<Text> {
-  schedule(project.library, usages_of(project)).map(line => {
+  schedule_of(project).map(line => {
     places = line.places.map(it => "{it.room}: {it.surfaces.join("+")}")
     "{line.code.text()} {line.area / square_meter} {places.join(", ")}"
   })
@@ -59,4 +59,22 @@ test "only the chosen scheme is scheduled" {
 
   project.change_room(id, room => room.choose(other))
   expect summary(project) == ["W2 6 Hall: Floor"]
+}
+
+test "rooms and surfaces that share a name are each listed, and a project with none has no lines" {
+  var project = Project("Flat", :metric)
+  oak = add_material(edit project, "Oak", :planks)
+  _ = project.add_room(room_with("Porch", []))
+  expect summary(project) == [] and unfinished(usages_of(project)) == []
+
+  for _ in 0..2 {
+    _ = project.add_room(room_with("Bedroom", [
+      ("Door", 2, oak),
+      ("Door", 2, oak),
+      ("Sill", 1, none),
+    ]))
+  }
+
+  expect summary(project) == ["W1 8 Bedroom: Door+Door, Bedroom: Door+Door"]
+  expect unfinished(usages_of(project)).map(it => it.surfaces) == [["Sill"], ["Sill"]]
 }

@@ -5,12 +5,11 @@ import fields
 import icons { Icon }
 import extra/data_table
 import ../material { Code }
-import ../schedule { Line, Place, schedule, unfinished, usages_of }
+import ../schedule { Line, Place, schedule_of, unfinished, usages_of }
 import ../studio
 import ./finishes { Chip }
 
-live usages = usages_of(studio.project)
-live rows = schedule(studio.library, @usages).map(row_of)
+live rows = schedule_of(studio.project).map(row_of)
 
 pub data Row {
   code: Code,
@@ -58,7 +57,7 @@ pub view ScheduleSheet(is_sortable: Bool) {
     data_table.column("area", "Net area", sortable: is_sortable, width: 104),
   ]
   live table = data_table.table(@rows, row => row.code.text(), @columns, is_paged: false)
-  live bare = unfinished(@usages)
+  live bare = unfinished(usages_of(studio.project))
 
   <section class="paper sheet schedule">
     <hgroup>
