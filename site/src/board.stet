@@ -20,13 +20,17 @@ pub fn compose(coverings: [Covering], meetings: [Meeting], seed: u32) -> Board {
   // Finishes that meet in the room either touch on the board or are listed, and no others are.
   claim every pair: Pair {
     result.apart.has(pair)
-      == (must_meet(pair, result.tiles, coverings, meetings) and not pair.touches())
+      == (must_meet(pair, result.tiles, coverings, meetings)
+        and not pair.first.rect.touches(pair.second.rect))
   }
 
   claim every pair: Pair {
     result.together.has(pair)
-      == (must_meet(pair, result.tiles, coverings, meetings) and pair.touches())
+      == (must_meet(pair, result.tiles, coverings, meetings)
+        and pair.first.rect.touches(pair.second.rect))
   }
+
+  claim has_no_repeats(result.apart) and has_no_repeats(result.together)
 
   tiles = place(coverings, meetings, seed)
   pairs = neighbors(tiles, coverings, meetings)
@@ -55,9 +59,7 @@ spec fn is_proportional(tiles: [Tile], coverings: [Covering]) -> Bool {
     any it in tiles { it.finish == covering.finish }
   })
     and tiles.sum(it => it.area) == total
-    and (every later in 0..tiles.size {
-      every earlier in 0..later { tiles[earlier].finish != tiles[later].finish }
-    })
+    and have_own_finishes(tiles)
     and (every it in tiles {
       it.area == area_of(coverings, it.finish)
         and is_share(it.rect.area(), whole_board.area(), it.area, total, tiles.size - 1)
@@ -77,6 +79,26 @@ spec fn fills_board(tiles: [Tile]) -> Bool {
 spec fn must_meet(pair: Pair, tiles: [Tile], coverings: [Covering], meetings: [Meeting]) -> Bool {
   meet(pair.first.finish, pair.second.finish, coverings, meetings) and any later in 0..tiles.size {
     tiles[later] == pair.second and tiles[..later].has(pair.first)
+  }
+}
+
+pub spec fn is_between(pair: Pair, one: Finish, other: Finish) -> Bool {
+  (pair.first.finish == one and pair.second.finish == other)
+    or (pair.first.finish == other and pair.second.finish == one)
+}
+
+// No two finishes are paired twice, either way round.
+spec fn has_no_repeats(pairs: [Pair]) -> Bool {
+  every later in 0..pairs.size {
+    every earlier in 0..later {
+      not is_between(pairs[earlier], pairs[later].first.finish, pairs[later].second.finish)
+    }
+  }
+}
+
+spec fn have_own_finishes(tiles: [Tile]) -> Bool {
+  every later in 0..tiles.size {
+    every earlier in 0..later { tiles[earlier].finish != tiles[later].finish }
   }
 }
 
@@ -127,12 +149,15 @@ fn lay_out(swatches: [Swatch], cuts: [Cut], coverings: [Covering]) -> List<Tile>
 }
 
 fn neighbors(tiles: [Tile], coverings: [Covering], meetings: [Meeting]) -> List<Pair> {
+  proved require have_own_finishes(tiles)
+  claim has_no_repeats(result)
   claim every pair: Pair {
     result.has(pair) == must_meet(pair, tiles, coverings, meetings)
   }
 
   var pairs = List<Pair>()
   for later, second in tiles {
+    invariant has_no_repeats(pairs)
     invariant every pair: Pair {
       pairs.has(pair) == must_meet(pair, tiles[..later], coverings, meetings)
     }
@@ -145,7 +170,7 @@ fn neighbors(tiles: [Tile], coverings: [Covering], meetings: [Meeting]) -> List<
 }
 
 // Two finishes meet if any surface of one meets any surface of the other.
-fn meet(one: Finish, other: Finish, coverings: [Covering], meetings: [Meeting]) -> Bool {
+pub fn meet(one: Finish, other: Finish, coverings: [Covering], meetings: [Meeting]) -> Bool {
   claim result == any a in coverings {
     any b in coverings {
       a.finish == one and b.finish == other and any it in meetings {

@@ -31,13 +31,24 @@ fn enlarge(area: Weight, total: Weight) -> Enlargement {
 
 // They go from left to right as their tiles do, so that their lines seldom cross.
 pub fn callouts_of(board: Board) -> List<Callout> {
+  spec room_area = board.tiles.sum(it => it.area)
+
   // Every accent has a callout, and nothing else does.
   claim is_permutation(
     result.map(it => it.tile),
-    board.tiles.filter(it => is_accent(it.area, board.total_area())),
+    board.tiles.filter(it => 100 * it.area < room_area),
   )
+  claim every it in result { is_truthful(it.enlargement, it.tile.area, room_area) }
+
+  // None is hidden behind another, or off the side of the board.
   claim every it in result {
-    is_truthful(it.enlargement, it.tile.area, board.total_area())
+    0 <= it.column < columns and it.row >= 0 and it.enlargement.side <= largest_side
+  }
+
+  claim every later in 0..result.size {
+    every earlier in 0..later {
+      (result[earlier].column, result[earlier].row) != (result[later].column, result[later].row)
+    }
   }
 
   total = board.total_area()
@@ -49,6 +60,9 @@ pub fn callouts_of(board: Board) -> List<Callout> {
   var callouts = List<Callout>(), next_column = 0
   for at, tile in accents {
     invariant callouts.map(it => it.tile) == accents[..at]
+    invariant every done, it in callouts {
+      if rows > 1 { it.column * rows + it.row == done } else { it.column < next_column }
+    }
 
     // A single row has room to spare, so each can hang near its tile.
     nearest = (tile.rect.left + tile.rect.right) / 2 * columns / whole_board.width()

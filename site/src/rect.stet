@@ -17,7 +17,11 @@ pub fn Rect.width(self) -> Coordinate { @right - @left }
 
 pub fn Rect.height(self) -> Coordinate { @bottom - @top }
 
-pub fn Rect.area(self) -> Int { @width() * @height() }
+pub fn Rect.area(self) -> Int {
+  claim result == (@right - @left) * (@bottom - @top)
+
+  @width() * @height()
+}
 
 pub spec fn is_inside(inner: Rect, outer: Rect) -> Bool {
   outer.left <= inner.left
