@@ -102,16 +102,22 @@ pub Library is StandIn {
   fn from_stand_in(take saved: (List<Entry>, Map<Kind, Int>)) -> Library? {
     if has_repeated_name(saved.0) { return none }
 
-    var library = Library { entries: [], issued: saved.1 }
+    // Names go in a set, since reading each one again for every other material would be slow.
+    var library = Library { entries: [], issued: saved.1 }, names = Set<(Kind, Text)>()
     for it in saved.0 {
-      entry = library.told_apart(it)
-      if not library.has_place_for(entry) { return none }
-      library.entries.push(entry)
+      invariant every entry in library.entries { names.has(identity_of(entry.material)) }
+
+      if not library.has_place_for(it) { return none }
+      material = told_apart(it, names)
+      names.add(identity_of(material))
+      library.entries.push(Entry { code: it.code, material })
     }
 
     library
   }
 }
+
+fn identity_of(material: Material) -> (Kind, Text) { (material.kind(), material.name_as_read()) }
 
 // No version of the page has saved two names that differ only in case or in surrounding spaces.
 fn has_repeated_name(entries: [Entry]) -> Bool {
@@ -121,20 +127,17 @@ fn has_repeated_name(entries: [Entry]) -> Bool {
 
 // An earlier version did save names that differ only in their inner spaces or in what isn't drawn.
 // Refusing those would lose the project, so the later of the two has its code added to its name.
-fn Library.told_apart(self, take entry: Entry) -> Entry {
-  claim result.code == entry.code and result.material.look == entry.material.look
-  claim if @code_of(entry.material) is none { result == entry }
+fn told_apart(entry: Entry, taken: Set<(Kind, Text)>) -> Material {
+  claim not taken.has(identity_of(result)) and result.look == entry.material.look
+  claim if not taken.has(identity_of(entry.material)) { result == entry.material }
 
-  var renamed = entry
-  while @code_of(renamed.material) is not none {
-    renamed.material.name.add(" ({renamed.code.text()})")
-  }
-
-  renamed
+  var material = entry.material
+  while taken.has(identity_of(material)) { material.name.add(" ({entry.code.text()})") }
+  material
 }
 
 fn Library.has_place_for(self, entry: Entry) -> Bool {
   entry.code.kind == entry.material.kind()
-    and entry.code.number <= @last_number(entry.code.kind)
-    and @entries.all(it => it.code != entry.code and not it.material.is_same_as(entry.material))
+    and @has_issued(entry.code)
+    and @entries.all(it => it.code != entry.code)
 }

@@ -59,14 +59,14 @@ pub fn Material.kind(self) -> Kind { @look.pattern.kind }
 pub fn Material.is_same_as(self, other: Material) -> Bool {
   claim if @kind() != other.kind() { not result } else if @name == other.name { result }
 
-  @kind() == other.kind() and as_read(@name) == as_read(other.name)
+  @kind() == other.kind() and @name_as_read() == other.name_as_read()
 }
 
-pub fn Material.has_name(self) -> Bool { not as_read(@name).is_empty() }
+pub fn Material.has_name(self) -> Bool { not @name_as_read().is_empty() }
 
 // A page draws any run of spaces as one, and doesn't draw a character such as a soft hyphen at all.
-fn as_read(name: Str) -> Text {
-  drawn = unicode.split_where(name, it => unicode.is_default_ignorable(it)).join("")
+pub fn Material.name_as_read(self) -> Text {
+  drawn = unicode.split_where(@name, it => unicode.is_default_ignorable(it)).join("")
   unicode.name_key(unicode.words(drawn).join(" "))
 }
 
