@@ -3,6 +3,7 @@ import ./catalog { Block }
 import ./coverage { coverings_of }
 import ./example { example_project }
 import ./helpers { small_flat }
+import ./schedule { schedule_of }
 
 // The code on each surface of a room's chosen scheme.
 fn codes_in(project: Project, room_id: Int) -> List<Text> {
@@ -52,4 +53,84 @@ test "a material that has gone changes no surface" {
   project.remove_material(oak)
   project.finish_surfaces(1, 0, [2], :listed(oak))
   expect codes_in(project, 1) == ["bare", "P2"]
+}
+
+// With so few of each, steps often name the same thing, or one that has gone.
+type Few = Int where 0 <= it <= 7
+type Paint = sage | chalk | ochre
+
+type Step =
+  | finish(surface: Few, paint: Paint?)
+  | add_surface(like: Few, paint: Paint?)
+  | remove_surface(Few)
+  | delete(Paint)
+  | present_copy
+  | remove_chosen
+
+fn block_of(paint: Paint) -> Block {
+  match paint {
+    :sage => :sage
+    :chalk => :chalk
+    :ochre => :ochre
+  }
+}
+
+// A scheme in the model has the name of the material on each surface that has one.
+test "the hall agrees with a plain model, and reloads as it is, after any changes" (
+  steps: List<Step>,
+) {
+  var project = small_flat()
+  project.remove_room(0)
+  var areas = Map.of_pairs([(1, 600_000_000), (2, 1_800_000_000)])
+  var schemes: List<Map<Int, Text>> = [Map.of_pairs([(1, Text("Oak parquet")), (2, Text("Chalk"))])]
+  var chosen = 0
+  for step in steps[..min(steps.size, 30)] {
+    hall = copy project.rooms[1]
+    match step {
+      :finish(id, paint) => {
+        project.finish_surfaces(1, hall.chosen_id, [id], paint.map(it => Pick.block(block_of(it))))
+        schemes[chosen].swap_remove(id)
+        if paint is some(it) and areas.has(id) { schemes[chosen][id] = block_of(it).label }
+      }
+      :add_surface(like, paint) => if hall.surfaces.get(like) is some(surface) {
+        project.add_surface(
+          1,
+          hall.chosen_id,
+          surface,
+          [like],
+          paint.map(it => Pick.block(block_of(it))),
+        )
+        id = project.rooms[1].surfaces.keys().last() else panic("one was added")
+        expect project.rooms[1].neighbors_of(id) == [like]
+        areas[id] = areas[like]
+        if paint is some(it) { schemes[chosen][id] = block_of(it).label }
+      }
+      :remove_surface(id) => {
+        project.change_room(1, it => it.remove_surface(id))
+        areas.swap_remove(id)
+      }
+      :delete(paint) => if project.library.code_of(block_of(paint).material()) is some(code) {
+        project.remove_material(code)
+        for edit scheme in schemes { scheme.retain((_, name) => name != block_of(paint).label) }
+      }
+      :present_copy => {
+        project.change_room(1, it => it.choose(it.copy_scheme(hall.chosen_id)))
+        schemes.push(schemes[chosen])
+        chosen = schemes.size - 1
+      }
+      :remove_chosen => {
+        project.change_room(1, it => it.remove_scheme(hall.chosen_id))
+        if schemes.size > 1 { _ = schemes.remove(chosen) }
+        chosen = 0
+      }
+    }
+
+    var totals = Map<Text, Int>()
+    for id, area in areas {
+      if schemes[chosen].get(id) is some(name) { totals.get_or_insert(name, 0) += area }
+    }
+
+    expect Map.of(schedule_of(project), it => (it.material.name, Int(it.area))) == totals
+    expect json.try_decode<Project>(json.encode(project)) == project
+  }
 }

@@ -100,3 +100,23 @@ test "brush marks follow a new color, and a stripe keeps its own" {
   tab.type("Color", "#808080")
   expect tab.value("Pattern color") == "#4d6683"
 }
+
+test "two tabs that name materials at once never share a code, or give one name two" {
+  first = open_project(small_flat())
+  second = open_tab("/")
+  for (one, other) in [("Dusk", "Dawn"), ("Sea mist", "sea  mist")] {
+    for (tab, name) in [(first, one), (second, other)] {
+      tab.click("New material")
+      tab.type("Name", name)
+    }
+
+    for tab in [first, second] { tab.click("Add to project") }
+  }
+
+  expect second.has_text(css(".alert"), "P5 already has that name.")
+  second.click("Cancel")
+  for tab in [first, second] {
+    expect tab.texts(css(".materials .block:has(b)"))[..6]
+      == ["P1 Sage", "P2 Chalk", "P3 Dusk", "P4 Dawn", "P5 Sea mist", "W1 Oak parquet"]
+  }
+}
