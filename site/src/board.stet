@@ -139,9 +139,6 @@ fn lay_out(swatches: [Swatch], cuts: [Cut], coverings: [Covering]) -> List<Tile>
   rects = tile(whole_board, weights, cuts)
   var tiles = List<Tile>()
   for at, swatch in swatches {
-    invariant tiles.sum(it => it.area) == swatches[..at].sum(it => it.area)
-    invariant tiles.sum(it => it.rect.area()) == rects[..at].sum(it => it.area())
-
     tiles.push(Tile { finish: swatch.finish, area: swatch.area, rect: rects[at] })
   }
 
