@@ -28,28 +28,43 @@ change can be undone until the page is reloaded or another tab changes the proje
 
 ## The rules, and what's proved
 
-The proofs are about the figures that the page is drawn from. Drawing them is only tested.
+The proofs go from the project as it's saved to the figures that the page is drawn from. Drawing
+them is only tested.
 
 | Rule | What's proved | Where |
 |-|-|-|
 | Doors and windows are subtracted | A surface's area is its parts less its openings. It's refused exactly when nothing would be left. | measure.stet |
-| Swatches follow the areas | Each material in a room has one swatch, and the swatches fill the board with no gap or overlap. A swatch's share of the board is its surfaces' share of the room, to within 1/800,000 of the board for each other swatch. | coverage.stet, tiling.stet, board.stet |
-| Enlargement is labeled | The board itself enlarges nothing. Each material under 1% of the room also gets a callout, and no other does. The callout's area is the multiple that its label is given, apart from rounding its side. | callouts.stet |
-| A material has one code | No code stands for two materials, no two codes read alike, and no kind has the same name twice, even in a file that's opened. Editing a material keeps its code, and a new material never gets a deleted one's. | library.stet, material.stet |
-| It's in the schedule once | A material has one line if it covers anything in the rooms that the schedule is given, and none otherwise. The line has its total area. | schedule.stet |
-| Neighbors that are apart are listed | Two materials are listed exactly when their surfaces meet and their swatches don't touch. A corner or a gap never counts as touching, and an edge of 4% of the board's height always does. | board.stet, rect.stet |
+| A surface shows what it was given | It has the material that its scheme gives it, and is bare exactly when there's none or that has been deleted. A code finds its own material and no other. | coverage.stet, library.stet |
+| Swatches follow the areas | Each material in a scheme has one swatch, and the swatches fill the board with no gap or overlap. A swatch's share of the board is its surfaces' share of the room, to within 1/800,000 of the board for each other swatch. | tiling.stet, board.stet, board_rules.stet |
+| Enlargement is labeled | The board itself enlarges nothing. Each material under 1% of the room also gets a callout, and no other does. The callout's area is the multiple that its label is given, apart from rounding its side. No two callouts have the same row and column. | callouts.stet |
+| A material has one code | No code stands for two materials, no two codes read alike, and no kind has the same name twice, even in a file that's opened. Editing a material keeps its code, and is refused exactly when another has the name. A new material never gets a deleted one's code. | library.stet, material.stet |
+| A new material goes only where it's put | No scheme names a code that wasn't issued, or a surface that isn't there. So adding a material changes no surface, and a surface is bare until it's given one. | project.stet, room.stet |
+| It's in the schedule once | A material has one line if any room's chosen scheme uses it, and none otherwise. The line has its total area, and its "Where" has just the rooms and surfaces that it's on. The surfaces named as without a material are just the bare ones. | schedule.stet |
+| Neighbors that are apart are listed | Two materials are listed, once, exactly when their surfaces meet and their swatches don't touch. A corner or a gap never counts as touching, and an edge of 4% of the board's height always does. | board.stet, board_rules.stet, rect.stet |
+| A change does only what it says | Setting a finish changes those surfaces in that scheme. Setting neighbors changes only that surface's meetings. Removing a surface takes just its own meetings and finishes. A copied scheme has its original's materials and arrangement. Copying or removing a scheme leaves the others alone, and the last one stays. No change to one room touches another. | room.stet, project.stet |
 
 It's also proved that starting or opening another project waits for a yes. Undo and Redo don't ask.
+
+The proofs cover the calls that finish, so they don't rule out a panic. The rules about saved areas,
+codes and surfaces are checked at run time when a project is loaded, and one that breaks them is
+refused, or mended as the next section says.
 
 These are only tested:
 
 - **The search for an arrangement.** It favors neighbors, and then well-shaped swatches. It can miss
   an arrangement that exists, most often in a crowded room, and Rearrange tries for another. Some
   rooms have none, since four rectangles can't all touch each other.
-- **What feeds the proved rules:** reading lengths, comparing names, looking up a surface's material
-  in its scheme, and giving the schedule each room's chosen scheme.
-- **The page.** Tests read back its lists and figures, measure the swatches on screen, and try
-  dragging, mistakes in forms, two tabs, files, a phone's width and the print styles.
+- **Reading what's typed:** lengths, the rows of a surface's form, and which differently spelled
+  names read alike.
+- **That each control makes the right change,** to the room and scheme in view, and that a new
+  surface gets the neighbors and material that were entered for it. Generated changes are also
+  compared with a plain model.
+- **Saving and Undo.** A project reloads as it was after generated changes, and a file from the first
+  release still opens.
+- **The page,** including that each screen draws the right scheme, and how figures are rounded. Tests
+  read back its lists and figures, and try dragging, mistakes in forms, two tabs and files. They
+  measure every swatch and three rows of callouts in Design, in Compare, on a phone and under the
+  print styles. Nothing tests where the paper's page breaks fall.
 
 ## Where the brief was silent
 
@@ -62,8 +77,9 @@ These are only tested:
 - Dropping a material that has gone, as by Undo in the middle of a drag, changes nothing. If a saved
   project gives a surface a code that was never issued, it opens with that surface bare for good.
 - Two materials are the same if their kinds are, and their names read alike: case, extra spaces and
-  characters that aren't drawn don't count. If an earlier version saved two such names, both keep
-  their codes, and the later one opens with its code added, as in "plaster pink (P6)".
+  characters that aren't drawn don't count. Letters from different alphabets always differ. If an
+  earlier version saved two such names, both keep their codes, and the later one opens with its code
+  added, as in "plaster pink (P6)".
 - Areas have no allowance for waste or pattern repeats, and patterns aren't drawn to scale.
 - "Overall tone" mixes the materials' ground colors by area. It's an estimate from screen colors.
 - The page is always light, since a dark ground would change how the colors read.
