@@ -1,5 +1,5 @@
 import test_tabs { css }
-import ../helpers { arrangement_of, knot, open_project, small_flat }
+import ../helpers { arrangement_of, crowded_flat, knot, open_project, small_flat }
 
 with test_tabs
 
@@ -44,4 +44,14 @@ test "neighbors that are apart are listed on the sheet too" {
   listed = tab.texts(css(".neighbors li"))
   tab.click("Print")
   expect listed.size == 1 and tab.texts(css(".room-sheet .neighbors li")) == listed
+}
+
+// The window is the size of landscape A4, less its margins.
+test "a board with nine accents is on one page with its room's name" {
+  tab = open_project(crowded_flat())
+  tab.click("Print")
+  tab.resize(1039, 710)
+  tab.set_printing(true)
+  (sheet, figure) = (tab.bounding_box(css(".room-sheet")), tab.bounding_box(css(".figure")))
+  expect figure.y + figure.height - sheet.y <= 710.0
 }
