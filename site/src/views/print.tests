@@ -1,5 +1,7 @@
 import test_tabs { css }
-import ../helpers { arrangement_of, crowded_flat, knot, open_project, small_flat }
+import ../catalog { Block }
+import ../helpers { add_surface, arrangement_of, crowded_flat, knot, open_project, small_flat }
+import ../project { Project }
 
 with test_tabs
 
@@ -54,4 +56,40 @@ test "a board with nine accents is on one page with its room's name" {
   tab.set_printing(true)
   (sheet, figure) = (tab.bounding_box(css(".room-sheet")), tab.bounding_box(css(".figure")))
   expect figure.y + figure.height - sheet.y <= 710.0
+}
+
+fn room_with_accents(edit project: Project, accents: Int) -> Room {
+  var room = Room("Drawing room and library, with the alcove by the garden door")
+  room.rename_scheme(room.chosen_id, "The second thoughts after the site visit, with darker floors")
+  for at in 0..3 + accents {
+    size = if at < 3 { (900, 400) } else { (30, 30) }
+    _ = add_surface(edit project, edit room, "Surface {at}", size, Block.all[at])
+  }
+
+  room
+}
+
+// Whatever is taller than a page is cut wherever the page ends. The sizes are those of A4, US
+// Letter and A3, in landscape and less their margins, and the names are as long as the forms allow.
+test "every board and all its callouts are on the page that names the room" {
+  set_time_limit(120s)
+  var project = Project("The old customs house on Wherry Lane, first and second floor", :metric)
+  for accents in [0, 4, 5, 9, 13, 24, 40] {
+    room = room_with_accents(edit project, accents)
+    _ = project.add_room(room)
+  }
+
+  tab = open_project(project)
+  tab.click("Print")
+  tab.set_printing(true)
+  for (width, height) in [(1039, 710), (973, 732), (1504, 1039)] {
+    tab.resize(width, height)
+    for at, sheet in tab.bounding_boxes(css(".room-sheet")) {
+      parts = css(".room-sheet:nth-of-type({at + 1}) :is(.figure, .enlarged, .callout em)")
+      for box in tab.bounding_boxes(parts) { expect box.y + box.height - sheet.y <= F64(height) }
+      expect tab.bounding_boxes(parts)[0].height >= F64(height) / 2.0
+    }
+
+    expect not tab.overflows_horizontally(css(".callout p"))
+  }
 }
