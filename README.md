@@ -20,8 +20,9 @@ The first visit opens an example house. Start your own from the Project menu.
 - **Compare.** A room's schemes share its surfaces and differ in their materials. See them side by
   side, and choose the one to present.
 - **Schedule.** Every material in the chosen schemes, with its net area, on screen or as CSV.
-- **Print.** A keyed sheet for each room that has surfaces, and then the schedule. A very crowded
-  room runs on to another page.
+- **Print.** A keyed sheet for each room that has surfaces, and then the schedule. A board with many
+  callouts is drawn smaller, to stay whole on one page. A very crowded room's key and list of
+  neighbors run on to another.
 
 Work is saved in the browser as you go, one project at a time, and can be saved to a file. Every
 change can be undone until the page is reloaded or another tab changes the project.
@@ -64,7 +65,8 @@ These are only tested:
 - **The page,** including that each screen draws the right scheme, and how figures are rounded. Tests
   read back its lists and figures, and try dragging, mistakes in forms, two tabs and files. They
   measure every swatch and three rows of callouts in Design, in Compare, on a phone and under the
-  print styles. Nothing tests where the paper's page breaks fall.
+  print styles, and that a board with up to 40 accents is no taller than its page. The tests don't
+  split anything into pages, so the breaks in a long key or schedule aren't tested.
 
 ## Where the brief was silent
 

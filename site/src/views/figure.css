@@ -60,6 +60,12 @@
   .tag { top: .3em; left: .3em; padding: .1em .3em }
 }
 
+/* A page break would part callouts from their labels, so a tall figure narrows until it fits under
+   the sheet's heading. */
+@media print {
+  .figure { max-height: calc(100vh - 8rem) }
+}
+
 @media (prefers-reduced-motion: reduce) {
   .tile, .label { transition: none }
 }
