@@ -1,3 +1,4 @@
+import random
 import test_tabs { BrowserTab, css }
 import ./helpers { open_project, small_flat }
 
@@ -18,4 +19,44 @@ test "a code that may have been printed isn't given to another material after Un
   tab.reload()
   paint_walls(tab, "Forest")
   expect walls(tab) == "P4 Forest"
+}
+
+type Step = paint | undo | redo | reload | look_at_the_example
+
+const likely_steps: List<Step> = [
+  :paint, :paint, :paint, :undo, :undo, :undo, :undo, :redo, :reload, :look_at_the_example,
+]
+
+const paints: List<Text> = ["Ochre", "Forest", "Putty", "Butter", "Oxblood", "Charcoal"]
+
+fn take_any_step(tab: BrowserTab, edit rng: random.Rng) {
+  match likely_steps[rng.below(likely_steps.size)] {
+    :paint => paint_walls(tab, paints[rng.below(paints.size)])
+    :undo => tab.press("ctrl+z")
+    :redo => tab.press("ctrl+y")
+    :reload => tab.reload()
+    :look_at_the_example => {
+      tab.click("Project")
+      tab.click("Open the example")
+      tab.click("Replace")
+    }
+  }
+
+  if tab.texts(css("h1")) != ["Small flat"] { tab.click("Undo") }
+}
+
+// The example has paints up to P5, and its numbers mustn't get into the flat. Opening a page is
+// slow, so this takes a few long walks.
+test "whatever is undone and redone, a code stands for one material, and a new one gets the next" {
+  set_time_limit(120s)
+  tab = open_project(small_flat())
+  var rng = random.new(each(0..4)), names = Map<Text, Text>()
+  for _ in 0..25 {
+    take_any_step(tab, edit rng)
+    for listed in tab.texts(css(".materials [aria-label^=P]:has(b)")) {
+      (code, some(name)) = listed.cut(' ') else panic("a code comes before its name")
+      expect names.has(code) or code == "P{names.size + 1}"
+      expect names.get_or_insert(code, name) == name
+    }
+  }
 }
