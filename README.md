@@ -24,8 +24,8 @@ The first visit opens an example house. Start your own from the Project menu.
   callouts is drawn smaller, to stay whole on one page. A very crowded room's key and list of
   neighbors run on to another.
 
-Work is saved in the browser as you go, one project at a time, and can be saved to a file. Every
-change can be undone until the page is reloaded or another tab changes the project.
+Work is saved in the browser as you go, one project at a time, and can be saved to a file. The last
+200 changes can be undone until the page is reloaded or another tab changes the project.
 
 ## The rules, and what's proved
 
@@ -61,7 +61,7 @@ These are only tested:
   surface gets the neighbors and material that were entered for it. Generated changes are also
   compared with a plain model.
 - **Saving and Undo.** A project reloads as it was after generated changes, and a file from the first
-  release still opens.
+  release still opens. No code changes its material over generated runs of Undo and Redo.
 - **The page,** including that each screen draws the right scheme, and how figures are rounded. Tests
   read back its lists and figures, and try dragging, mistakes in forms, two tabs and files. They
   measure every swatch and three rows of callouts in Design, in Compare, on a phone and under the
@@ -75,7 +75,8 @@ These are only tested:
 - Surfaces meet, and materials follow from them, so what meets what is entered once for all schemes.
 - Looking at a scheme doesn't choose it. Only the chosen one is printed and scheduled.
 - A material's kind is part of its code, so it can't be changed. Deleting one leaves its surfaces
-  bare. Undoing the step that added one does free its code.
+  bare. Its code is never used again, even if it went by Undo, since it may have been printed. So
+  the numbers can have gaps. A file knows only the codes that were issued before it was saved.
 - Dropping a material that has gone, as by Undo in the middle of a drag, changes nothing. If a saved
   project gives a surface a code that was never issued, it opens with that surface bare for good.
 - Two materials are the same if their kinds are, and their names read alike: case, extra spaces and

@@ -87,6 +87,18 @@ pub fn Library.remove(edit self, code: Code) {
   @entries.retain(entry => entry.code != code)
 }
 
+// Counts the other's codes as issued here too, so that no new material gets one of them.
+pub fn Library.reserve_codes_of(edit self, other: Library) {
+  claim @entries == old @entries
+  claim every code: Code {
+    @has_issued(code) == ((old self).has_issued(code) or other.has_issued(code))
+  }
+
+  for kind in Kind.all {
+    if other.last_number(kind) > @last_number(kind) { @issued[kind] = other.last_number(kind) }
+  }
+}
+
 pub fn Library.in_order(self) -> List<Entry> {
   claim is_permutation(result, @entries)
 

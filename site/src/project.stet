@@ -56,6 +56,15 @@ pub fn Project.remove_material(edit self, code: Code) {
   @library.remove(code)
 }
 
+// Undo takes a material away, but not a board that was printed with its code.
+pub fn Project.reserve_codes_of(edit self, other: Project) {
+  claim every code: Code { if other.library.has_issued(code) { @library.has_issued(code) } }
+  claim @library.entries == (old @library).entries
+  claim identical(self, Project { ..old self, library: @library })
+
+  @library.reserve_codes_of(other.library)
+}
+
 pub fn Project.add_room(edit self, take room: Room) -> Int {
   claim not (old @rooms).has(result) and @rooms.has(result)
   claim @rooms[result].is_same_but_for_unissued(room, @library)

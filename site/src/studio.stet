@@ -6,7 +6,11 @@ import ./example { example_project }
 import ./project { Project }
 import ./room { Room, Surface }
 
-var history = History<Project>.new(max_steps: 200)
+// `opening` goes up when another project is opened. Each project has its own run of codes.
+data Version { project: Project, opening: Int }
+
+var history = History<Version>.new(max_steps: 200)
+var opening = 0
 var wanted_room: Int? = none
 var wanted_scheme: Int? = none
 
@@ -49,7 +53,7 @@ pub fn change<R: Owned, E>(make_change: pure fn(edit Project) -> R fails E) -> R
     (before, make_change(edit project))
   })
 
-  if before != @store.value { @history.record(before) }
+  if before != @store.value { @history.record(version_of(before)) }
   answer
 }
 
@@ -77,16 +81,27 @@ pub fn copy_scheme() {
 }
 
 pub fn replace_project(next: Project) {
+  is_another = next != @project
   change(it => it = copy next)
+  if is_another { @opening += 1 }
   (@wanted_room, @wanted_scheme) = (none, none)
 }
 
 pub fn undo() {
-  var version = copy @store.value
-  if @history.undo(edit version) { @store.set(version) }
+  var version = version_of(@project)
+  if @history.undo(edit version) { go_to(version) }
 }
 
 pub fn redo() {
-  var version = copy @store.value
-  if @history.redo(edit version) { @store.set(version) }
+  var version = version_of(@project)
+  if @history.redo(edit version) { go_to(version) }
+}
+
+fn version_of(take project: Project) -> Version { Version { project, opening: @opening } }
+
+fn go_to(version: Version) {
+  var next = version.project
+  if version.opening == @opening { next.reserve_codes_of(@project) }
+  @opening = version.opening
+  @store.set(next)
 }

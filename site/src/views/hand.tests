@@ -55,7 +55,7 @@ test "a material that's undone in the middle of its drag changes nothing, then o
   tab.pointer_up()
   expect tab.texts(css(".details .finish"))[..3] == ["W1 Oak parquet", "P1 Sage", "W1 Oak parquet"]
   tab.drag("Forest", "Edit Floor")
-  expect tab.texts(css(".details .finish"))[..3] == ["P3 Forest", "P1 Sage", "W1 Oak parquet"]
+  expect tab.texts(css(".details .finish"))[..3] == ["P4 Forest", "P1 Sage", "W1 Oak parquet"]
 }
 
 test "a click on a tile does the same as a drop, for those who can't drag" {
