@@ -60,3 +60,13 @@ test "whatever is undone and redone, a code stands for one material, and a new o
     }
   }
 }
+
+test "Bring back doesn't undo a later change that happened to put things as they were" {
+  tab = open_project(small_flat())
+  tab.click("Edit Sofa")
+  tab.click("Delete surface")
+  paint_walls(tab, "Chalk")
+  paint_walls(tab, "Sage")
+  tab.click("Bring back")
+  expect walls(tab) == "P1 Sage"
+}
