@@ -70,3 +70,47 @@ test "Bring back doesn't undo a later change that happened to put things as they
   tab.click("Bring back")
   expect walls(tab) == "P1 Sage"
 }
+
+// `done` has the walls' color after each step that still stands.
+data Run { steps: List<Text> = [], done: List<Text> = [], undone: List<Text> = [] }
+
+// Every way to take this many steps, each of which changes something.
+fn runs_of(size: Int) -> List<Run> {
+  if size == 0 { return [Run {}] }
+
+  runs_of(size - 1).flat_map(run => {
+    ["Chalk", "Sage", "Ochre", "Undo", "Redo"].filter_map(step => run.followed_by(step))
+  })
+}
+
+fn Run.followed_by(self, step: Str) -> Run? {
+  var next = self
+  next.steps.push(step)
+  match step {
+    "Undo" => next.undone.push(try next.done.pop())
+    "Redo" => next.done.push(try next.undone.pop())
+    else => {
+      if step == (@done.last() else "Sage") { return none }
+      next.done.push(step)
+      next.undone.clear()
+    }
+  }
+
+  next
+}
+
+test "Bring back undoes its own deletion just when that's the last step, and never anything else" {
+  set_time_limit(120s)
+  runs = runs_of(2) + runs_of(3)
+  run = runs[each(0..runs.size)]
+  tab = open_project(small_flat())
+  tab.click("Edit Sofa")
+  tab.click("Delete surface")
+  for step in run.steps {
+    if step is "Undo" | "Redo" { tab.click(step) } else { paint_walls(tab, step) }
+  }
+
+  tab.click("Bring back")
+  expect tab.texts(css(".details b")).has("Sofa") == run.done.is_empty()
+  expect walls(tab).ends_with(run.done.last() else "Sage")
+}
