@@ -6,10 +6,13 @@ import ./example { example_project }
 import ./project { Project }
 import ./room { Room, Surface }
 
-// `opening` goes up when another project is opened. Each project has its own run of codes.
-data Version { project: Project, opening: Int }
+// `last_step` numbers the change that made this version, since two versions can be equal. `opening`
+// goes up when another project is opened, since each project has its own run of codes.
+data Version { project: Project, last_step: Int, opening: Int }
 
 var history = History<Version>.new(max_steps: 200)
+var steps_taken = 0
+pub var last_step = 0
 var opening = 0
 var wanted_room: Int? = none
 var wanted_scheme: Int? = none
@@ -53,7 +56,12 @@ pub fn change<R: Owned, E>(make_change: pure fn(edit Project) -> R fails E) -> R
     (before, make_change(edit project))
   })
 
-  if before != @store.value { @history.record(version_of(before)) }
+  if before != @store.value {
+    @history.record(version_of(before))
+    @steps_taken += 1
+    @last_step = @steps_taken
+  }
+
   answer
 }
 
@@ -97,11 +105,13 @@ pub fn redo() {
   if @history.redo(edit version) { go_to(version) }
 }
 
-fn version_of(take project: Project) -> Version { Version { project, opening: @opening } }
+fn version_of(take project: Project) -> Version {
+  Version { project, last_step: @last_step, opening: @opening }
+}
 
 fn go_to(version: Version) {
   var next = version.project
   if version.opening == @opening { next.reserve_codes_of(@project) }
-  @opening = version.opening
+  (@last_step, @opening) = (version.last_step, version.opening)
   @store.set(next)
 }

@@ -5,11 +5,11 @@ import ../studio
 pub action offer_undo(message: Text) {
   restart if running
 
-  after = copy studio.project
+  deletion = studio.last_step
   if not await toasts.show_with_button(message, "Bring back") { return }
 
   // Otherwise the button would undo some later change, and not the one that it names.
-  if studio.project == after and studio.can_undo {
+  if studio.last_step == deletion and studio.can_undo {
     studio.undo()
   } else {
     toasts.show("The project has changed since then. Use Undo to step back through the changes.")
