@@ -1,6 +1,11 @@
 // What an open form does when another tab changes the project under it.
+import json
 import test_tabs { BrowserTab, css, open_tab }
+import ../example { example_project }
 import ../helpers { open_project, small_flat }
+import ../material { Code, Material }
+import ../project { Project }
+import ../room { Surface }
 
 with test_tabs
 
@@ -75,4 +80,104 @@ test "a yes to replacing one project doesn't replace another" {
   expect first.is_visible("Replace “Alder Street House”?")
   first.click("Replace")
   expect second.texts(css("h1")) == ["Untitled project"]
+}
+
+type Form = material | surface | picker | project_name | room_name | scheme_name
+
+// Returns the button that sends the form, which would change nothing if it were pressed at once.
+fn open_form(tab: BrowserTab, form: Form) -> Str {
+  match form {
+    :material => tab.click(css(".block[aria-label^=P1]"))
+    :surface => tab.click("Edit Floor")
+    :picker => tab.click("Choose a material for Sofa")
+    :project_name => choose(tab, "Project", "Rename project")
+    :room_name => choose(tab, "Room options", "Rename room")
+    :scheme_name => choose(tab, "Scheme options", "Rename scheme")
+  }
+
+  match form {
+    :material | :surface => "Save"
+    :picker => "Leave bare"
+    else => "Rename"
+  }
+}
+
+const den = 0
+const hall = 1
+const floor = 1
+const walls = 2
+const sofa = 4
+const scheme_a = 0
+const scheme_b = 6
+const sage = Code { kind: :paint, number: 1 }
+
+// The den's sofa is bare in Scheme A, and not in Scheme B.
+fn flat_with_two_schemes() -> Project {
+  var project = small_flat()
+  project.change_room(den, it => it.set_finish(scheme_a, sofa, none))
+  project.change_room(den, it => it.set_finish(it.copy_scheme(scheme_a), sofa, sage))
+  project
+}
+
+type Change =
+  | edit_material
+  | delete_material
+  | resize_surface
+  | add_neighbor
+  | remove_neighbor
+  | delete_surface
+  | set_finish
+  | rename_scheme
+  | choose_scheme
+  | delete_scheme
+  | rename_room
+  | delete_room
+  | rename_project
+  | open_another
+  | rearrange
+  | work_on_the_hall
+
+fn make(change: Change, edit project: Project) {
+  match change {
+    :edit_material => {
+      before = project.library.get(sage) else panic("the flat has it")
+      project.revise_material(sage, Material { ..before, product: "Eggshell" })
+    }
+    :delete_material => project.remove_material(sage)
+    :resize_surface => project.change_room(den, it => {
+      it.revise_surface(floor, Surface { name: "Floor", measure: it.surfaces[sofa].measure })
+    })
+    :add_neighbor => project.change_room(den, it => it.set_neighbors(floor, it.surfaces.keys()))
+    :remove_neighbor => project.change_room(den, it => it.set_neighbors(floor, [walls]))
+    :delete_surface => project.change_room(den, it => it.remove_surface(floor))
+    :set_finish => project.finish_surfaces(den, scheme_a, [sofa], :block(:moss))
+    :rename_scheme => project.change_room(den, it => it.rename_scheme(scheme_a, "Quiet"))
+    :choose_scheme => project.change_room(den, it => it.choose(scheme_b))
+    :delete_scheme => project.change_room(den, it => it.remove_scheme(scheme_a))
+    :rename_room => project.change_room(den, it => it.name = "Snug")
+    :delete_room => project.remove_room(den)
+    :rename_project => project.name = "Flat 2"
+    :open_another => project = example_project()
+    :rearrange => project.change_room(den, it => it.set_seed(scheme_a, 1))
+    :work_on_the_hall => project.finish_surfaces(hall, scheme_a, [walls], :block(:ochre))
+  }
+}
+
+test "no form takes back any change of another tab's, and none is held up by work elsewhere" {
+  set_time_limit(120s)
+  form = Form.all[each(0..Form.all.size)]
+  tab = open_project(flat_with_two_schemes())
+  for change in Change.all {
+    button = open_form(tab, form)
+    var theirs = flat_with_two_schemes()
+    make(change, edit theirs)
+    tab.store(:unsent, "project", json.encode(theirs))
+    if change is :rearrange | :work_on_the_hall { expect tab.is_enabled(button) }
+    try_to_click(tab, button)
+    saved = json.try_decode<Project>(tab.stored(:unsent, "project") else "")
+    expect (form, change, saved == theirs) == (form, change, true)
+
+    tab.store(:unsent, "project", json.encode(flat_with_two_schemes()))
+    if tab.count(css("dialog")) > 0 { tab.press("escape") }
+  }
 }
