@@ -44,7 +44,8 @@ them is only tested.
 | Neighbors that are apart are listed | Two materials are listed, once, exactly when their surfaces meet and their swatches don't touch. A corner or a gap never counts as touching, and an edge of 4% of the board's height always does. | board.stet, board_rules.stet, rect.stet |
 | A change does only what it says | Setting a finish changes those surfaces in that scheme. Setting neighbors changes only that surface's meetings. Removing a surface takes just its own meetings and finishes. A copied scheme has its original's materials and arrangement. Copying or removing a scheme leaves the others alone, and the last one stays. No change to one room touches another. | room.stet, project.stet |
 
-It's also proved that starting or opening another project waits for a yes. Undo and Redo don't ask.
+It's also proved that `replace_project` is called only after a yes. That the menu uses it, and that
+the yes was about the project that's replaced, are only tested. Undo and Redo don't ask.
 
 The proofs cover the calls that finish, so they don't rule out a panic. The rules about saved areas,
 codes and surfaces are checked at run time when a project is loaded, and one that breaks them is
@@ -62,6 +63,8 @@ These are only tested:
   compared with a plain model.
 - **Saving and Undo.** A project reloads as it was after generated changes, and a file from the first
   release still opens. No code changes its material over generated runs of Undo and Redo.
+- **Two tabs.** Each form that edits something is tried against sixteen kinds of change by another
+  tab. Two saves within a few milliseconds can still lose one, since browsers don't lock storage.
 - **The page,** including that each screen draws the right scheme, and how figures are rounded. Tests
   read back its lists and figures, and try dragging, mistakes in forms, two tabs and files. They
   measure every swatch and three rows of callouts in Design, in Compare, on a phone and under the
@@ -79,6 +82,9 @@ These are only tested:
   the numbers can have gaps. A file knows only the codes that were issued before it was saved.
 - Dropping a material that has gone, as by Undo in the middle of a drag, changes nothing. If a saved
   project gives a surface a code that was never issued, it opens with that surface bare for good.
+- If another tab changes what an open form is about, or renames or replaces the project, the form
+  keeps what's typed but can't be saved. Forms aren't merged. If its surface or room is deleted, it
+  closes.
 - Two materials are the same if their kinds are, and their names read alike: case, extra spaces and
   characters that aren't drawn don't count. Letters from different alphabets always differ. If an
   earlier version saved two such names, both keep their codes, and the later one opens with its code

@@ -58,7 +58,10 @@ pub fn Project.remove_material(edit self, code: Code) {
 
 // Undo takes a material away, but not a board that was printed with its code.
 pub fn Project.reserve_codes_of(edit self, other: Project) {
-  claim every code: Code { if other.library.has_issued(code) { @library.has_issued(code) } }
+  claim every code: Code {
+    if other.library.has_issued(code) { @library.has_issued(code) }
+  }
+
   claim @library.entries == (old @library).entries
   claim identical(self, Project { ..old self, library: @library })
 

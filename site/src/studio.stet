@@ -5,6 +5,7 @@ import ./catalog { Pick }
 import ./example { example_project }
 import ./project { Project }
 import ./room { Room, Surface }
+import ./topic { Sight }
 
 // `last_step` numbers the change that made this version, since two versions can be equal. `opening`
 // goes up when another project is opened, since each project has its own run of codes.
@@ -44,6 +45,8 @@ pub live scheme_id = if @wanted_scheme is some(id)
 } else {
   @room?.chosen_id else 0
 }
+
+pub live sight = Sight { project: @project, room_id: @room_id, scheme_id: @scheme_id }
 
 pub fn show_room(id: Int) { (@wanted_room, @wanted_scheme) = (id, none) }
 

@@ -5,12 +5,14 @@ import ../catalog { Block }
 import ../drawing/patterns { Sample }
 import ../material { Code, Kind, Look, Material, Pattern }
 import ../studio
+import ../topic { Topic }
 import ./notices
+import ./while_current { WhileCurrent }
 
 pub fn new_material() -> Material { Material { name: "", look: Block.sage.material().look } }
 
 // `code` is none for a new material. One that has a code keeps its kind, which the code spells out.
-pub view MaterialEditor(code: Code?, initial: Material, on.add: Code, on.close) {
+pub view MaterialEditor(code: Code?, initial: Material, topic: Topic, on.add: Code, on.close) {
   var draft = initial
   var problem: Text? = none
 
@@ -42,41 +44,43 @@ pub view MaterialEditor(code: Code?, initial: Material, on.add: Code, on.close) 
   }
 
   <dialog.AlertDialog class="editor" aria-label="Material" on.close={on.close()}>
-    <form on.submit={submit()}>
-      <h2>
-        if code is some(it) { "Edit {it.text()}" } else { "New material" }
-      </h2>
-      <div class="summary">
-        <div class="preview"><Sample group={:preview} number={0} look={@draft.look}/></div>
-        <div class="stack">
-          <label>"Name" <input autofocus maxlength="40" value={edit @draft.name}/></label>
-          <label>
-            "Product"
-            <input
-              maxlength="120"
-              placeholder="Supplier, range, sheen…"
-              value={edit @draft.product}
-            />
-          </label>
+    <WhileCurrent topic={topic} on.close={on.close()}>
+      <form on.submit={submit()}>
+        <h2>
+          if code is some(it) { "Edit {it.text()}" } else { "New material" }
+        </h2>
+        <div class="summary">
+          <div class="preview"><Sample group={:preview} number={0} look={@draft.look}/></div>
+          <div class="stack">
+            <label>"Name" <input autofocus maxlength="40" value={edit @draft.name}/></label>
+            <label>
+              "Product"
+              <input
+                maxlength="120"
+                placeholder="Supplier, range, sheen…"
+                value={edit @draft.product}
+              />
+            </label>
+          </div>
         </div>
-      </div>
-      <LookFields look={edit @draft.look} can_change_kind={code is none}/>
-      if code is not none {
-        <p class="hint">"A change here shows in every room that uses this material."</p>
-      }
-      if @problem is some(message) { <p class="alert danger" role="alert">{message}</p> }
-      <footer>
-        if code is some(it) {
-          <button type="button" class="ghost danger remove" on.click={remove(it)}>
-            "Delete material"
-          </button>
+        <LookFields look={edit @draft.look} can_change_kind={code is none}/>
+        if code is not none {
+          <p class="hint">"A change here shows in every room that uses this material."</p>
         }
-        <button type="button" on.click={on.close()}>"Cancel"</button>
-        <button class="primary">
-          if code is none { "Add to project" } else { "Save" }
-        </button>
-      </footer>
-    </form>
+        if @problem is some(message) { <p class="alert danger" role="alert">{message}</p> }
+        <footer>
+          if code is some(it) {
+            <button type="button" class="ghost danger remove" on.click={remove(it)}>
+              "Delete material"
+            </button>
+          }
+          <button type="button" on.click={on.close()}>"Cancel"</button>
+          <button class="primary">
+            if code is none { "Add to project" } else { "Save" }
+          </button>
+        </footer>
+      </form>
+    </WhileCurrent>
   </dialog.AlertDialog>
 }
 

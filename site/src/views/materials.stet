@@ -6,8 +6,10 @@ import ../drawing/patterns { Cloth, Sample, SampleGroup }
 import ../material { Code, Kind, Material }
 import ../room { Room }
 import ../studio
+import ../topic { Topic }
 import ./hand
 import ./material_editor { MaterialEditor, new_material }
+import ./while_current { WhileCurrent }
 
 live shelved = choices(studio.library)
 
@@ -36,7 +38,12 @@ pub view Materials() {
     <Shelf group={:shelf} on.pick={open(value)}/>
   </aside>
   if @editing is some((code, material)) {
-    <MaterialEditor code={code} initial={material} on.close={@editing = none}/>
+    <MaterialEditor
+      code={code}
+      initial={material}
+      topic={if code is some(it) { :material(it) } else { :project }}
+      on.close={@editing = none}
+    />
   }
 }
 
@@ -44,6 +51,7 @@ pub view Picker(room: Room, surface_ids: List<Int>, on.close) {
   var is_creating = false
 
   live names = surface_ids.filter_map(id => room.surfaces.get(id)?.name).join(", ")
+  live topic = Topic.finishes(surface_ids)
 
   fn choose(pick: Pick?) {
     studio.finish_surfaces(surface_ids, pick)
@@ -54,20 +62,23 @@ pub view Picker(room: Room, surface_ids: List<Int>, on.close) {
     <MaterialEditor
       code={none}
       initial={new_material()}
+      topic={@topic}
       on.add={choose(:listed(value))}
       on.close={@is_creating = false}
     />
   } else {
     <dialog.Dialog class="picker" aria-label="Choose a material" on.close={on.close()}>
-      <header>
-        <h2>"Material for {@names}"</h2>
-        <button class="small" on.click={@is_creating = true}>"Make a new one"</button>
-        <button class="small" on.click={choose(none)}>"Leave bare"</button>
-        <button class="ghost icon small" aria-label="Close" on.click={on.close()}>
-          <Icon name={icons.x}/>
-        </button>
-      </header>
-      <Shelf group={:picker} on.pick={choose(value)}/>
+      <WhileCurrent topic={@topic} on.close={on.close()}>
+        <header>
+          <h2>"Material for {@names}"</h2>
+          <button class="small" on.click={@is_creating = true}>"Make a new one"</button>
+          <button class="small" on.click={choose(none)}>"Leave bare"</button>
+          <button class="ghost icon small" aria-label="Close" on.click={on.close()}>
+            <Icon name={icons.x}/>
+          </button>
+        </header>
+        <Shelf group={:picker} on.pick={choose(value)}/>
+      </WhileCurrent>
     </dialog.Dialog>
   }
 }

@@ -51,6 +51,7 @@ pub view ProjectMenu() {
   if @is_renaming {
     <Rename
       what="project"
+      topic={:project}
       initial={studio.project.name}
       on.rename={studio.change(it => it.name = copy value)}
       on.close={@is_renaming = false}
@@ -73,15 +74,18 @@ action open_file(file: File) {
 }
 
 // The browser keeps only one project, and Undo doesn't outlast a reload, so this does ask first.
+// If another tab has opened a different project meanwhile, it asks about that one.
 fn switch_to(project: Project) {
-  name = studio.project.name
-  detail = "This browser keeps one project at a time. To keep “{name}”, cancel and save it to a file first."
-  if await dialog.confirm(
-    "Replace “{name}”?",
-    detail: detail,
-    accept: "Replace",
-    is_destructive: true,
-  ) {
-    studio.replace_project(project)
+  loop {
+    name = copy studio.project.name
+    if not await confirm_replacing(name) { return }
+    if studio.project.name == name { break }
   }
+
+  studio.replace_project(project)
+}
+
+fn confirm_replacing(name: Str) -> Bool {
+  detail = "This browser keeps one project at a time. To keep “{name}”, cancel and save it to a file first."
+  await dialog.confirm("Replace “{name}”?", detail: detail, accept: "Replace", is_destructive: true)
 }

@@ -8,6 +8,7 @@ import ../room { Room }
 import ../studio
 import ./notices
 import ./rename { Rename }
+import ./while_current { WhileCurrent }
 
 // Draws the tabs, and under them `body` for the room that's in view.
 pub view Rooms(body: view(Int, Room)) {
@@ -58,6 +59,7 @@ view RoomMenu(id: Int, name: Str) {
   if @is_renaming {
     <Rename
       what="room"
+      topic={:room}
       initial={name}
       on.rename={studio.change_room(it => it.name = copy value)}
       on.close={@is_renaming = false}
@@ -83,25 +85,27 @@ view NewRoom(on.close) {
   }
 
   <dialog.AlertDialog aria-label="New room" on.close={on.close()}>
-    <form on.submit={submit()}>
-      <h2>"New room"</h2>
-      <label>
-        "Name" <input autofocus maxlength="60" placeholder="Dining room" value={edit @name}/>
-      </label>
-      <div class="three">
-        <label>"Length" <input value={edit @length}/></label>
-        <label>"Width" <input value={edit @width}/></label>
-        <label>"Height" <input value={edit @height}/></label>
-      </div>
-      <p class="hint">
-        "Such as {studio.units.length_hint}. These make the floor, walls and ceiling, and you can then subtract doors and windows. Leave them blank to start with no surfaces."
-      </p>
-      if @problem is some(message) { <p class="alert danger" role="alert">{message}</p> }
-      <footer>
-        <button type="button" on.click={on.close()}>"Cancel"</button>
-        <button class="primary">"Create room"</button>
-      </footer>
-    </form>
+    <WhileCurrent topic={:new_room} on.close={on.close()}>
+      <form on.submit={submit()}>
+        <h2>"New room"</h2>
+        <label>
+          "Name" <input autofocus maxlength="60" placeholder="Dining room" value={edit @name}/>
+        </label>
+        <div class="three">
+          <label>"Length" <input value={edit @length}/></label>
+          <label>"Width" <input value={edit @width}/></label>
+          <label>"Height" <input value={edit @height}/></label>
+        </div>
+        <p class="hint">
+          "Such as {studio.units.length_hint}. These make the floor, walls and ceiling, and you can then subtract doors and windows. Leave them blank to start with no surfaces."
+        </p>
+        if @problem is some(message) { <p class="alert danger" role="alert">{message}</p> }
+        <footer>
+          <button type="button" on.click={on.close()}>"Cancel"</button>
+          <button class="primary">"Create room"</button>
+        </footer>
+      </form>
+    </WhileCurrent>
   </dialog.AlertDialog>
 }
 

@@ -46,6 +46,7 @@ pub view Schemes(room: Room, id: Int) {
   if @is_renaming {
     <Rename
       what="scheme"
+      topic={:scheme}
       initial={@name}
       on.rename={studio.change_room(it => it.rename_scheme(id, value))}
       on.close={@is_renaming = false}

@@ -7,6 +7,7 @@ import ../measure { Measure, OpeningKind, openings_area, pieces_area }
 import ../measure_draft { MeasureDraft, Row, usual_opening }
 import ../room { Room, Surface }
 import ../studio
+import ./while_current { WhileCurrent }
 
 // `id` is none for a new surface, and `material` names the block that was dropped to start it.
 pub view SurfaceEditor(
@@ -38,31 +39,36 @@ pub view SurfaceEditor(
   }
 
   <dialog.AlertDialog class="editor" aria-label="Surface" on.close={on.close()}>
-    <form on.submit={submit()}>
-      <h2>
-        if id is none { "New surface" } else { "Edit surface" }
-        if material is some(it) { " in {it}" }
-      </h2>
-      <label>
-        "Name"
-        <input autofocus maxlength="60" placeholder="Walls, floor, sofa…" value={edit @name}/>
-      </label>
-      <Sizes draft={edit @draft}/>
-      if @measure is some(valid) { <Sum measure={valid}/> }
-      <Meets room={room} id={id} neighbors={edit @neighbors}/>
-      if @was_submitted and @problem is some(message) {
-        <p class="alert danger" role="alert">{message}</p>
-      }
-      <footer>
-        if id is not none {
-          <button type="button" class="ghost danger remove" on.click={on.remove()}>
-            "Delete surface"
-          </button>
+    <WhileCurrent
+      topic={if id is some(it) { :surface(it) } else { :new_surface }}
+      on.close={on.close()}
+    >
+      <form on.submit={submit()}>
+        <h2>
+          if id is none { "New surface" } else { "Edit surface" }
+          if material is some(it) { " in {it}" }
+        </h2>
+        <label>
+          "Name"
+          <input autofocus maxlength="60" placeholder="Walls, floor, sofa…" value={edit @name}/>
+        </label>
+        <Sizes draft={edit @draft}/>
+        if @measure is some(valid) { <Sum measure={valid}/> }
+        <Meets room={room} id={id} neighbors={edit @neighbors}/>
+        if @was_submitted and @problem is some(message) {
+          <p class="alert danger" role="alert">{message}</p>
         }
-        <button type="button" on.click={on.close()}>"Cancel"</button>
-        <button class="primary">"Save"</button>
-      </footer>
-    </form>
+        <footer>
+          if id is not none {
+            <button type="button" class="ghost danger remove" on.click={on.remove()}>
+              "Delete surface"
+            </button>
+          }
+          <button type="button" on.click={on.close()}>"Cancel"</button>
+          <button class="primary">"Save"</button>
+        </footer>
+      </form>
+    </WhileCurrent>
   </dialog.AlertDialog>
 }
 

@@ -69,6 +69,20 @@ test "sizes that were typed in meters aren't read as feet" {
   expect second.texts(css("[aria-label=Rooms] [role=tab]")) == ["Den", "Hall"]
 }
 
+test "a new surface waits while another scheme is in view, and its form can be closed" {
+  first = open_project(small_flat())
+  second = open_tab("/")
+  second.click("New scheme")
+  first.click("Add surface")
+  second.click("Choose Scheme B")
+  expect first.is_disabled("Save")
+  second.click("Undo")
+  expect first.is_enabled("Save") and first.count(css(".alert")) == 0
+  second.click("Redo")
+  first.click("Close this form")
+  expect first.count(css("dialog")) == 0
+}
+
 test "a yes to replacing one project doesn't replace another" {
   first = open_project(small_flat())
   second = open_tab("/")
@@ -78,8 +92,9 @@ test "a yes to replacing one project doesn't replace another" {
   first.click("Replace")
   expect second.texts(css("h1")) == ["Alder Street House"]
   expect first.is_visible("Replace “Alder Street House”?")
-  first.click("Replace")
-  expect second.texts(css("h1")) == ["Untitled project"]
+  is_yes = each(true, false)
+  first.click(if is_yes { "Replace" } else { "Cancel" })
+  expect second.texts(css("h1")) == [if is_yes { "Untitled project" } else { "Alder Street House" }]
 }
 
 type Form = material | surface | picker | project_name | room_name | scheme_name
