@@ -85,6 +85,14 @@ test "names that an earlier version let read alike are told apart, and keep thei
     == ["W1 Old oak", "W2 old  oak (W2)", "W3 Old oak (W2) (W3)"]
 }
 
+// These have the same `name_key`, but read differently once the joiner is left out.
+test "a library loads with any two names that it accepted" {
+  var library = Library()
+  _ = library.add(named("\u{1fb3}\u{200d}\u{301}", :matte))
+  _ = library.add(named("\u{3b1}\u{3b9}\u{200d}\u{301}", :matte))
+  expect json.try_decode<Library>(json.encode(library)) == library
+}
+
 test "a library loads as it was saved" (materials: List<(Text, Pattern)>) {
   var library = Library()
   for (name, pattern) in materials { _ = library.add(named(name, pattern)) }
