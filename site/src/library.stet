@@ -112,6 +112,16 @@ pub Library is StandIn {
   fn stand_in(self) -> (List<Entry>, Map<Kind, Int>) { (@entries, @issued) }
 
   fn from_stand_in(take saved: (List<Entry>, Map<Kind, Int>)) -> Library? {
+    claim if keeps_the_rules((old saved).0, (old saved).1) {
+      result is some(library) and library.entries == (old saved).0
+    }
+
+    // Loading never changes a code, or frees one.
+    claim if result is some(library) {
+      identical(library.issued, (old saved).1)
+        and library.entries.map(it => it.code) == (old saved).0.map(it => it.code)
+    }
+
     if has_repeated_name(saved.0) { return none }
 
     // Names go in a set, since reading each one again for every other material would be slow.
@@ -126,6 +136,21 @@ pub Library is StandIn {
     }
 
     library
+  }
+}
+
+// Whatever the page can save, it can load.
+pub proof fn loads_as_saved(library: Library) {
+  claim if Library.from_stand_in(library.stand_in()) returns loaded { loaded == library }
+}
+
+spec fn keeps_the_rules(entries: [Entry], issued: Map<Kind, Int>) -> Bool {
+  every later, it in entries {
+    it.code.kind == it.material.kind()
+      and it.code.number <= (issued.get(it.code.kind) else 0)
+      and every earlier in entries[..later] {
+        earlier.code != it.code and not earlier.material.is_same_as(it.material)
+      }
   }
 }
 
