@@ -38,7 +38,7 @@ them is only tested.
 | A surface shows what it was given | It has the material that its scheme gives it, and is bare exactly when there's none or that has been deleted. A code finds its own material and no other. | coverage.stet, library.stet |
 | Swatches follow the areas | Each material in a scheme has one swatch, and the swatches fill the board with no gap or overlap. A swatch's share of the board is its surfaces' share of the room, to within 1/800,000 of the board for each other swatch. | tiling.stet, board.stet, board_rules.stet |
 | Enlargement is labeled | The board itself enlarges nothing. Each material under 1% of the room also gets a callout, and no other does. The callout's area is the multiple that its label is given, apart from rounding its side. No two callouts have the same row and column. | callouts.stet |
-| A material has one code | No code stands for two materials, no two codes read alike, and no kind has the same name twice, even in a file that's opened. Editing a material keeps its code, and is refused exactly when another has the name. A new material never gets a deleted one's code. | library.stet, material.stet |
+| A material has one code | No code stands for two materials, no two codes read alike, and no kind has the same name twice, even in a file that's opened. Editing a material keeps its code, and is refused exactly when another has the name. A new material never gets a deleted one's code. Any library loads as it was saved, though the JSON between is only tested. | library.stet, material.stet |
 | A new material goes only where it's put | No scheme names a code that wasn't issued, or a surface that isn't there. So adding a material changes no surface, and a surface is bare until it's given one. | project.stet, room.stet |
 | It's in the schedule once | A material has one line if any room's chosen scheme uses it, and none otherwise. The line has its total area, and its "Where" has just the rooms and surfaces that it's on. The surfaces named as without a material are just the bare ones. | schedule.stet |
 | Neighbors that are apart are listed | Two materials are listed, once, exactly when their surfaces meet and their swatches don't touch. A corner or a gap never counts as touching, and an edge of 4% of the board's height always does. | board.stet, board_rules.stet, rect.stet |

@@ -126,8 +126,15 @@ pub Library is StandIn {
 
     // Names go in a set, since reading each one again for every other material would be slow.
     var library = Library { entries: [], issued: saved.1 }, names = Set<(Kind, Text)>()
-    for it in saved.0 {
+    for at, it in saved.0 {
       invariant every entry in library.entries { names.has(identity_of(entry.material)) }
+      invariant every name in names {
+        any entry in library.entries { identity_of(entry.material) == name }
+      }
+
+      invariant if keeps_the_rules((old saved).0, (old saved).1) {
+        library.entries == (old saved).0[..at]
+      }
 
       if not library.has_place_for(it) { return none }
       material = told_apart(it, names)
@@ -156,9 +163,10 @@ spec fn keeps_the_rules(entries: [Entry], issued: Map<Kind, Int>) -> Bool {
 
 fn identity_of(material: Material) -> (Kind, Text) { (material.kind(), material.name_as_read()) }
 
-// No version of the page has saved two names that differ only in case or in surrounding spaces.
+// No version of the page has saved two names that read alike and differ only in case or in
+// surrounding spaces.
 fn has_repeated_name(entries: [Entry]) -> Bool {
-  names = entries.map(it => (it.material.kind(), unicode.name_key(it.material.name)))
+  names = entries.map(it => (identity_of(it.material), unicode.name_key(it.material.name)))
   Set.of(names).size < entries.size
 }
 
