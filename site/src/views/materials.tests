@@ -79,6 +79,18 @@ test "a name isn't made new by more spaces, or made a name by what isn't drawn" 
   expect tab.is_disabled("Undo")
 }
 
+test "a name that's pasted with a curly apostrophe is the name that was typed with a straight one" {
+  tab = open_project(small_flat())
+  for name in ["Elephant's Breath", "Elephant’s Breath"] {
+    tab.click("New material")
+    tab.type("Name", name)
+    tab.click("Add to project")
+  }
+
+  expect codes(tab) == ["P1", "P2", "P3", "W1", "F1", "M1"]
+  expect tab.has_text(css(".alert"), "P3 already has that name.")
+}
+
 test "deleting a material leaves its surfaces bare, and its code unused" {
   tab = open_project(small_flat())
   tab.click(css(".block[aria-label^=W1]"))
