@@ -1,5 +1,6 @@
 import colors
 import json
+import unicode
 import ./material { Look, Pattern }
 
 fn named(name: Str, pattern: Pattern) -> Material {
@@ -71,6 +72,27 @@ test "names that read differently have a code each" {
     "Rose pink", "Rosepink", "Rosé pink", "Rose pink 2", "Rose-pink", "Pink rose", "玫瑰", "粉",
   ]
   for at, name in names { expect library.add(named(name, :matte)).number == at + 1 }
+}
+
+fn characters_with(property: Str) -> List<Char> {
+  var found = List<Char>()
+  for range in (unicode.property_ranges(property) else panic("Unicode has it")).chunks(2) {
+    for code in range[0]..=range[1] { found.push(Char.of(code) else panic("it's a character")) }
+  }
+
+  found
+}
+
+fn are_same(one: Str, other: Str) -> Bool { named(one, :matte).is_same_as(named(other, :matte)) }
+
+// A mark for feet still isn't a mark for inches. Those from U+2018 to U+201F are the curly ones.
+test "no dash and no curl of a quote makes a new material of an old one" {
+  for dash in characters_with("Dash") { expect are_same("Off-white", "Off{dash}white") }
+  for quote in characters_with("Quotation_Mark").filter(it => it is '\u{2018}'..='\u{201f}') {
+    expect are_same("Oak 6{quote}", "Oak 6'") != are_same("Oak 6{quote}", "Oak 6\"")
+  }
+
+  expect are_same("Oak 6′ 8\u{2033}", "Oak 6' 8\"") and not are_same("Oak 6’", "Oak 6”")
 }
 
 test "no spacing makes a new material of an old one" (first: Text, second: Text) {
