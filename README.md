@@ -85,10 +85,10 @@ These are only tested:
 - If another tab changes what an open form is about, or renames or replaces the project, the form
   keeps what's typed but can't be saved. Forms aren't merged. If its surface or room is deleted, it
   closes.
-- Two materials are the same if their kinds are, and their names read alike: case, extra spaces and
-  characters that aren't drawn don't count. Letters from different alphabets always differ. If an
-  earlier version saved two such names, both keep their codes, and the later one opens with its code
-  added, as in "plaster pink (P6)".
+- Two materials are the same if their kinds are, and their names read alike: case, extra spaces,
+  characters that aren't drawn, the kind of dash and the curl of a quote don't count. Letters from
+  different alphabets always differ. If an earlier version saved two names that read alike, both
+  keep their codes, and the later one opens with its code added, as in "plaster pink (P6)".
 - Areas have no allowance for waste or pattern repeats, and patterns aren't drawn to scale.
 - "Overall tone" mixes the materials' ground colors by area. It's an estimate from screen colors.
 - The page is always light, since a dark ground would change how the colors read.

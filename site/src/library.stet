@@ -170,7 +170,7 @@ fn has_repeated_name(entries: [Entry]) -> Bool {
   Set.of(names).size < entries.size
 }
 
-// An earlier version did save names that differ only in their inner spaces or in what isn't drawn.
+// Earlier versions did save names that read alike in other ways, such as by their inner spaces.
 // Refusing those would lose the project, so the later of the two has its code added to its name.
 fn told_apart(entry: Entry, taken: Set<(Kind, Text)>) -> Material {
   claim not taken.has(identity_of(result)) and result.look == entry.material.look

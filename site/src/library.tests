@@ -107,6 +107,14 @@ test "names that an earlier version let read alike are told apart, and keep thei
     == ["W1 Old oak", "W2 old  oak (W2)", "W3 Old oak (W2) (W3)"]
 }
 
+test "an earlier version's two spellings of an apostrophe both load, and keep their codes" {
+  var library = Library()
+  for name in ["Mole's Breath", "Second"] { _ = library.add(named(name, :matte)) }
+  loaded = json.decode<Library>(json.encode(library).replace("Second", "Mole’s Breath"))
+  expect loaded.entries.map(it => "{it.code.text()} {it.material.name}")
+    == ["P1 Mole's Breath", "P2 Mole’s Breath (P2)"]
+}
+
 // These have the same `name_key`, but read differently once the joiner is left out.
 test "a library loads with any two names that it accepted" {
   var library = Library()

@@ -66,8 +66,27 @@ pub fn Material.has_name(self) -> Bool { not @name_as_read().is_empty() }
 
 // A page draws any run of spaces as one, and doesn't draw a character such as a soft hyphen at all.
 pub fn Material.name_as_read(self) -> Text {
-  drawn = unicode.split_where(@name, it => unicode.is_default_ignorable(it)).join("")
+  var drawn = ""
+  for it in @name.chars {
+    if not unicode.is_default_ignorable(it) { drawn.push_char(as_typed(it)) }
+  }
+
   unicode.name_key(unicode.words(drawn).join(" "))
+}
+
+const dashes = unicode.property_ranges("Dash") else panic("Unicode has that property")
+
+// A phone or a supplier's page puts typographer's marks where a keyboard has plain ones.
+fn as_typed(mark: Char) -> Char {
+  match mark {
+    '\u{2018}'..='\u{201b}' | '\u{2032}' | '\u{2bc}' => '\''
+    '\u{201c}'..='\u{201f}' | '\u{2033}' => '"'
+    else => if dashes.chunks(2).any(range => range[0] <= Int(mark) <= range[1]) {
+      '-'
+    } else {
+      mark
+    }
+  }
 }
 
 // Such as P1 or W3.
