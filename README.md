@@ -10,6 +10,17 @@ tried only in Chromium.
     stet prove          # proves the claims
     stet release        # writes the site to site/dist
 
+## Questions for the owner
+
+- **Should an unreadable project be offered as a download?** The page warns and shows the example.
+  At the first change the warning goes, and the old text moves to the storage key "project.unread",
+  which no control reaches.
+- **Should look-alike letters count as the same name?** "Oak" with a Cyrillic or a full-width O gets
+  its own code. Merging them needs a table of look-alikes, and could refuse real foreign names.
+- **Should a crowded room be searched for longer?** Of 100 generated rooms that had a perfect board,
+  the first arrangement left a pair apart in none with 5 materials, 1 with 8, and 12 with 12. Such
+  pairs are listed. A longer search would be slower, and would move boards that are already saved.
+
 ## Using it
 
 The first visit opens an example house. Start your own from the Project menu.
@@ -84,7 +95,7 @@ These are only tested:
   project gives a surface a code that was never issued, it opens with that surface bare for good.
 - If another tab changes what an open form is about, or renames or replaces the project, the form
   keeps what's typed but can't be saved. Forms aren't merged. If its surface or room is deleted, it
-  closes.
+  closes. Projects, rooms and schemes are told apart by their names and ids alone.
 - Two materials are the same if their kinds are, and their names read alike: case, extra spaces,
   characters that aren't drawn, the kind of dash and the curl of a quote don't count. Letters from
   different alphabets always differ. If an earlier version saved two names that read alike, both
