@@ -12,9 +12,6 @@ tried only in Chromium.
 
 ## Questions for the owner
 
-- **Should an unreadable project be offered as a download?** The page warns and shows the example.
-  At the first change the warning goes, and the old text moves to the storage key "project.unread",
-  which no control reaches.
 - **Should look-alike letters count as the same name?** "Oak" with a Cyrillic or a full-width O gets
   its own code. Merging them needs a table of look-alikes, and could refuse real foreign names.
 - **Should a crowded room be searched for longer?** Of 100 generated rooms that had a perfect board,
@@ -38,6 +35,11 @@ The first visit opens an example house. Start your own from the Project menu.
 Work is saved in the browser as you go, one project at a time, and can be saved to a file. The last
 200 changes can be undone until the page is reloaded or another tab changes the project.
 
+Work that the page can't read stays within reach until it's discarded. While any such project is
+kept, every screen says so, but no printout does. Each has Download, which gives its exact text, and
+Discard, which asks first and is the only thing that removes it. Neither changes the open project.
+The notice says that the example is shown only while that's true.
+
 ## The rules, and what's proved
 
 The proofs go from the project as it's saved to the figures that the page is drawn from. Drawing
@@ -56,7 +58,9 @@ them is only tested.
 | A change does only what it says | Setting a finish changes those surfaces in that scheme. Setting neighbors changes only that surface's meetings. Removing a surface takes just its own meetings and finishes. A copied scheme has its original's materials and arrangement. Copying or removing a scheme leaves the others alone, and the last one stays. No change to one room touches another. | room.stet, project.stet |
 
 It's also proved that `replace_project` is called only after a yes. That the menu uses it, and that
-the yes was about the project that's replaced, are only tested. Undo and Redo don't ask.
+the yes was about the project that's replaced, are only tested. Undo and Redo don't ask. In the
+same way, it's proved that `discard` is called only after a yes, and only tested that nothing else
+removes an unreadable project.
 
 The proofs cover the calls that finish, so they don't rule out a panic. The rules about saved areas,
 codes and surfaces are checked at run time when a project is loaded, and one that breaks them is
@@ -74,6 +78,8 @@ These are only tested:
   compared with a plain model.
 - **Saving and Undo.** A project reloads as it was after generated changes, and a file from the first
   release still opens. No code changes its material over generated runs of Undo and Redo.
+- **Unreadable projects.** Each is offered exactly and until it's discarded, over generated runs of
+  damage, changes and reloads in two tabs, and with storage full.
 - **Two tabs.** Each form that edits something is tried against sixteen kinds of change by another
   tab. Two saves within a few milliseconds can still lose one, since browsers don't lock storage.
 - **The page,** including that each screen draws the right scheme, and how figures are rounded. Tests
@@ -91,6 +97,9 @@ These are only tested:
 - A material's kind is part of its code, so it can't be changed. Deleting one leaves its surfaces
   bare. Its code is never used again, even if it went by Undo, since it may have been printed. So
   the numbers can have gaps. A file knows only the codes that were issued before it was saved.
+- An unreadable project is known by its text, so the same text is offered once. It's set aside as
+  soon as the page sees it. If there's no room for that, it stays where it is, and changes can't be
+  saved until it's discarded.
 - Dropping a material that has gone, as by Undo in the middle of a drag, changes nothing. If a saved
   project gives a surface a code that was never issued, it opens with that surface bare for good.
 - If another tab changes what an open form is about, or renames or replaces the project, the form
@@ -106,8 +115,9 @@ These are only tested:
 
 ## The code
 
-The rules are in site/src, with no vars or views except in studio.stet, which has the state, and
-app.stet. site/src/drawing has the patterns, and site/src/views has the screens.
+The rules are in site/src, with no vars or views except in studio.stet, which has the state,
+set_aside.stet, which keeps unreadable projects, and app.stet. site/src/drawing has the patterns,
+and site/src/views has the screens.
 
 It uses Stet's look, data table, dialogs, menus, tabs, toasts, tooltips, shortcuts, MultiSelect,
 file button, icons and undo, and the dragging from extra/sortable. These parts were left out:

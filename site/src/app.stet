@@ -6,6 +6,7 @@ import widgets/tabs
 import widgets/toasts
 import widgets/tooltips
 import ./drawing/patterns { Definitions }
+import ./set_aside
 import ./studio
 import ./views/compare { Compare }
 import ./views/design { Design }
@@ -13,9 +14,14 @@ import ./views/print { Print }
 import ./views/project_menu { ProjectMenu }
 import ./views/rooms { Rooms }
 import ./views/schedule_table { Schedule }
+import ./views/unreadable { UnreadableNotice }
 
 // Only the menu that asks first can put another project in place of the open one.
 claim before studio.replace_project(_) { dialog.confirm returned true }
+
+// Nothing that the page couldn't read is discarded without a yes.
+claim before set_aside.discard(_) { dialog.confirm returned true }
+claim before studio.empty_slot() { dialog.confirm returned true }
 
 table Screen | label: Str {
   design     | "Design"
@@ -58,11 +64,7 @@ view Page() {
     <TopBar/>
     <main>
       <tabs.Panel id="screens" class="screen">
-        if studio.is_unreadable {
-          <p class="alert warning" role="alert">
-            "The project that was saved in this browser can't be read, so this is the example."
-          </p>
-        }
+        <UnreadableNotice/>
         <CurrentScreen/>
       </tabs.Panel>
     </main>

@@ -11,6 +11,8 @@ import ./topic { Sight }
 // goes up when another project is opened, since each project has its own run of codes.
 data Version { project: Project, last_step: Int, opening: Int }
 
+pub const project_key = "project"
+
 var history = History<Version>.new(max_steps: 200)
 var steps_taken = 0
 pub var last_step = 0
@@ -20,12 +22,13 @@ var wanted_scheme: Int? = none
 
 // Undo would erase another tab's work, so its changes end the history.
 live store =
-  storage.slot("project", example_project(), area: :unsent, on.outside_change: @history.clear())
+  storage.slot(project_key, example_project(), area: :unsent, on.outside_change: @history.clear())
 
 pub live project = @store.value
 pub live library = @project.library
 pub live units = @project.units
 pub live is_unreadable = @store.is_unreadable
+pub live is_example_standing_in = @is_unreadable and @store.found is none
 pub live can_undo = @history.can_undo()
 pub live can_redo = @history.can_redo()
 
@@ -96,6 +99,17 @@ pub fn replace_project(next: Project) {
   change(it => it = copy next)
   if is_another { @opening += 1 }
   (@wanted_room, @wanted_scheme) = (none, none)
+}
+
+// Removes the slot's unreadable text. Unless the example is only standing in, the open project isn't
+// saved anywhere, so it takes the text's place.
+pub fn empty_slot() {
+  (unsaved, steps) = (copy @store.found, copy @history)
+  _ = Storage.set(:unsent, project_key, none)
+  if unsaved is some(project) { @store.set(project) }
+
+  // The slot takes the removal for another tab's change.
+  @history = steps
 }
 
 pub fn undo() {

@@ -1,5 +1,7 @@
+import json
 import random
 import test_tabs { BrowserTab, becomes_true, css, open_tab }
+import ../helpers { open_project, small_flat }
 
 with test_tabs
 
@@ -25,6 +27,11 @@ fn discard(tab: BrowserTab, number: Int, answer: Str = "Discard for good") {
   tab.click(answer)
 }
 
+fn switch_units(tab: BrowserTab) {
+  tab.click("Project")
+  tab.click(css("[role=menuitemradio][aria-checked=false]"))
+}
+
 fn start_new_project(tab: BrowserTab) {
   tab.click("Project")
   tab.click("Start a new project")
@@ -32,6 +39,7 @@ fn start_new_project(tab: BrowserTab) {
 }
 
 test "an unreadable project can be downloaded from every screen, after a change and a reload" {
+  set_time_limit(120s)
   tab = open_damaged("[1, 2")
   tab.click("Rearrange")
   tab.reload()
@@ -44,6 +52,100 @@ test "an unreadable project can be downloaded from every screen, after a change 
   expect tab.is_visible(css(".alert"))
   tab.set_printing(true)
   expect not tab.is_visible(css(".alert"))
+}
+
+fn ceiling(tab: BrowserTab) -> Text { tab.texts(css(".details .finish"))[2] }
+
+fn paint_ceiling_ochre(tab: BrowserTab) {
+  tab.click("Choose a material for Ceiling")
+  tab.click(css(".picker [aria-label=Ochre]"))
+}
+
+test "two unreadable projects are discarded one at a time, and only after a yes" {
+  tab = open_damaged("[1, 2")
+  tab.click("Rearrange")
+  tab.store(:unsent, "project", `{"name": "Café`)
+  tab.reload()
+  paint_ceiling_ochre(tab)
+  discard(tab, 1, answer: "Cancel")
+  expect download_all(tab) == ["[1, 2", `{"name": "Café`]
+  discard(tab, 1)
+  expect download_all(tab) == [`{"name": "Café`] and tab.is_enabled("Undo")
+  tab.reload()
+  expect download_all(tab) == [`{"name": "Café`] and ceiling(tab) == "P6 Ochre"
+  discard(tab, 1)
+  expect tab.count(css(".alert")) == 0
+  tab.reload()
+  expect tab.count(css(".alert")) == 0 and ceiling(tab) == "P6 Ochre"
+}
+
+test "a project that's discarded before any change doesn't come back" {
+  tab = open_damaged("[1, 2")
+  discard(tab, 1)
+  if each(true, false) { tab.reload() }
+  expect tab.count(css(".alert")) == 0 and tab.texts(css("h1")) == ["Alder Street House"]
+  tab.click("Rearrange")
+  expect tab.count(css(".alert")) == 0
+  tab.reload()
+  expect tab.count(css(".alert")) == 0
+}
+
+test "the notice says that the example is shown only until that changes, saved or not" {
+  tab = open_damaged("[1, 2")
+  expect tab.has_text(css(".unreadable"), "The example is shown")
+  tab.set_storage_full(each(false, true))
+  start_new_project(tab)
+  expect tab.texts(css("h1")) == ["Untitled project"]
+  expect tab.texts(css(".unreadable p")) == ["This browser has 1 saved project that can't be read."]
+}
+
+test "with storage full the text is still offered, and discarding it keeps the unsaved changes" {
+  tab = open_tab("/")
+  tab.store(:unsent, "project", "[1, 2")
+  tab.set_storage_full(true)
+  tab.reload()
+  paint_ceiling_ochre(tab)
+  expect download_all(tab) == ["[1, 2"]
+  discard(tab, 1)
+  expect download_all(tab).is_empty() and ceiling(tab) == "P6 Ochre"
+  tab.click("Undo")
+  expect ceiling(tab) == "P2 Chalk"
+}
+
+test "a project that's damaged twice while it's open stays open, and both texts are offered" {
+  tab = open_project(small_flat())
+  for text in ["[1, 2", "[3, 4"] { tab.store(:unsent, "project", text) }
+  expect tab.texts(css(".unreadable p"))
+    == ["This browser has 2 saved projects that can't be read."]
+  expect download_all(tab) == ["[1, 2", "[3, 4"]
+  discard(tab, 2)
+  tab.reload()
+  expect tab.texts(css("h1")) == ["Small flat"] and download_all(tab) == ["[1, 2"]
+}
+
+// The page doesn't hear of these, so it's the slot that sets them aside, as in earlier versions.
+test "all that the slot has set aside is offered, in order" {
+  set_time_limit(120s)
+  tab = open_tab("/")
+  texts = List.filled_by(12, at => "Job {at}")
+  for text in texts {
+    tab.store(:unsent, "project", text, is_heard: false)
+    switch_units(tab)
+  }
+
+  expect download_all(tab) == texts
+  tab.reload()
+  expect download_all(tab) == texts
+}
+
+test "a yes to discarding doesn't remove what another tab has saved in the text's place" {
+  tab = open_damaged("[1, 2")
+  tab.click("Discard unreadable project 1")
+  theirs = each(json.encode(small_flat()), Text("[3, 4"))
+  tab.store(:unsent, "project", theirs, is_heard: each(true, false))
+  tab.click("Discard for good")
+  expect tab.stored(:unsent, "project") == theirs
+  expect download_all(tab) == if theirs == "[3, 4" { [theirs] } else { [] }
 }
 
 type Step = damage | change | replace | undo | reload | discard | cancel
@@ -68,13 +170,10 @@ fn take_any_step(tab: BrowserTab, edit rng: random.Rng, edit kept: List<Text>) {
     :damage => {
       text = damaged_texts[rng.below(damaged_texts.size)]
       tab.store(:unsent, "project", text)
-      tab.reload()
+      if rng.below(2) == 0 { tab.reload() }
       if not kept.has(text) { kept.push(text) }
     }
-    :change => {
-      tab.click("Project")
-      tab.click(css("[role=menuitemradio][aria-checked=false]"))
-    }
+    :change => switch_units(tab)
     :replace => start_new_project(tab)
     :undo => tab.press("ctrl+z")
     :reload => tab.reload()
