@@ -1,5 +1,5 @@
 import json
-import test_tabs { BrowserTab, css }
+import test_tabs { BrowserTab, css, open_tab }
 import ../example { example_project }
 import ../helpers { open_project, small_flat, tiles_of }
 
@@ -13,6 +13,24 @@ fn choose(tab: BrowserTab, item: Str) {
 fn upload(tab: BrowserTab, name: Str, contents: [u8]) {
   tab.add_file(name, "application/json", contents)
   tab.type("Open a project file", name)
+}
+
+fn save(tab: BrowserTab) -> Text {
+  choose(tab, "Save to a file")
+  tab.downloads().last()?.text() else panic("a file is downloaded")
+}
+
+fn open(tab: BrowserTab, file: Str) {
+  upload(tab, "job.json", file)
+  tab.click("Replace")
+}
+
+fn ceiling(tab: BrowserTab) -> Text { tab.texts(css(".details .finish"))[2] }
+
+fn paint_ceiling(tab: BrowserTab, name: Str) -> Text {
+  tab.click("Choose a material for Ceiling")
+  tab.click(css(".picker [aria-label='{name}']"))
+  ceiling(tab)
 }
 
 test "a project that's saved to a file opens as it was" {
@@ -30,6 +48,27 @@ test "a project that's saved to a file opens as it was" {
   upload(tab, file.name, file.body)
   tab.click("Replace")
   expect tab.texts(css("h1")) == ["Flat 2"] and tiles_of(tab).has("P1 Sage, 60.0%")
+}
+
+test "going back to a file doesn't give a later code to another material" {
+  tab = open_tab("/")
+  file = save(tab)
+  expect paint_ceiling(tab, "Ochre") == "P6 Ochre"
+  open(tab, file)
+  expect ceiling(tab) == "P2 Chalk" and tab.count(css(".block[aria-label^=P]:has(b)")) == 5
+  if each(false, true) { tab.reload() }
+  expect paint_ceiling(tab, "Red clay") == "P7 Red clay"
+}
+
+test "a code that's issued after going back to a file stays reserved when that's undone" {
+  tab = open_tab("/")
+  file = save(tab)
+  expect paint_ceiling(tab, "Ochre") == "P6 Ochre"
+  open(tab, file)
+  expect paint_ceiling(tab, "Red clay") == "P7 Red clay"
+  for _ in 0..2 { tab.click("Undo") }
+  expect ceiling(tab) == "P6 Ochre"
+  expect paint_ceiling(tab, "Ink blue") == "P8 Ink blue"
 }
 
 test "a code that a file never issued doesn't come to life when a material is given it" {
