@@ -17,7 +17,7 @@ import ./views/schedule_table { Schedule }
 import ./views/unreadable { UnreadableNotice }
 
 // Only the menu that asks first can put another project in place of the open one.
-claim before studio.replace_project(_) { dialog.confirm returned true }
+claim before studio.replace_project(_, _) { dialog.confirm returned true }
 
 // Nothing that the page couldn't read is discarded without a yes.
 claim before set_aside.discard(_) { dialog.confirm returned true }

@@ -68,6 +68,38 @@ pub fn Project.reserve_codes_of(edit self, other: Project) {
   @library.reserve_codes_of(other.library)
 }
 
+// Where a project that's being opened comes from. The example and a new project are built in.
+pub type Origin = file | built_in
+
+// Returns whether it's taken to be the same job. A file can't say for certain, so its name decides.
+pub fn Project.replace_with(edit self, next: Project, origin: Origin) -> Bool {
+  claim result == (origin == :file and next.name == old @name)
+  claim identical(self, Project { ..next, library: @library })
+  claim @library.entries == next.library.entries
+  claim every code: Code {
+    @library.has_issued(code)
+      == (next.library.has_issued(code) or (result and (old @library).has_issued(code)))
+  }
+
+  is_same_job = origin == :file and next.name == @name
+  self = next
+  is_same_job
+}
+
+// A sheet that was printed from either version of a job never has a new material's code on it.
+pub proof fn opening_frees_no_code(open: Project, file: Project, material: Material) {
+  require file.name == open.name and file.library.code_of(material) is none
+  claim if code_after_opening(open, file, material) returns code {
+    not open.library.has_issued(code) and not file.library.has_issued(code)
+  }
+}
+
+spec fn code_after_opening(open: Project, file: Project, material: Material) -> Code {
+  var project = open
+  _ = project.replace_with(file, :file)
+  project.add_material(material)
+}
+
 pub fn Project.add_room(edit self, take room: Room) -> Int {
   claim not (old @rooms).has(result) and @rooms.has(result)
   claim @rooms[result].is_same_but_for_unissued(room, @library)

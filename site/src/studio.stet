@@ -3,7 +3,7 @@ import storage
 import extra/undo { History }
 import ./catalog { Pick }
 import ./example { example_project }
-import ./project { Project }
+import ./project { Origin, Project }
 import ./room { Room, Surface }
 import ./topic { Sight }
 
@@ -94,9 +94,9 @@ pub fn copy_scheme() {
   @wanted_scheme = @room?.schemes.keys().last()
 }
 
-pub fn replace_project(next: Project) {
+pub fn replace_project(next: Project, origin: Origin) {
   is_another = next != @project
-  change(it => it = copy next)
+  _ = change(it => it.replace_with(next, origin))
   if is_another { @opening += 1 }
   (@wanted_room, @wanted_scheme) = (none, none)
 }

@@ -1,3 +1,4 @@
+import json
 import random
 import test_tabs { BrowserTab, css }
 import ./helpers { open_project, small_flat }
@@ -21,16 +22,19 @@ test "a code that may have been printed isn't given to another material after Un
   expect walls(tab) == "P4 Forest"
 }
 
-type Step = paint | undo | redo | reload | look_at_the_example
+type Step = paint | undo | redo | reload | look_at_the_example | save_file | open_file
 
 const likely_steps: List<Step> = [
   :paint, :paint, :paint, :undo, :undo, :undo, :undo, :redo, :reload, :look_at_the_example,
 ]
 
+const steps_with_files: List<Step> =
+  likely_steps + [:paint, :redo, :save_file, :open_file, :open_file, :open_file]
+
 const paints: List<Text> = ["Ochre", "Forest", "Putty", "Butter", "Oxblood", "Charcoal"]
 
-fn take_any_step(tab: BrowserTab, edit rng: random.Rng) {
-  match likely_steps[rng.below(likely_steps.size)] {
+fn take_any_step(tab: BrowserTab, steps: [Step], edit rng: random.Rng) {
+  match steps[rng.below(steps.size)] {
     :paint => paint_walls(tab, paints[rng.below(paints.size)])
     :undo => tab.press("ctrl+z")
     :redo => tab.press("ctrl+y")
@@ -40,6 +44,16 @@ fn take_any_step(tab: BrowserTab, edit rng: random.Rng) {
       tab.click("Open the example")
       tab.click("Replace")
     }
+    :save_file => {
+      tab.click("Project")
+      tab.click("Save to a file")
+    }
+    :open_file => {
+      files = [json.encode(small_flat())] + tab.downloads().map(it => it.text())
+      tab.add_file("flat.json", "application/json", files[rng.below(files.size)])
+      tab.type("Open a project file", "flat.json")
+      tab.click("Replace")
+    }
   }
 
   if tab.texts(css("h1")) != ["Small flat"] { tab.click("Undo") }
@@ -47,18 +61,27 @@ fn take_any_step(tab: BrowserTab, edit rng: random.Rng) {
 
 // The example has paints up to P5, and its numbers mustn't get into the flat. Opening a page is
 // slow, so this takes a few long walks.
-test "whatever is undone and redone, a code stands for one material, and a new one gets the next" {
-  set_time_limit(120s)
+fn watch_codes(steps: [Step], seed: Int) {
   tab = open_project(small_flat())
-  var rng = random.new(each(0..4)), names = Map<Text, Text>()
+  var rng = random.new(seed), names = Map<Text, Text>()
   for _ in 0..25 {
-    take_any_step(tab, edit rng)
+    take_any_step(tab, steps, edit rng)
     for listed in tab.texts(css(".materials [aria-label^=P]:has(b)")) {
       (code, some(name)) = listed.cut(' ') else panic("a code comes before its name")
       expect names.has(code) or code == "P{names.size + 1}"
       expect names.get_or_insert(code, name) == name
     }
   }
+}
+
+test "whatever is undone and redone, a code stands for one material, and a new one gets the next" {
+  set_time_limit(120s)
+  watch_codes(likely_steps, each(0..4))
+}
+
+test "a code also stands for one material whichever of the job's files are opened on the way" {
+  set_time_limit(120s)
+  watch_codes(steps_with_files, each(0..6))
 }
 
 test "Bring back doesn't undo a later change that happened to put things as they were" {

@@ -7,7 +7,7 @@ import widgets/dialog
 import widgets/menus
 import widgets/toasts
 import ../example { example_project }
-import ../project { Project }
+import ../project { Origin, Project }
 import ../studio
 import ../units { Units }
 import ./rename { Rename }
@@ -41,10 +41,12 @@ pub view ProjectMenu() {
       </menus.RadioItem>
     }
     <hr/>
-    <menus.MenuItem on.click={await switch_to(Project("Untitled project", studio.units))}>
+    <menus.MenuItem
+      on.click={await switch_to(Project("Untitled project", studio.units), :built_in)}
+    >
       "Start a new project"
     </menus.MenuItem>
-    <menus.MenuItem on.click={await switch_to(example_project())}>
+    <menus.MenuItem on.click={await switch_to(example_project(), :built_in)}>
       "Open the example"
     </menus.MenuItem>
   </menus.Menu>
@@ -68,21 +70,21 @@ action open_file(file: File) {
 
   text = await Files.read_text(file) else ""
   match json.try_decode<Project>(text) {
-    some(project) => await switch_to(project)
+    some(project) => await switch_to(project, :file)
     none => toasts.show("That isn't a project file from this page, or it's damaged.", kind: :error)
   }
 }
 
 // The browser keeps only one project, and Undo doesn't outlast a reload, so this does ask first.
 // If another tab has opened a different project meanwhile, it asks about that one.
-fn switch_to(project: Project) {
+fn switch_to(project: Project, origin: Origin) {
   loop {
     name = copy studio.project.name
     if not await confirm_replacing(name) { return }
     if studio.project.name == name { break }
   }
 
-  studio.replace_project(project)
+  studio.replace_project(project, origin)
 }
 
 fn confirm_replacing(name: Str) -> Bool {

@@ -1,5 +1,6 @@
 import json
 import test_tabs { BrowserTab, css, open_tab }
+import ../catalog { Block }
 import ../example { example_project }
 import ../helpers { open_project, small_flat, tiles_of }
 
@@ -69,6 +70,42 @@ test "a code that's issued after going back to a file stays reserved when that's
   for _ in 0..2 { tab.click("Undo") }
   expect ceiling(tab) == "P6 Ochre"
   expect paint_ceiling(tab, "Ink blue") == "P8 Ink blue"
+}
+
+test "a later file's codes stay reserved when opening it is undone" {
+  var later = example_project()
+  _ = later.add_material(Block.ochre.material())
+  tab = open_tab("/")
+  open(tab, json.encode(later))
+  tab.click("Undo")
+  expect paint_ceiling(tab, "Red clay") == "P7 Red clay"
+}
+
+test "a file takes no numbers from a project with another name, however alike" {
+  tab = open_tab("/")
+  file = save(tab)
+  choose(tab, "Rename project")
+  tab.type("Name", each("Other job", "Alder Street house"))
+  tab.click("Rename")
+  expect paint_ceiling(tab, "Ochre") == "P6 Ochre"
+  open(tab, file)
+  expect paint_ceiling(tab, "Red clay") == "P6 Red clay"
+}
+
+test "the example and a new project take no numbers, even from a project with their name" {
+  tab = open_tab("/")
+  expect paint_ceiling(tab, "Ochre") == "P6 Ochre"
+  choose(tab, "Open the example")
+  tab.click("Replace")
+  expect paint_ceiling(tab, "Red clay") == "P6 Red clay"
+  for name in ["Ochre", "Sage"] {
+    choose(tab, "Start a new project")
+    tab.click("Replace")
+    tab.click("Add room")
+    for field in ["Name", "Length", "Width", "Height"] { tab.type(field, "3") }
+    tab.click("Create room")
+    expect paint_ceiling(tab, name) == "P1 {name}"
+  }
 }
 
 test "a code that a file never issued doesn't come to life when a material is given it" {
