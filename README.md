@@ -52,6 +52,7 @@ them is only tested.
 | Swatches follow the areas | Each material in a scheme has one swatch, and the swatches fill the board with no gap or overlap. A swatch's share of the board is its surfaces' share of the room, to within 1/800,000 of the board for each other swatch. | tiling.stet, board.stet, board_rules.stet |
 | Enlargement is labeled | The board itself enlarges nothing. Each material under 1% of the room also gets a callout, and no other does. The callout's area is the multiple that its label is given, apart from rounding its side. No two callouts have the same row and column. | callouts.stet |
 | A material has one code | No code stands for two materials, no two codes read alike, and no kind has the same name twice, even in a file that's opened. Editing a material keeps its code, and is refused exactly when another has the name. A new material never gets a deleted one's code. Any library loads as it was saved, though the JSON between is only tested. | library.stet, material.stet |
+| Opening a file frees no code | After a file with the open project's name is opened, the codes that count as issued are exactly those of either, and a new material gets none of them. Anything else that's opened has just its own. Its materials and rooms are the ones that were read. | project.stet |
 | A new material goes only where it's put | No scheme names a code that wasn't issued, or a surface that isn't there. So adding a material changes no surface, and a surface is bare until it's given one. | project.stet, room.stet |
 | It's in the schedule once | A material has one line if any room's chosen scheme uses it, and none otherwise. The line has its total area, and its "Where" has just the rooms and surfaces that it's on. The surfaces named as without a material are just the bare ones. | schedule.stet |
 | Neighbors that are apart are listed | Two materials are listed, once, exactly when their surfaces meet and their swatches don't touch. A corner or a gap never counts as touching, and an edge of 4% of the board's height always does. | board.stet, board_rules.stet, rect.stet |
@@ -77,7 +78,8 @@ These are only tested:
   surface gets the neighbors and material that were entered for it. Generated changes are also
   compared with a plain model.
 - **Saving and Undo.** A project reloads as it was after generated changes, and a file from the first
-  release still opens. No code changes its material over generated runs of Undo and Redo.
+  release still opens. No code changes its material over generated runs of Undo, Redo, reloads
+  and opening the job's own files.
 - **Unreadable projects.** Each is offered exactly and until it's discarded, over generated runs of
   damage, changes and reloads in two tabs, and with storage full.
 - **Two tabs.** Each form that edits something is tried against sixteen kinds of change by another
@@ -96,7 +98,13 @@ These are only tested:
 - Looking at a scheme doesn't choose it. Only the chosen one is printed and scheduled.
 - A material's kind is part of its code, so it can't be changed. Deleting one leaves its surfaces
   bare. Its code is never used again, even if it went by Undo, since it may have been printed. So
-  the numbers can have gaps. A file knows only the codes that were issued before it was saved.
+  the numbers can have gaps.
+- A file can't say for certain which job it is, so its name decides. If its project has exactly the
+  open project's name, every code issued in either stays reserved, through reloads, Undo and Redo.
+  A file with another name, Start a new project and Open the example take no numbers from the open
+  project. So an older file can still reissue codes if the job has been renamed since, or isn't the
+  one that's open. A file's materials always keep their own codes, even one that the open project
+  gave to something else.
 - An unreadable project is known by its text, so the same text is offered once. It's set aside as
   soon as the page sees it. If there's no room for that, it stays where it is, and changes can't be
   saved until it's discarded.

@@ -56,7 +56,7 @@ pub fn Project.remove_material(edit self, code: Code) {
   @library.remove(code)
 }
 
-// Undo takes a material away, but not a board that was printed with its code.
+// Undo or an older file takes a material away, but not a board that was printed with its code.
 pub fn Project.reserve_codes_of(edit self, other: Project) {
   claim every code: Code {
     if other.library.has_issued(code) { @library.has_issued(code) }
@@ -82,7 +82,9 @@ pub fn Project.replace_with(edit self, next: Project, origin: Origin) -> Bool {
   }
 
   is_same_job = origin == :file and next.name == @name
-  self = next
+  var opened = next
+  if is_same_job { opened.reserve_codes_of(self) }
+  self = opened
   is_same_job
 }
 
@@ -94,7 +96,7 @@ pub proof fn opening_frees_no_code(open: Project, file: Project, material: Mater
   }
 }
 
-spec fn code_after_opening(open: Project, file: Project, material: Material) -> Code {
+fn code_after_opening(open: Project, file: Project, material: Material) -> Code {
   var project = open
   _ = project.replace_with(file, :file)
   project.add_material(material)

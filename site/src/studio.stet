@@ -8,7 +8,7 @@ import ./room { Room, Surface }
 import ./topic { Sight }
 
 // `last_step` numbers the change that made this version, since two versions can be equal. `opening`
-// goes up when another project is opened, since each project has its own run of codes.
+// goes up when another job is opened, since each job has its own run of codes.
 data Version { project: Project, last_step: Int, opening: Int }
 
 pub const project_key = "project"
@@ -95,14 +95,14 @@ pub fn copy_scheme() {
 }
 
 pub fn replace_project(next: Project, origin: Origin) {
-  is_another = next != @project
-  _ = change(it => it.replace_with(next, origin))
-  if is_another { @opening += 1 }
+  differs = next != @project
+  is_same_job = change(it => it.replace_with(next, origin))
+  if differs and not is_same_job { @opening += 1 }
   (@wanted_room, @wanted_scheme) = (none, none)
 }
 
-// Removes the slot's unreadable text. Unless the example is only standing in, the open project isn't
-// saved anywhere, so it takes the text's place.
+// Removes the slot's unreadable text. Unless the example is only standing in, the open project
+// isn't saved anywhere, so it takes the text's place.
 pub fn empty_slot() {
   (unsaved, steps) = (copy @store.found, copy @history)
   _ = Storage.set(:unsent, project_key, none)
