@@ -5,10 +5,11 @@ swatch by how much of the room it covers, and keeps materials that touch side by
 the browser, with no server. It's written in Stet, whose pages are experimental, and it has been
 tried only in Chromium.
 
-    stet run --watch    # serves it at http://127.0.0.1:8080 (needs Node 22.15 or later)
-    stet test           # runs the tests, some of them in Chromium
-    stet prove          # proves the claims
-    stet release        # writes the site to site/dist
+    stet run --watch     # serves it at http://127.0.0.1:8080 (needs Node 22.15 or later)
+    stet test            # runs the tests, some of them in Chromium
+    stet test --scripts  # also prints to PDF and checks the pages (needs Python 3.10 or later)
+    stet prove           # proves the claims
+    stet release         # writes the site to site/dist
 
 ## Questions for the owner
 
@@ -28,8 +29,9 @@ The first visit opens an example house. Start your own from the Project menu.
 - **Compare.** A room's schemes share its surfaces and differ in their materials. See them side by
   side, and choose the one to present.
 - **Schedule.** Every material in the chosen schemes, with its net area, on screen or as CSV.
-- **Print.** A keyed sheet for each room that has surfaces, and then the schedule. A board with many
-  callouts is drawn smaller, to stay whole on one page. A very crowded room's key and list of
+- **Print.** A keyed sheet for each room that has surfaces, and then the schedule. Pages are
+  landscape, each room and the schedule start a new one, and no key line is cut in two. A board with
+  many callouts is drawn smaller, to stay whole on one page. A very crowded room's key and list of
   neighbors run on to another.
 
 Work is saved in the browser as you go, one project at a time, and can be saved to a file. The last
@@ -87,8 +89,10 @@ These are only tested:
 - **The page,** including that each screen draws the right scheme, and how figures are rounded. Tests
   read back its lists and figures, and try dragging, mistakes in forms, two tabs and files. They
   measure every swatch and three rows of callouts in Design, in Compare, on a phone and under the
-  print styles, and that a board with up to 40 accents is no taller than its page. The tests don't
-  split anything into pages, so the breaks in a long key or schedule aren't tested.
+  print styles, and that a board with up to 40 accents is no taller than its page.
+- **Printed pages.** test/printed_pages.py has Chromium print the built site to PDF, on A4 and US
+  Letter, and reads back each page's size and text. It doesn't see where on a page the text is, or
+  any drawing. Other browsers and papers, and the breaks within a long schedule, aren't tested.
 
 ## Where the brief was silent
 
