@@ -79,6 +79,13 @@ def expect_whole_key(pages, walls):
         assert sum(count(page, line) for page in pages) == 1, f"P{it} isn't keyed once and whole"
 
 
+def expect_named(pages, names):
+    assert pages, f"{names} has no page"
+    for page in pages:
+        missing = [it for it in names if not count(page, it)]
+        assert not missing, f"a page doesn't name {missing}: {page.text[:60]}"
+
+
 def check_example(tab):
     pages = printed(tab, LETTER)
     headings = ["Living room Warm plaster", "Kitchen Sea glass", "Bedroom Garden"]
@@ -96,6 +103,7 @@ def check_long_keys(tab):
         for paper in [LETTER, A4]:
             pages = before_schedule(printed(tab, paper))
             expect_whole_key(pages, walls)
+            expect_named(pages, ["Den", "Scheme A", "Job"])
 
 
 if __name__ == "__main__":
