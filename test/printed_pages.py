@@ -1,5 +1,6 @@
 #!/usr/bin/env python3
 """Prints the built site to PDF and reads the pages back, since a page test isn't split into any."""
+import itertools
 import json
 import os
 import sys
@@ -16,18 +17,19 @@ def paint(number):
     return {"kind": "paint", "number": number}
 
 
-def room(name, walls):
+def room(name, walls, schemes=("Scheme A",), all_meet=False):
     """Each wall is 2 m square, and has the paint with its number."""
     numbers = range(1, walls + 1)
     measure = {"pieces": [{"width": 20_000, "height": 20_000, "count": 1}], "openings": []}
     finishes = [[it, paint(it)] for it in numbers]
+    pairs = itertools.combinations(numbers, 2) if all_meet else []
     return {
         "name": name,
         "surfaces": [[it, {"name": f"Wall {it}", "measure": measure}] for it in numbers],
-        "meetings": [],
-        "schemes": [[0, {"name": "Scheme A", "finishes": finishes, "seed": 0}]],
+        "meetings": [{"first": first, "second": second} for first, second in pairs],
+        "schemes": list(enumerate({"name": it, "finishes": finishes, "seed": 0} for it in schemes)),
         "chosen_id": 0,
-        "next_id": walls + 1,
+        "next_id": walls + len(schemes),
     }
 
 
@@ -52,9 +54,9 @@ def open_saved(tab, text):
     tab.load()
 
 
-def printed(tab, paper):
-    tab.click("Print")
-    tab.wait_for(".room-sheet")
+def printed(tab, paper, screen="Print"):
+    tab.click(screen)
+    tab.wait_for({"Print": ".room-sheet", "Design": ".stage", "Compare": ".compare"}[screen])
     pages = pdf.pages_of(tab.print_to_pdf(paper))
     for page in pages:
         is_turned = abs(page.width - paper[1] * 72) < 1 and abs(page.height - paper[0] * 72) < 1
@@ -106,7 +108,52 @@ def check_long_keys(tab):
             expect_named(pages, ["Den", "Scheme A", "Job"])
 
 
+# These run from rooms with space to spare, through those with only a footnote or a pair too many,
+# to keys and lists of neighbors that take several pages. Forms allow 60 letters, and W is the widest.
+def check_every_page_names_one_room(tab):
+    sizes = [(it, False) for it in [1, 12, 13, 14, 27, 40]] + [(it, True) for it in [5, 8, 9, 20]]
+    for padding in ["", " by the garden door" * 3, "W" * 60]:
+        def padded(name):
+            return (name + padding)[:60]
+
+        job = padded("Job")
+        names = [[padded(f"Den {at}."), padded(f"Idea {at}."), job] for at in range(len(sizes))]
+        rooms = [room(it[0], walls, [it[1]], meet) for it, (walls, meet) in zip(names, sizes)]
+        open_saved(tab, json.dumps(project(job, rooms)))
+        for paper in [LETTER, A4]:
+            pages = before_schedule(printed(tab, paper))
+            for page in pages:
+                named = [it[0] for it in names if count(page, it[0])]
+                assert len(named) == 1, f"a page names the rooms {named}: {page.text[:60]}"
+            for it, (walls, _) in zip(names, sizes):
+                own_pages = [page for page in pages if count(page, it[0])]
+                expect_named(own_pages, it)
+                expect_whole_key(own_pages, walls)
+
+
+# One more wall sends each of these on to a second page.
+def check_fullest_single_pages(tab):
+    fullest = [(LETTER, 12, False), (A4, 12, False), (LETTER, 11, True), (A4, 10, True)]
+    for paper, walls, all_meet in fullest:
+        open_saved(tab, json.dumps(project("Job", [room("Den", walls, all_meet=all_meet)])))
+        assert len(before_schedule(printed(tab, paper))) == 1, f"{walls} walls run on, on {paper}"
+
+
+# The browser's own menu prints whichever screen is showing.
+def check_other_screens(tab):
+    schemes = ["Idea A", "Idea B", "Idea C"]
+    for walls in [4, 20]:
+        open_saved(tab, json.dumps(project("Job", [room("Den", walls, schemes, all_meet=True)])))
+        for paper in [LETTER, A4]:
+            expect_named(printed(tab, paper, "Design"), ["Den", "Idea A", "Job"])
+            pages = printed(tab, paper, "Compare")
+            expect_named(pages, ["Den", "Job"])
+            for page in pages:
+                assert any(count(page, it) for it in schemes), f"no scheme: {page.text[:60]}"
+
+
 if __name__ == "__main__":
-    for check in [check_example, check_long_keys]:
+    for check in [check_example, check_long_keys, check_every_page_names_one_room,
+                  check_fullest_single_pages, check_other_screens]:
         with chromium.open_tab(os.environ["SITE"]) as tab:
             check(tab)
