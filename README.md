@@ -32,7 +32,8 @@ The first visit opens an example house. Start your own from the Project menu.
 - **Print.** A keyed sheet for each room that has surfaces, and then the schedule. Pages are
   landscape, each room and the schedule start a new one, and no key line is cut in two. A board with
   many callouts is drawn smaller, to stay whole on one page. A very crowded room's key and list of
-  neighbors run on to another.
+  neighbors run on, and every page of them names the room, the scheme and the project, and holds no
+  other room. Design and Compare are named in the same way if the browser's own menu prints them.
 
 Work is saved in the browser as you go, one project at a time, and can be saved to a file. The last
 200 changes can be undone until the page is reloaded or another tab changes the project.
@@ -92,7 +93,8 @@ These are only tested:
   print styles, and that a board with up to 40 accents is no taller than its page.
 - **Printed pages.** test/printed_pages.py has Chromium print the built site to PDF, on A4 and US
   Letter, and reads back each page's size and text. It doesn't see where on a page the text is, or
-  any drawing. Other browsers and papers, and the breaks within a long schedule, aren't tested.
+  any drawing. Other browsers and papers, and the breaks within a long schedule, aren't tested. The
+  heading is repeated as a table's head is, so a browser that doesn't repeat those would leave it out.
 
 ## Where the brief was silent
 
@@ -121,6 +123,7 @@ These are only tested:
   characters that aren't drawn, the kind of dash and the curl of a quote don't count. Letters from
   different alphabets always differ. If an earlier version saved two names that read alike, both
   keep their codes, and the later one opens with its code added, as in "plaster pink (P6)".
+- A printed heading gives each name up to three lines, which holds any name that the forms allow.
 - Areas have no allowance for waste or pattern repeats, and patterns aren't drawn to scale.
 - "Overall tone" mixes the materials' ground colors by area. It's an estimate from screen colors.
 - The page is always light, since a dark ground would change how the colors read.

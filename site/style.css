@@ -123,6 +123,15 @@
 
 .paper hgroup p { margin: .1rem 0 0; color: var(--soft-ink); font-size: .85rem }
 
+.project {
+  margin: 0;
+  color: var(--soft-ink);
+  font-size: .72rem;
+  letter-spacing: .12em;
+  text-align: right;
+  text-transform: uppercase;
+}
+
 /* Side panels and dialogs */
 
 .panel { padding: 1rem; background: var(--background) }
@@ -178,6 +187,10 @@ dialog .remove { margin-right: auto }
 /* Paper */
 
 @page { size: landscape; margin: 11mm }
+
+@media screen {
+  .print-only { display: none }
+}
 
 @media print {
   :root, body { background: white }

@@ -131,6 +131,12 @@ def check_every_page_names_one_room(tab):
                 expect_whole_key(own_pages, walls)
 
 
+def check_names_longer_than_forms_allow(tab):
+    den, idea, job = (it + " by the garden door" * 30 for it in ["Den", "Idea", "Job"])
+    open_saved(tab, json.dumps(project(job, [room(den, 40, [idea])])))
+    expect_named(before_schedule(printed(tab, A4)), [den[:60], idea[:60], job[:60]])
+
+
 # One more wall sends each of these on to a second page.
 def check_fullest_single_pages(tab):
     fullest = [(LETTER, 12, False), (A4, 12, False), (LETTER, 11, True), (A4, 10, True)]
@@ -154,6 +160,7 @@ def check_other_screens(tab):
 
 if __name__ == "__main__":
     for check in [check_example, check_long_keys, check_every_page_names_one_room,
-                  check_fullest_single_pages, check_other_screens]:
+                  check_names_longer_than_forms_allow, check_fullest_single_pages,
+                  check_other_screens]:
         with chromium.open_tab(os.environ["SITE"]) as tab:
             check(tab)

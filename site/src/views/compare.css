@@ -39,3 +39,10 @@ footer { display: grid; gap: .4rem; margin-top: auto }
 }
 
 .differs { color: var(--ink); font-weight: 600 }
+.whose { flex-basis: 100%; margin: 0; color: var(--soft-ink); font-size: .85rem }
+
+@media print {
+  .compare { height: auto; padding-block: 0; overflow: visible }
+  header { flex-wrap: wrap; row-gap: 0 }
+  header :global(button) { display: none }
+}

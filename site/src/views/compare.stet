@@ -9,6 +9,7 @@ import ../tone { tone_of }
 import ./figure { Figure }
 import ./finishes { Chip, title_of }
 import ./neighbors { Neighbors }
+import ./running_head { RunningHead }
 import ./schemes { Choice }
 
 pub view Compare(room: Room, on.edit) {
@@ -50,24 +51,34 @@ view Candidate(room: Room, id: Int, on.edit) {
   live board = compose(@coverings, @meetings, @seed)
 
   <section class="paper" aria-label={@scheme.name}>
-    <header>
-      <h2>{@scheme.name}</h2>
-      <button class="ghost small" aria-label="Edit {@scheme.name}" on.click={on.edit()}>
-        "Edit"
-      </button>
-      <Choice room={room} id={id}/>
-    </header>
-    <Figure board={@board} coverings={@coverings}/>
-    <footer>
-      if tone_of(studio.library, @coverings) is some(tone) {
-        <p class="tone">
-          <span class="swatch" style.background-color="{tone.color}"></span>
-          "Overall tone, reflecting about {tone.reflectance.to_fixed(0)}% of light"
-        </p>
+    <RunningHead>
+      view heading() {
+        <header>
+          <h2>{@scheme.name}</h2>
+          <button class="ghost small" aria-label="Edit {@scheme.name}" on.click={on.edit()}>
+            "Edit"
+          </button>
+          <Choice room={room} id={id}/>
+          <Whose room={room}/>
+        </header>
       }
-      <Neighbors board={@board} coverings={@coverings}/>
-    </footer>
+      <Figure board={@board} coverings={@coverings}/>
+      <footer>
+        if tone_of(studio.library, @coverings) is some(tone) {
+          <p class="tone">
+            <span class="swatch" style.background-color="{tone.color}"></span>
+            "Overall tone, reflecting about {tone.reflectance.to_fixed(0)}% of light"
+          </p>
+        }
+        <Neighbors board={@board} coverings={@coverings}/>
+      </footer>
+    </RunningHead>
   </section>
+}
+
+// On screen, the bars at the top say this.
+view Whose(room: Room) {
+  <p class="whose print-only">"{room.name} · {studio.project.name}"</p>
 }
 
 pub data SurfaceRow { id: Int, name: Text, area: Int }
@@ -81,25 +92,30 @@ view Differences(room: Room) {
   live table = data_table.table(@rows, row => "{row.id}", @columns, is_paged: false)
 
   <section class="paper differences">
-    <hgroup>
-      <h2>"Surface by surface"</h2>
-      <p>"Bold marks what differs from {room.chosen().name}, the chosen scheme."</p>
-    </hgroup>
-    <data_table.Table
-      table={@table}
-      label="Surface by surface"
-      empty="This room has no surfaces yet."
-    >
-      view cell(row, field) {
-        match field {
-          "name" => "{row.name}"
-          "area" => "{studio.units.area_text(row.area)}"
-          else => if field.to_int() is some(id) {
-            <FinishCell room={room} scheme_id={id} surface_id={row.id}/>
+    <RunningHead>
+      view heading() {
+        <hgroup>
+          <h2>"Surface by surface"</h2>
+          <p>"Bold marks what differs from {room.chosen().name}, the chosen scheme."</p>
+          <Whose room={room}/>
+        </hgroup>
+      }
+      <data_table.Table
+        table={@table}
+        label="Surface by surface"
+        empty="This room has no surfaces yet."
+      >
+        view cell(row, field) {
+          match field {
+            "name" => "{row.name}"
+            "area" => "{studio.units.area_text(row.area)}"
+            else => if field.to_int() is some(id) {
+              <FinishCell room={room} scheme_id={id} surface_id={row.id}/>
+            }
           }
         }
-      }
-    </data_table.Table>
+      </data_table.Table>
+    </RunningHead>
   </section>
 }
 

@@ -12,5 +12,5 @@ ul {
   list-style: none;
 }
 
-li { display: flex; align-items: center; gap: .5em; margin: 0; color: var(--ink) }
+li { display: flex; align-items: center; gap: .5em; margin: 0; color: var(--ink); break-inside: avoid }
 .two { display: flex }

@@ -1,15 +1,6 @@
 header { display: flex; align-items: baseline; justify-content: space-between; gap: 1rem }
 hgroup { display: flex; flex-wrap: wrap; align-items: baseline; gap: 0 .8rem }
 
-.project {
-  margin: 0;
-  color: var(--soft-ink);
-  font-size: .72rem;
-  letter-spacing: .12em;
-  text-align: right;
-  text-transform: uppercase;
-}
-
 .spread {
   display: grid;
   grid-template-columns: minmax(0, 2.1fr) minmax(0, 1fr);
@@ -44,6 +35,10 @@ hgroup { display: flex; flex-wrap: wrap; align-items: baseline; gap: 0 .8rem }
 .what { flex: 1; min-width: 0; overflow-wrap: anywhere }
 .amount { text-align: right; white-space: nowrap; font-variant-numeric: tabular-nums }
 .basis { margin: .6rem 0 0; color: var(--soft-ink); font-size: .7rem; line-height: 1.35 }
+
+@media screen {
+  .spread { margin-top: 1rem }
+}
 
 @media screen and (width < 760px) {
   .spread { grid-template-columns: minmax(0, 1fr) }

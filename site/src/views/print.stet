@@ -9,6 +9,7 @@ import ../units { percent_text }
 import ./figure { Figure }
 import ./finishes { Chip, code_text }
 import ./neighbors { Neighbors }
+import ./running_head { RunningHead }
 import ./schedule_table { ScheduleSheet }
 
 pub view Print() {
@@ -33,17 +34,21 @@ view RoomSheet(room: Room) {
   live board = compose(@coverings, room.meetings, room.chosen().seed)
 
   <section class="paper sheet room-sheet" aria-label={room.name}>
-    <header>
-      <hgroup><h2>{room.name}</h2><p>{room.chosen().name}</p></hgroup>
-      <p class="project">{studio.project.name}</p>
-    </header>
-    <div class="spread">
-      <div class="board">
-        <Figure board={@board} coverings={@coverings}/>
-        <Neighbors board={@board} coverings={@coverings}/>
+    <RunningHead>
+      view heading() {
+        <header>
+          <hgroup><h2>{room.name}</h2><p>{room.chosen().name}</p></hgroup>
+          <p class="project">{studio.project.name}</p>
+        </header>
+      }
+      <div class="spread">
+        <div class="board">
+          <Figure board={@board} coverings={@coverings}/>
+          <Neighbors board={@board} coverings={@coverings}/>
+        </div>
+        <Key coverings={@coverings}/>
       </div>
-      <Key coverings={@coverings}/>
-    </div>
+    </RunningHead>
   </section>
 }
 

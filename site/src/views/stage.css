@@ -28,3 +28,9 @@ hgroup { flex: 1; min-width: 12rem }
   .stage { padding: .75rem }
   hgroup { flex-basis: 100% }
 }
+
+/* The board starts its page, since controls could be left alone on one that names no room. */
+@media print {
+  .stage { padding-block: 0 }
+  .stage > :global(.schemes), header button { display: none }
+}

@@ -9,6 +9,7 @@ import ./figure { Figure }
 import ./finishes { title_of }
 import ./hand
 import ./neighbors { Neighbors }
+import ./running_head { RunningHead }
 import ./schemes { Schemes }
 
 pub view Stage(room: Room, scheme_id: Int, coverings: List<Covering>, on.choose: List<Int>) {
@@ -27,34 +28,39 @@ pub view Stage(room: Room, scheme_id: Int, coverings: List<Covering>, on.choose:
   <section class="stage" aria-label="Board">
     <Schemes room={room} id={scheme_id}/>
     <tabs.Panel id="schemes" class="paper">
-      <header>
-        <hgroup>
-          <h2>{room.name}</h2>
-          <p>
-            "{room.schemes[scheme_id].name} · {studio.units.area_text(@board.total_area())} of surfaces, shown in proportion"
-          </p>
-        </hgroup>
-        <button
-          class="ghost small"
-          aria-pressed={@shows_joins}
-          on.click={@shows_joins = not @shows_joins}
-        >
-          <Icon name={icons.link}/>"Show joins"
-        </button>
-        <button class="ghost small" disabled={@board.tiles.size < 2} on.click={rearrange()}>
-          <Icon name={icons.shuffle}/>"Rearrange"
-        </button>
-      </header>
-      if coverings.is_empty() {
-        <p class="empty">"This room has no surfaces yet. Add one, and it will fill the board."</p>
-      } else {
-        <Figure board={@board} coverings={coverings} shows_joins={@shows_joins}>
-          view cover(tile) {
-            <Target finish={tile.finish} coverings={coverings} on.choose={on.choose(value)}/>
-          }
-        </Figure>
-        <Neighbors board={@board} coverings={coverings}/>
-      }
+      <RunningHead>
+        view heading() {
+          <header>
+            <hgroup>
+              <h2>{room.name}</h2>
+              <p>
+                "{room.schemes[scheme_id].name} · {studio.units.area_text(@board.total_area())} of surfaces, shown in proportion"
+              </p>
+            </hgroup>
+            <p class="project print-only">{studio.project.name}</p>
+            <button
+              class="ghost small"
+              aria-pressed={@shows_joins}
+              on.click={@shows_joins = not @shows_joins}
+            >
+              <Icon name={icons.link}/>"Show joins"
+            </button>
+            <button class="ghost small" disabled={@board.tiles.size < 2} on.click={rearrange()}>
+              <Icon name={icons.shuffle}/>"Rearrange"
+            </button>
+          </header>
+        }
+        if coverings.is_empty() {
+          <p class="empty">"This room has no surfaces yet. Add one, and it will fill the board."</p>
+        } else {
+          <Figure board={@board} coverings={coverings} shows_joins={@shows_joins}>
+            view cover(tile) {
+              <Target finish={tile.finish} coverings={coverings} on.choose={on.choose(value)}/>
+            }
+          </Figure>
+          <Neighbors board={@board} coverings={coverings}/>
+        }
+      </RunningHead>
     </tabs.Panel>
   </section>
 }
