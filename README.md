@@ -11,14 +11,6 @@ tried only in Chromium.
     stet prove           # proves the claims
     stet release         # writes the site to site/dist
 
-## Questions for the owner
-
-- **Should look-alike letters count as the same name?** "Oak" with a Cyrillic or a full-width O gets
-  its own code. Merging them needs a table of look-alikes, and could refuse real foreign names.
-- **Should a crowded room be searched for longer?** Of 100 generated rooms that had a perfect board,
-  the first arrangement left a pair apart in none with 5 materials, 1 with 8, and 12 with 12. Such
-  pairs are listed. A longer search would be slower, and would move boards that are already saved.
-
 ## Using it
 
 The first visit opens an example house. Start your own from the Project menu.
@@ -74,7 +66,8 @@ These are only tested:
 
 - **The search for an arrangement.** It favors neighbors, and then well-shaped swatches. It can miss
   an arrangement that exists, most often in a crowded room, and Rearrange tries for another. Some
-  rooms have none, since four rectangles can't all touch each other.
+  rooms have none, since four rectangles can't all touch each other. The search isn't to be made
+  longer, since saved boards must keep their arrangements, and the pairs that it misses are listed.
 - **Reading what's typed:** lengths, the rows of a surface's form, and which differently spelled
   names read alike.
 - **That each control makes the right change,** to the room and scheme in view, and that a new
@@ -121,8 +114,9 @@ These are only tested:
   closes. Projects, rooms and schemes are told apart by their names and ids alone.
 - Two materials are the same if their kinds are, and their names read alike: case, extra spaces,
   characters that aren't drawn, the kind of dash and the curl of a quote don't count. Letters from
-  different alphabets always differ. If an earlier version saved two names that read alike, both
-  keep their codes, and the later one opens with its code added, as in "plaster pink (P6)".
+  different alphabets, and full-width ones, make different names. If an earlier version saved two
+  names that read alike, both keep their codes, and the later one opens with its code added, as in
+  "plaster pink (P6)".
 - A printed heading gives each name up to three lines, which holds any name that the forms allow.
 - Areas have no allowance for waste or pattern repeats, and patterns aren't drawn to scale.
 - "Overall tone" mixes the materials' ground colors by area. It's an estimate from screen colors.

@@ -52,3 +52,14 @@ test "the tiniest accents still go beside what they meet" {
   board = compose(surfaces([50_000, 30_000, 20_000, 5, 4, 3]), meetings, u32(each(0..5)))
   expect board.apart.is_empty()
 }
+
+// Only a board's seed is saved, so a change to the search would move boards that clients have seen.
+test "a saved board keeps its arrangement" {
+  pairs = List.filled_by(11, at => (at, at + 1)) + List.filled_by(9, at => (at, at + 3))
+  board = compose(surfaces([40, 9, 22, 5, 14, 3, 18, 7, 30, 11, 2, 26]), meetings_of(pairs), 0)
+  expect board.tiles.map(it => (it.area, it.rect.left, it.rect.top)) == [
+    (30, 0, 0), (14, 533951, 0), (9, 783129, 0), (26, 0, 288435), (7, 260916, 288435),
+    (2, 260916, 467482), (11, 260916, 518638), (3, 461621, 288435), (18, 461621, 361515),
+    (22, 672362, 288435), (5, 672362, 705265), (40, 943315, 0),
+  ]
+}

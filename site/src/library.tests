@@ -66,6 +66,15 @@ test "names that read alike have one code" {
   expect library.revise(chalk, named(name, :matte)) fails AlreadyListed { code: pink }
 }
 
+test "Greek, Cyrillic and full-width letters make different names, however alike they look" {
+  var library = Library()
+  for at, name in ["Oak", "\u{39f}ak", "\u{41e}ak", "\u{ff2f}ak"] {
+    expect library.add(named(name, :planks)).number == at + 1
+  }
+
+  expect json.try_decode<Library>(json.encode(library)) == library
+}
+
 test "names that read differently have a code each" {
   var library = Library()
   names = [
