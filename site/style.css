@@ -148,6 +148,7 @@
 
 dialog.editor { width: min(38rem, 100vw - 1rem); max-width: none }
 dialog.editor form { max-width: none }
+dialog h2 + p { margin-top: .5rem }
 dialog .remove { margin-right: auto }
 
 /* Sheets of paper on a desk */
