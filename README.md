@@ -56,7 +56,8 @@ them is only tested.
 It's also proved that `replace_project` is called only after a yes. That the menu uses it, and that
 the yes was about the project that's replaced, are only tested. Undo and Redo don't ask. In the
 same way, it's proved that `discard` is called only after a yes, and only tested that nothing else
-removes an unreadable project.
+removes an unreadable project. That the menu opens a file as a file and the example as built in, and
+that Undo and Redo carry reserved codes across it, are only tested too.
 
 The proofs cover the calls that finish, so they don't rule out a panic. The rules about saved areas,
 codes and surfaces are checked at run time when a project is loaded, and one that breaks them is
