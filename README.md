@@ -17,15 +17,17 @@ The first visit opens an example house. Start your own from the Project menu.
 
 - **Design.** Add a room, and drag materials from the shelf onto its board, or click a swatch to
   choose one. Click a surface to enter its sizes, subtract doors and windows, and note what it
-  meets. Sizes can be metric or imperial, as in `2.4`, `85 cm` or `6' 8"`.
-- **Compare.** A room's schemes share its surfaces and differ in their materials. See them side by
-  side, and choose the one to present.
-- **Schedule.** Every material in the chosen schemes, with its net area, on screen or as CSV.
-- **Print.** A keyed sheet for each room that has surfaces, and then the schedule. Pages are
-  landscape, each room and the schedule start a new one, and no key line is cut in two. A board with
-  many callouts is drawn smaller, to stay whole on one page. A very crowded room's key and list of
-  neighbors run on, and every page of them names the room, the scheme and the project, and holds no
-  other room. Design and Compare are named in the same way if the browser's own menu prints them.
+  meets and what it sits on. Sizes can be metric or imperial, as in `2.4`, `85 cm`, `6' 8"`,
+  `14'-6"` or `2-1/2"`.
+- **Compare.** A room's schemes share its surfaces, and differ in their materials and in which
+  surfaces they leave out. See them side by side, and choose the one to present.
+- **Schedule.** Every material in the chosen schemes, with its area to finish, on screen or as CSV.
+- **Print.** A keyed sheet for each room whose chosen scheme has surfaces, and then the schedule.
+  Pages are landscape, each room and the schedule start a new one, and no key line is cut in two. A
+  board with many callouts is drawn smaller, to stay whole on one page. The key goes beside the
+  board, and then under it. A very crowded room's key and list of neighbors run on, and every page
+  of them names the room, the scheme and the project, and holds no other room. Design and Compare
+  are named in the same way if the browser's own menu prints them.
 
 Work is saved in the browser as you go, one project at a time, and can be saved to a file. The last
 200 changes can be undone until the page is reloaded or another tab changes the project.
@@ -34,6 +36,24 @@ Work that the page can't read stays within reach until it's discarded. While any
 kept, every screen says so, but no printout does. Each has Download, which gives its exact text, and
 Discard, which asks first and is the only thing that removes it. Neither changes the open project.
 The notice says that the example is shown only while that's true.
+
+## Sitting on, and leaving out
+
+- A surface can sit on one other surface of its room, and they stack to any depth. It's **laid
+  over**, like a rug, or **set into**, like a feature wall. Its footprint is its net area unless it's
+  given a size. It meets what it sits on. All schemes share these settings.
+- Its **area in view** is its net area less the footprints directly on it. Boards, percentages,
+  callouts and tone go by that, and a surface with none adds no swatch or pair of neighbors.
+- Its **area to finish** is its net area less only those set into it. The schedule and CSV go by
+  that, and a surface with none isn't keyed, scheduled or named as bare. The key and the list of
+  surfaces show both areas where they differ.
+- A scheme can leave a surface out, and put it back with the material it had. Meanwhile it counts
+  for nothing there, and what sat on it drops to the next surface down that's there, or to nothing,
+  keeping its way and footprint. Deleting a surface makes that drop permanent.
+- A new surface is in every scheme unless it's "Only in this scheme". A copied scheme leaves out
+  the same surfaces.
+- A change is refused whole if some scheme would then cover more of a surface than there is, or if
+  a surface would sit on itself, even by way of others. So is a file like that.
 
 ## The rules, and what's proved
 
