@@ -29,9 +29,10 @@ table size_of(sign: Str) -> Int? {
   else                                      => none
 }
 
-const number_bytes = ascii_set("0123456789.,/ ")
+const number_bytes = ascii_set("0123456789.,/- ")
 
-// Reads a length such as "2.4", "85 cm" or `6' 8"`. A bare number is in meters or in feet.
+// Reads a length such as "2.4", "85 cm", `6' 8"` or `14'-6-1/2"`. A bare number is in meters or in
+// feet.
 pub fn Units.read_length(self, typed: Str) -> Length? {
   (number, sign, rest) = next_term(typed.trim())
   size = if sign.is_empty() { @base } else { try size_of(sign.lower_ascii()) }
@@ -51,20 +52,28 @@ fn next_term(text: Str) -> (Str, Str, Str) {
   (text[..sign_start], text[sign_start..sign_end], text[sign_end..].trim())
 }
 
-// The inches that follow some feet, with or without their sign.
+// The inches that follow some feet, with or without their sign. US drawings put a hyphen first.
 fn read_inches(text: Str) -> F64? {
-  (number, sign, rest) = next_term(text)
+  (number, sign, rest) = next_term(text.strip_prefix("-") else text)
   is_inches = sign.is_empty() or size_of(sign.lower_ascii()) == inch
   if is_inches and rest.is_empty() { read_number(number) } else { none }
 }
 
+// A hyphen only ever joins a whole number to its fraction, and is never a minus.
 fn read_number(text: Str) -> F64? {
+  if text.trim().cut('-') is (whole, some(fraction)) { return read_mixed(whole, fraction) }
+
   match text.words().list() {
     [fraction] if fraction.has('/') => read_fraction(fraction)
     [decimal] => read_decimal(decimal)
-    [whole, fraction] => F64(try whole.to_int()) + try read_fraction(fraction)
+    [whole, fraction] => read_mixed(whole, fraction)
     else => none
   }
+}
+
+fn read_mixed(whole: Str, fraction: Str) -> F64? {
+  if fraction.has('-') { return none }
+  F64(try whole.to_int()) + try read_fraction(fraction)
 }
 
 // A comma can be the decimal mark, except where it might be marking thousands, as in 1,200.

@@ -21,6 +21,28 @@ test "what isn't clearly a length is refused" (units: Units) {
   }
 }
 
+test "hyphens are read as on US drawings" (units: Units) {
+  for typed in [`14'-6"`, `14' - 6"`, "14’-6”", "14 ft-6 in", `14'-6`] {
+    expect units.read_length(typed) == 44_196
+  }
+
+  for typed in [`14'-6 1/2"`, `14'-6-1/2"`, `14' 6-1/2"`] {
+    expect units.read_length(typed) == 44_323
+  }
+
+  expect units.read_length(`2-1/2"`) == 635 and units.read_length("2-1/2 in") == 635
+  expect units.read_length(`14'-0"`) == 42_672 and units.read_length(`0'-1/2"`) == 127
+}
+
+test "a hyphen is never a minus or a range" (units: Units) {
+  for typed in [
+    "2-3", `-6"`, `2-3"`, `-1/2"`, `-14'-6"`, `14'-`, `14'--6"`, `14'-6-3"`, `14'- -6"`, `2--1/2"`,
+    `2-1/-2"`, `2 -1/2"`, `2.5-1/2"`, `2-1/2-1/2"`, "2-", "2-m", "3 m-4", `6"-2`, `2'-3'`,
+  ] {
+    expect (typed, units.read_length(typed)) == (typed, none)
+  }
+}
+
 test "no text makes the reader panic" (units: Units, typed: Text) { _ = units.read_length(typed) }
 
 test "a length reads back as it was written" (units: Units, length: Length) {
