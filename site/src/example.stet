@@ -171,7 +171,10 @@ fn furnish(edit project: Project, name: Str, schemes: [Str], parts: [Part]) {
   var room = Room(name)
   for part in parts {
     measure = Measure.of(part.pieces, part.openings) else panic("the example's openings fit")
-    id = room.add_surface(Surface { name: part.name, measure })
+    id = room.add_surface(Surface { name: part.name, measure }) catch _ {
+      panic("the example's footprints fit")
+    }
+
     room.set_neighbors(id, room.surfaces.filter((_, it) => part.meets.has(it.name)).keys())
   }
 

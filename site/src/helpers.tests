@@ -6,7 +6,7 @@ import ./measure { Measure, Opening, Piece }
 import ./project { Project }
 import ./room { Room, Surface }
 
-fn centimeters(width: Int, height: Int) -> Piece {
+pub fn centimeters(width: Int, height: Int) -> Piece {
   Piece { width: width * 100, height: height * 100 }
 }
 
@@ -19,7 +19,7 @@ pub fn add_surface(
   openings: List<Opening> = [],
 ) -> Int {
   measure = Measure.of([centimeters(size.0, size.1)], openings) else panic("the openings fit")
-  id = room.add_surface(Surface { name, measure })
+  id = room.add_surface(Surface { name, measure }) catch _ { panic("it sits on nothing") }
   room.set_finish(room.chosen_id, id, project.add_material(block.material()))
   id
 }
@@ -44,6 +44,43 @@ pub fn small_flat() -> Project {
   _ = add_surface(edit project, edit hall, "Walls", (720, 250), :chalk)
   _ = project.add_room(den)
   _ = project.add_room(hall)
+  project
+}
+
+// Lays one surface over another, with a footprint in centimeters.
+pub fn lay(edit room: Room, id: Int, host_id: Int, footprint: (Int, Int)? = none) {
+  laid = Surface {
+    ..room.surfaces[id],
+    host_id,
+    footprint: footprint.map(it => centimeters(it.0, it.1)),
+  }
+
+  room.revise_surface(id, laid) catch _ { panic("it fits") }
+}
+
+// The surfaces have the ids 1 to 5, and only the first two are noted as meeting.
+//   Floor 20 m², in W1
+//   Walls 45 m² less 5 m² of openings, in P1
+//   Rug 6 m², in F1, laid over Floor
+//   Sofa 4 m², in F2, laid over 2 m² of Rug
+//   Cushions 0.5 m², in F3, laid over Sofa
+pub fn layered_den() -> Project {
+  var project = Project("Layers", :metric), den = Room("Den")
+  openings: List<Opening> = [
+    Opening { kind: :door, size: centimeters(100, 200) },
+    Opening { kind: :window, size: centimeters(150, 200) },
+  ]
+
+  floor = add_surface(edit project, edit den, "Floor", (500, 400), :oak)
+  walls = add_surface(edit project, edit den, "Walls", (1800, 250), :chalk, openings: openings)
+  rug = add_surface(edit project, edit den, "Rug", (300, 200), :berber)
+  sofa = add_surface(edit project, edit den, "Sofa", (200, 200), :moss)
+  cushions = add_surface(edit project, edit den, "Cushions", (100, 50), :rust)
+  den.set_neighbors(floor, [walls])
+  lay(edit den, rug, floor)
+  lay(edit den, sofa, rug, footprint: (200, 100))
+  lay(edit den, cushions, sofa)
+  _ = project.add_room(den)
   project
 }
 

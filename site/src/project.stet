@@ -115,12 +115,15 @@ pub fn Project.add_room(edit self, take room: Room) -> Int {
   id
 }
 
-pub fn Project.change_room(edit self, id: Int, change: fn(edit Room)) {
+// A change that's refused partway is refused whole.
+pub fn Project.change_room<E>(edit self, id: Int, change: fn(edit Room) fails E) fails E {
   claim @rooms.keys() == (old @rooms).keys() and @keeps_all_but_room(id, old self)
+  claim if fails { identical(self, old self) }
 
-  edit room = @rooms.get(id) else return
+  var room = copy @rooms.get(id) else return
   change(edit room)
   room.forget_unissued(@library)
+  @rooms[id] = room
 }
 
 pub fn Project.remove_room(edit self, id: Int) {
@@ -200,9 +203,11 @@ pub fn Project.add_surface(
   surface: Surface,
   neighbors: [Int],
   pick: Pick?,
+  is_only_here: Bool = false,
 ) {
   claim @keeps_other_rooms(room_id, old self) and @keeps_materials_of(old self)
-  claim if (old @rooms).get(room_id) is some(before) {
+  claim if fails { identical(self, old self) }
+  claim if succeeds and (old @rooms).get(room_id) is some(before) {
     after = @rooms[room_id]
     (any id, it in after.surfaces { not before.surfaces.has(id) and it == surface })
       and every id, it in before.surfaces {
@@ -212,7 +217,7 @@ pub fn Project.add_surface(
   }
 
   edit room = @rooms.get(room_id) else return
-  id = room.add_surface(surface)
+  id = room.add_surface(surface, only_in: if is_only_here { scheme_id } else { none })
   room.set_neighbors(id, neighbors)
   @finish_surfaces(room_id, scheme_id, [id], pick)
 }

@@ -16,10 +16,10 @@ fn codes_in(project: Project, room_id: Int) -> List<Text> {
 // The first release wrote this file. Don't write it again.
 const first_release: [u8] = embed "golden/small_flat.json"
 
-test "a file from the first release opens as it was, and is saved in the same form" {
+test "a file from the first release opens as it was, and is saved in the same form but for what's left out" {
   saved = first_release.utf8_lossy()
   expect json.try_decode<Project>(saved) == small_flat()
-  expect json.encode(small_flat()) == saved.trim()
+  expect json.encode(small_flat()) == saved.trim().replace(`"seed":0`, `"seed":0,"left_out":[]`)
 }
 
 test "a file whose next room would replace one that it has isn't loaded" {

@@ -1,15 +1,32 @@
-// A room's surfaces, which of them meet, and the schemes that finish them. Sizes and meetings are
-// facts about the room, so all its schemes share them.
+// A room's surfaces, which of them meet, and the schemes that finish them. Sizes, meetings and what
+// sits on what are facts about the room, so all its schemes share them.
 import json { Json }
 import ./library { Library }
 import ./material { Code }
 import ./measure { Measure, Piece }
+import ./stacking { Way, check, is_sound }
 import ./units { Length }
 
-pub data Surface { name: Text, measure: Measure }
+// `host_id` is the surface that it sits on. With no `footprint`, it covers its own net area of
+// that.
+pub data Surface {
+  name: Text,
+  measure: Measure,
+  host_id: Int? = none,
+  way: Way = :laid_over,
+  footprint: Piece? = none,
+}
+
+pub Surface is Json { omits_defaults = true }
 
 // `finishes` goes by surface. `seed` picks one of the many ways to arrange the scheme's board.
-pub data Scheme { name: Text, finishes: Map<Int, Code> = Map(), seed: u32 = 0 }
+// A surface that's left out keeps its finish, for when it's put back.
+pub data Scheme {
+  name: Text,
+  finishes: Map<Int, Code> = Map(),
+  seed: u32 = 0,
+  left_out: Set<Int> = Set(),
+}
 
 // Two surfaces that touch, with the lower id first.
 pub data Meeting { first: Int, second: Int } where first < second
@@ -28,12 +45,56 @@ pub type Room {
   claim every meeting in @meetings {
     @surfaces.has(meeting.first) and @surfaces.has(meeting.second)
   }
-  // Otherwise a new surface could turn up with a material that nobody gave it.
+  // Otherwise a new surface could turn up with a material that nobody gave it, or left out.
   claim every _, scheme in @schemes {
     every id, _ in scheme.finishes { @surfaces.has(id) }
   }
+  claim every _, scheme in @schemes {
+    every id in scheme.left_out { @surfaces.has(id) }
+  }
+  // Nothing sits on itself, and no scheme covers more of a surface than there is.
+  claim is_sound(@surfaces, @schemes)
+
+pub data SavedRoom {
+  name: Text,
+  surfaces: Map<Int, Surface>,
+  meetings: List<Meeting>,
+  schemes: Map<Int, Scheme>,
+  chosen_id: Int,
+  next_id: Int,
+}
+
+pub SavedRoom is Json
 
 pub Room is Json
+
+// A reader can't follow a stack down by itself, so this checks the room's claims for it.
+pub Room is StandIn {
+  fn stand_in(self) -> SavedRoom {
+    SavedRoom {
+      name: @name,
+      surfaces: @surfaces,
+      meetings: @meetings,
+      schemes: @schemes,
+      chosen_id: @chosen_id,
+      next_id: @next_id,
+    }
+  }
+
+  fn from_stand_in(take saved: SavedRoom) -> Room? {
+    SavedRoom { name, surfaces, meetings, schemes, chosen_id, next_id } = take saved
+    are_ids_right = schemes.has(chosen_id)
+      and surfaces.all((id, _) => id < next_id)
+      and schemes.all((id, _) => id < next_id)
+      and meetings.all(it => surfaces.has(it.first) and surfaces.has(it.second))
+      and schemes.all((_, it) => it.finishes.all((id, _) => surfaces.has(id)))
+      and schemes.all((_, it) => it.left_out.all(id => surfaces.has(id)))
+    if not are_ids_right { return none }
+
+    check(surfaces, schemes) catch _ { return none }
+    Room { name, surfaces, meetings, schemes, chosen_id, next_id }
+  }
+}
 
 // Whether these two surfaces are noted as meeting, whichever is named first.
 pub spec fn Room.meets(self, one: Int, other: Int) -> Bool {
@@ -45,6 +106,10 @@ pub spec fn Room.code_on(self, scheme_id: Int, surface_id: Int) -> Code? {
   (try @schemes.get(scheme_id)).finishes.get(surface_id)
 }
 
+pub spec fn Room.leaves_out(self, scheme_id: Int, surface_id: Int) -> Bool {
+  @schemes.get(scheme_id) is some(it) and it.left_out.has(surface_id)
+}
+
 // Whether the two rooms are alike in everything but what their schemes put on the surfaces.
 pub spec fn Room.differs_only_in_finishes(self, other: Room) -> Bool {
   identical(self, Room { ..other, schemes: @schemes }) and @has_schemes_of(other)
@@ -53,7 +118,9 @@ pub spec fn Room.differs_only_in_finishes(self, other: Room) -> Bool {
 // Whether the two rooms have the same schemes, leaving aside what those put on the surfaces.
 spec fn Room.has_schemes_of(self, other: Room) -> Bool {
   @schemes.keys() == other.schemes.keys() and every id, it in other.schemes {
-    @schemes[id].name == it.name and @schemes[id].seed == it.seed
+    @schemes[id].name == it.name
+      and @schemes[id].seed == it.seed
+      and identical(@schemes[id].left_out, it.left_out)
   }
 }
 
@@ -90,15 +157,16 @@ pub fn Room.box(name: Str, length: Length, width: Length, height: Length) -> Roo
   plan = [Piece { width: length, height: width }]
   sides = [Piece { width: length, height, count: 2 }, Piece { width, height, count: 2 }]
   var room = Room(name)
-  floor = room.add_surface(unbroken("Floor", plan))
-  walls = room.add_surface(unbroken("Walls", sides))
-  ceiling = room.add_surface(unbroken("Ceiling", plan))
+  floor = room.add_unbroken("Floor", plan)
+  walls = room.add_unbroken("Walls", sides)
+  ceiling = room.add_unbroken("Ceiling", plan)
   room.set_neighbors(walls, [floor, ceiling])
   room
 }
 
-fn unbroken(name: Str, pieces: [Piece]) -> Surface {
-  Surface { name, measure: Measure.of(pieces) else panic("there are no openings to subtract") }
+fn Room.add_unbroken(edit self, name: Str, pieces: [Piece]) -> Int {
+  measure = Measure.of(pieces) else panic("there are no openings to subtract")
+  @add_surface(Surface { name, measure }) catch _ { panic("it sits on nothing") }
 }
 
 fn Room.new_id(edit self) -> Int {
@@ -112,59 +180,175 @@ pub fn Room.chosen(self) -> read Scheme {
   @schemes[@chosen_id]
 }
 
-// It starts bare in every scheme, and meeting nothing.
-pub fn Room.add_surface(edit self, take surface: Surface) -> Int {
-  claim not (old @surfaces).has(result) and @surfaces.get(result) == surface
-  claim every other: Int {
-    other == result or @surfaces.get(other) == (old @surfaces).get(other)
+// It starts bare in every scheme, and noted as meeting nothing. With `only_in`, every scheme but
+// that one leaves it out.
+pub fn Room.add_surface(edit self, take surface: Surface, only_in: Int? = none) -> Int {
+  claim if fails { identical(self, old self) }
+  claim if succeeds {
+    not (old @surfaces).has(result) and @surfaces.get(result) == surface
   }
 
-  claim every other: Int {
-    @code_on(other, result) is none and not @meets(result, other)
+  claim if succeeds {
+    every other: Int {
+      other == result or @surfaces.get(other) == (old @surfaces).get(other)
+    }
   }
 
-  claim identical(self, Room { ..old self, surfaces: @surfaces, next_id: @next_id })
+  claim if succeeds {
+    every other: Int {
+      @code_on(other, result) is none and not @meets(result, other)
+    }
+  }
 
-  id = @new_id()
-  @surfaces[id] = surface
+  claim if succeeds {
+    every scheme_id, it in old @schemes {
+      identical(@schemes[scheme_id], Scheme { ..it, left_out: @schemes[scheme_id].left_out })
+        and every other: Int {
+          @schemes[scheme_id].left_out.has(other)
+            == if other == result {
+              only_in is not none and only_in != scheme_id
+            } else {
+              it.left_out.has(other)
+            }
+        }
+    }
+  }
+
+  claim @schemes.keys() == (old @schemes).keys()
+  claim identical(self, Room {
+    ..old self,
+    surfaces: @surfaces,
+    schemes: @schemes,
+    next_id: @next_id,
+  })
+
+  id = @next_id
+  var surfaces = @surfaces, schemes = @schemes
+  surfaces[id] = surface
+  for scheme_id, edit scheme in schemes {
+    if only_in is some(kept) and kept != scheme_id { scheme.left_out.add(id) }
+  }
+
+  check(surfaces, schemes)
+  self = Room { ..self, surfaces, schemes, next_id: id + 1 }
   id
 }
 
 // This and the changes below do nothing to what has gone, as it may have in another tab.
 pub fn Room.revise_surface(edit self, id: Int, take surface: Surface) {
+  claim if fails { identical(self, old self) }
   claim @surfaces.keys() == (old @surfaces).keys()
-  claim every other, it in old @surfaces {
-    @surfaces[other] == if other == id { surface } else { it }
+  claim if succeeds {
+    every other, it in old @surfaces {
+      @surfaces[other] == if other == id { surface } else { it }
+    }
   }
 
   claim identical(self, Room { ..old self, surfaces: @surfaces })
 
-  if @surfaces.has(id) { @surfaces[id] = surface }
+  if not @surfaces.has(id) { return }
+
+  var surfaces = @surfaces
+  surfaces[id] = surface
+  check(surfaces, @schemes)
+  @surfaces = surfaces
 }
 
-// Its meetings and its finishes go with it, and all the others stay.
+// Its meetings and its finishes go with it, and all the others stay. What sat on it now sits on
+// what it sat on.
 pub fn Room.remove_surface(edit self, id: Int) {
-  claim every other: Int {
-    @surfaces.get(other) == if other == id { none } else { (old @surfaces).get(other) }
+  claim if fails { identical(self, old self) }
+  claim if succeeds {
+    every other: Int {
+      @surfaces.has(other) == (other != id and (old @surfaces).has(other))
+    }
   }
 
-  claim every a: Int {
-    every b: Int {
-      @meets(a, b) == (a != id and b != id and (old self).meets(a, b))
+  claim if succeeds {
+    every other, it in @surfaces {
+      before = (old @surfaces)[other]
+      it
+        == if before.host_id == id {
+          Surface { ..before, host_id: (old @surfaces)[id].host_id }
+        } else {
+          before
+        }
+    }
+  }
+
+  claim if succeeds {
+    every a: Int {
+      every b: Int {
+        @meets(a, b) == (a != id and b != id and (old self).meets(a, b))
+      }
     }
   }
 
   claim every scheme_id: Int {
     every other: Int {
-      other == id or @code_on(scheme_id, other) == (old self).code_on(scheme_id, other)
+      other == id
+        or (@code_on(scheme_id, other) == (old self).code_on(scheme_id, other)
+          and @leaves_out(scheme_id, other) == (old self).leaves_out(scheme_id, other))
     }
   }
 
-  claim @name == old @name and @chosen_id == old @chosen_id and @has_schemes_of(old self)
+  claim @name == old @name and @chosen_id == old @chosen_id
+  claim @schemes.keys() == (old @schemes).keys()
+  claim every other, it in old @schemes {
+    @schemes[other].name == it.name and @schemes[other].seed == it.seed
+  }
 
-  @meetings.retain(meeting => meeting.first != id and meeting.second != id)
-  @surfaces.retain((other, _) => other != id)
-  for _, edit scheme in @schemes { scheme.finishes.swap_remove(id) }
+  below = (@surfaces.get(id) else return).host_id
+  var surfaces = @surfaces, schemes = @schemes
+  surfaces.retain((other, _) => other != id)
+  for _, edit surface in surfaces {
+    if surface.host_id == id { surface.host_id = below }
+  }
+
+  for _, edit scheme in schemes {
+    scheme.finishes.swap_remove(id)
+    scheme.left_out.swap_remove(id)
+  }
+
+  check(surfaces, schemes)
+  meetings = @meetings.filter(meeting => meeting.first != id and meeting.second != id)
+  self = Room { ..self, surfaces, meetings, schemes }
+}
+
+// Leaves a surface out of a scheme, or puts it back.
+pub fn Room.set_left_out(edit self, scheme_id: Int, surface_id: Int, is_left_out: Bool) {
+  claim if fails { identical(self, old self) }
+  claim if succeeds and @schemes.has(scheme_id) and @surfaces.has(surface_id) {
+    @leaves_out(scheme_id, surface_id) == is_left_out
+  }
+
+  claim every other: Int {
+    other == surface_id or @leaves_out(scheme_id, other) == (old self).leaves_out(scheme_id, other)
+  }
+
+  // No other scheme changes at all, and this one keeps its materials.
+  claim @schemes.keys() == (old @schemes).keys()
+  claim every other, it in old @schemes {
+    identical(
+      @schemes[other],
+      if other == scheme_id { Scheme { ..it, left_out: @schemes[other].left_out } } else { it },
+    )
+  }
+
+  claim identical(self, Room { ..old self, schemes: @schemes })
+
+  if not @surfaces.has(surface_id) { return }
+
+  var schemes = @schemes
+  edit scheme = schemes.get(scheme_id) else return
+  if is_left_out {
+    scheme.left_out.add(surface_id)
+  } else {
+    scheme.left_out.swap_remove(surface_id)
+  }
+
+  check(@surfaces, schemes)
+  @schemes = schemes
 }
 
 pub fn Room.neighbors_of(self, id: Int) -> List<Int> {
@@ -277,6 +461,7 @@ pub fn Room.copy_scheme(edit self, original_id: Int) -> Int {
   claim if (old @schemes).get(original_id) is some(original) {
     identical(@schemes[result].finishes, original.finishes)
       and @schemes[result].seed == original.seed
+      and identical(@schemes[result].left_out, original.left_out)
   }
 
   claim every id, it in old @schemes { identical(@schemes[id], it) }

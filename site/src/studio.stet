@@ -71,7 +71,7 @@ pub fn change<R: Owned, E>(make_change: pure fn(edit Project) -> R fails E) -> R
   answer
 }
 
-pub fn change_room(make_change: pure fn(edit Room)) {
+pub fn change_room<E>(make_change: pure fn(edit Room) fails E) fails E {
   id = @room_id else return
   change(project => project.change_room(id, make_change))
 }
