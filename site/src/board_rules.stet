@@ -2,26 +2,27 @@
 // `coverings_of` and `compose`, and don't depend on what those two hand each other.
 import ./board { Board, Pair, compose, is_between, meet }
 import ./coverage {
-  Covering, Finish, area_given, area_of, coverings_add_up, coverings_of, finish_of,
+  Covering, Finish, area_given, area_of, coverings_add_up, coverings_of, finish_of, whole_area,
 }
 import ./library { Library }
 import ./rect { whole_board }
-import ./room { Room, Scheme }
+import ./room { Meeting, Room, Scheme }
 
-pub proof fn swatches_follow_the_room(library: Library, room: Room, scheme: Scheme) {
-  claim if coverings_of(library, room, scheme) returns coverings {
-    if compose(coverings, room.meetings, scheme.seed) returns board {
-      total = room.surfaces.values().sum(it => it.measure.net_area())
+pub proof fn swatches_follow_the_room(library: Library, room: Room, scheme: Scheme, meetings: [Meeting]) {
+  require room.schemes.values().has(scheme)
+  claim if coverings_of(library, room, scheme, :in_view) returns coverings {
+    if compose(coverings, meetings, scheme.seed) returns board {
+      total = whole_area(room, scheme, :in_view)
       every entry in library.entries {
-        has_share(board, :material(entry.code), area_given(room, scheme, entry.code), total)
+        has_share(board, :material(entry.code), area_given(room, scheme, entry.code, :in_view), total)
       }
     }
   }
 
-  if coverings_of(library, room, scheme) returns coverings {
-    coverings_add_up(coverings, library, room, scheme)
+  if coverings_of(library, room, scheme, :in_view) returns coverings {
+    coverings_add_up(coverings, library, room, scheme, :in_view)
     prove every entry in library.entries {
-      (area_given(room, scheme, entry.code) > 0)
+      (area_given(room, scheme, entry.code, :in_view) > 0)
         == any it in coverings { it.finish == :material(entry.code) }
     } by {
       area_is_covered(coverings, :material(entry.code))
@@ -48,7 +49,7 @@ spec fn has_share(board: Board, finish: Finish, area: Int, total: Int) -> Bool {
   }
 }
 
-// Two surfaces that meet, in different finishes, are never left apart without a word.
+// Two surfaces in view that meet, in different finishes, are never left apart without a word.
 pub proof fn no_meeting_is_lost(
   library: Library,
   room: Room,
@@ -56,21 +57,25 @@ pub proof fn no_meeting_is_lost(
   one: Int,
   other: Int,
 ) {
-  require room.meets(one, other)
+  require room.meets_in(scheme, one, other)
+  require room.area(scheme, one, :in_view) > 0 and room.area(scheme, other, :in_view) > 0
   require finish_of(library, scheme, one) != finish_of(library, scheme, other)
-  claim if coverings_of(library, room, scheme) returns coverings {
-    if compose(coverings, room.meetings, scheme.seed) returns board {
-      is_joined_or_listed(board, finish_of(library, scheme, one), finish_of(library, scheme, other))
+  claim if coverings_of(library, room, scheme, :in_view) returns coverings {
+    if room.meetings_in(scheme) returns meetings {
+      if compose(coverings, meetings, scheme.seed) returns board {
+        is_joined_or_listed(board, finish_of(library, scheme, one), finish_of(library, scheme, other))
+      }
     }
   }
 
-  if coverings_of(library, room, scheme) returns coverings {
-    a = coverings[room.surfaces.position(one) else 0]
-    b = coverings[room.surfaces.position(other) else 0]
-    prove a.surface_id == one and a.finish == finish_of(library, scheme, one)
-    prove b.surface_id == other and b.finish == finish_of(library, scheme, other)
-    prove meet(a.finish, b.finish, coverings, room.meetings)
-      and meet(b.finish, a.finish, coverings, room.meetings)
+  if coverings_of(library, room, scheme, :in_view) returns coverings {
+    if room.meetings_in(scheme) returns meetings {
+      (a, b) = (finish_of(library, scheme, one), finish_of(library, scheme, other))
+      prove any it in coverings { it.surface_id == one and it.finish == a }
+      prove any it in coverings { it.surface_id == other and it.finish == b }
+      prove meetings.has(Meeting { first: min(one, other), second: max(one, other) })
+      prove meet(a, b, coverings, meetings) and meet(b, a, coverings, meetings)
+    }
   }
 }
 

@@ -2,12 +2,14 @@
 import ./library { Library }
 import ./material { Code }
 import ./room { Room, Scheme }
+import ./stacking { Basis }
 import ./tiling { Weight }
 import ./units { Area }
 
 // A surface that has no material yet keeps its share of the board, as a blank of its own.
 pub type Finish = material(Code) | bare(surface_id: Int)
 
+// `area` is either the area in view or the area to finish, as `coverings_of` was asked.
 pub data Covering { key surface_id: Int, surface: Text, finish: Finish, area: Weight }
 
 // All of one finish.
@@ -40,29 +42,32 @@ pub fn finish_of(library: Library, scheme: Scheme, surface_id: Int) -> Finish {
   }
 }
 
-// Whether these are the room's surfaces, in order, each with its net area and its finish.
+// Whether these are just the surfaces that have some of this area, in order, each with that and its
+// finish.
 pub spec fn are_coverings_of(
   coverings: [Covering],
   library: Library,
   room: Room,
   scheme: Scheme,
+  basis: Basis,
 ) -> Bool {
-  coverings.size == room.surfaces.size and every at, it in coverings {
-    it.surface_id == room.surfaces.key_at(at)
-      and it.surface == room.surfaces.value_at(at).name
-      and it.area == room.surfaces.value_at(at).measure.net_area()
+  ids = room.surfaces.keys().filter(id => room.area(scheme, id, basis) > 0)
+  coverings.size == ids.size and every at, it in coverings {
+    it.surface_id == ids[at]
+      and it.surface == room.surfaces[ids[at]].name
+      and it.area == room.area(scheme, ids[at], basis)
       and it.finish == finish_of(library, scheme, it.surface_id)
   }
 }
 
-pub fn coverings_of(library: Library, room: Room, scheme: Scheme) -> List<Covering> {
-  claim are_coverings_of(result, library, room, scheme)
+pub fn coverings_of(library: Library, room: Room, scheme: Scheme, basis: Basis) -> List<Covering> {
+  claim are_coverings_of(result, library, room, scheme, basis)
 
-  room.surfaces.map((id, surface) => Covering {
-    surface_id: id,
-    surface: surface.name,
-    finish: finish_of(library, scheme, id),
-    area: surface.measure.net_area(),
+  room.layers(scheme).filter(it => it.area(basis) > 0).map(it => Covering {
+    surface_id: it.surface_id,
+    surface: room.surfaces[it.surface_id].name,
+    finish: finish_of(library, scheme, it.surface_id),
+    area: it.area(basis),
   })
 }
 
@@ -72,19 +77,30 @@ pub spec fn area_of(coverings: [Covering], finish: Finish) -> Int {
   coverings.sum(it => if it.finish == finish { it.area } else { 0 })
 }
 
-// The net area of the surfaces that the scheme gives this code, from the room as it's saved.
-pub spec fn area_given(room: Room, scheme: Scheme, code: Code) -> Int {
-  room.surfaces.entry_list()
-    .sum(it => if scheme.finishes.get(it.key) == code { it.value.measure.net_area() } else { 0 })
+pub fn area_under(coverings: [Covering], finish: Finish) -> Area {
+  claim result == area_of(coverings, finish)
+
+  coverings.sum(it => if it.finish == finish { it.area } else { 0 })
 }
 
-pub proof fn coverings_add_up(coverings: [Covering], library: Library, room: Room, scheme: Scheme) {
-  require are_coverings_of(coverings, library, room, scheme)
+// This area of the surfaces that the scheme gives this code, from the room as it's saved.
+pub spec fn area_given(room: Room, scheme: Scheme, code: Code, basis: Basis) -> Int {
+  room.surfaces.keys()
+    .sum(id => if scheme.finishes.get(id) == code { room.area(scheme, id, basis) } else { 0 })
+}
+
+pub spec fn whole_area(room: Room, scheme: Scheme, basis: Basis) -> Int {
+  room.surfaces.keys().sum(id => room.area(scheme, id, basis))
+}
+
+pub proof fn coverings_add_up(coverings: [Covering], library: Library, room: Room, scheme: Scheme, basis: Basis) {
+  require room.schemes.values().has(scheme)
+  require are_coverings_of(coverings, library, room, scheme, basis)
   claim every it in library.entries {
-    area_of(coverings, :material(it.code)) == area_given(room, scheme, it.code)
+    area_of(coverings, :material(it.code)) == area_given(room, scheme, it.code, basis)
   }
 
-  claim coverings.sum(it => it.area) == room.surfaces.values().sum(it => it.measure.net_area())
+  claim coverings.sum(it => it.area) == whole_area(room, scheme, basis)
 }
 
 // Whether each finish has just one swatch, with the area of all its surfaces.

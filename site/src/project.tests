@@ -8,7 +8,7 @@ import ./schedule { schedule_of }
 // The code on each surface of a room's chosen scheme.
 fn codes_in(project: Project, room_id: Int) -> List<Text> {
   room = project.rooms[room_id]
-  coverings_of(project.library, room, room.chosen()).map(it => {
+  coverings_of(project.library, room, room.chosen(), :in_view).map(it => {
     if it.finish is :material(code) { code.text() } else { "bare" }
   })
 }

@@ -4,7 +4,7 @@ import json { Json }
 import ./library { Library }
 import ./material { Code }
 import ./measure { Measure, Piece }
-import ./stacking { Way, check, is_sound }
+import ./stacking { Basis, Layer, Way, area_left, check, host_of, is_sound, layers_of }
 import ./units { Length }
 
 // `host_id` is the surface that it sits on. With no `footprint`, it covers its own net area of
@@ -104,6 +104,17 @@ pub spec fn Room.meets(self, one: Int, other: Int) -> Bool {
 // The code that a scheme gives a surface. It's none if there's no such scheme or surface.
 pub spec fn Room.code_on(self, scheme_id: Int, surface_id: Int) -> Code? {
   (try @schemes.get(scheme_id)).finishes.get(surface_id)
+}
+
+// Whether two surfaces that the scheme has are noted as meeting, or one sits on the other there.
+pub spec fn Room.meets_in(self, scheme: Scheme, one: Int, other: Int) -> Bool {
+  (@meets(one, other) and not scheme.left_out.has(one) and not scheme.left_out.has(other))
+    or (one != other and host_of(@surfaces, scheme.left_out, one) == other)
+    or (one != other and host_of(@surfaces, scheme.left_out, other) == one)
+}
+
+pub spec fn Room.area(self, scheme: Scheme, surface_id: Int, basis: Basis) -> Int {
+  area_left(@surfaces, scheme.left_out, surface_id, basis)
 }
 
 pub spec fn Room.leaves_out(self, scheme_id: Int, surface_id: Int) -> Bool {
@@ -357,6 +368,20 @@ pub fn Room.neighbors_of(self, id: Int) -> List<Int> {
   @surfaces.keys().filter(other => {
     other != id and @meetings.has(Meeting { first: min(id, other), second: max(id, other) })
   })
+}
+
+pub fn Room.layers(self, scheme: Scheme) -> List<Layer> { layers_of(@surfaces, scheme.left_out) }
+
+// A pair can be here twice, if it's noted and one also sits on the other.
+pub fn Room.meetings_in(self, scheme: Scheme) -> List<Meeting> {
+  claim every it: Meeting { result.has(it) == @meets_in(scheme, it.first, it.second) }
+
+  noted = @meetings.filter(it => not scheme.left_out.has(it.first) and not scheme.left_out.has(it.second))
+  noted + @layers(scheme).filter_map(it => between(it.surface_id, try it.host_id))
+}
+
+pub fn between(one: Int, other: Int) -> Meeting? {
+  if one == other { none } else { Meeting { first: min(one, other), second: max(one, other) } }
 }
 
 // Meeting goes both ways, so this changes what the others meet too.

@@ -11,17 +11,26 @@ pub data Usage { room: Text, coverings: List<Covering> }
 pub data Place { room: Text, surfaces: List<Text> }
 pub data Line { key code: Code, material: Material, area: Area, places: List<Place> }
 
-// Each room under its chosen scheme.
+// What there is to finish in each room, under its chosen scheme.
 pub fn usages_of(project: Project) -> List<Usage> {
   claim result.size == project.rooms.size
   claim every at, it in result {
     room = project.rooms.value_at(at)
     it.room == room.name
-      and are_coverings_of(it.coverings, project.library, room, room.schemes[room.chosen_id])
+      and are_coverings_of(
+        it.coverings,
+        project.library,
+        room,
+        room.schemes[room.chosen_id],
+        :to_finish,
+      )
   }
 
   project.rooms.map((_, room) => {
-    Usage { room: room.name, coverings: coverings_of(project.library, room, room.chosen()) }
+    Usage {
+      room: room.name,
+      coverings: coverings_of(project.library, room, room.chosen(), :to_finish),
+    }
   })
 }
 
@@ -45,18 +54,25 @@ pub fn schedule_of(project: Project) -> List<Line> {
   } by {
     prove every at, room in rooms {
       area_of(usages[at].coverings, :material(it.code))
-        == area_given(room, room.schemes[room.chosen_id], it.code)
+        == area_given(room, room.schemes[room.chosen_id], it.code, :to_finish)
     } by {
-      coverings_add_up(usages[at].coverings, project.library, room, room.schemes[room.chosen_id])
+      coverings_add_up(
+        usages[at].coverings,
+        project.library,
+        room,
+        room.schemes[room.chosen_id],
+        :to_finish,
+      )
     }
   }
 
   schedule(project.library, usages)
 }
 
-// The net area that every room's chosen scheme gives this code, from the project as it's saved.
+// The area to finish that every room's chosen scheme gives this code, from the saved project.
 spec fn area_chosen(project: Project, code: Code) -> Int {
-  project.rooms.values().sum(room => area_given(room, room.schemes[room.chosen_id], code))
+  project.rooms.values()
+    .sum(room => area_given(room, room.schemes[room.chosen_id], code, :to_finish))
 }
 
 pub fn schedule(library: Library, usages: [Usage]) -> List<Line> {

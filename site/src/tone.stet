@@ -6,7 +6,7 @@ import ./library { Library }
 // `reflectance` is the percentage of light that the mix would reflect.
 pub data Tone { color: Color, reflectance: F64 }
 
-// It's none until every surface has a material.
+// It's none until every surface in view has a material.
 pub fn tone_of(library: Library, coverings: [Covering]) -> Tone? {
   if coverings.is_empty() { return none }
 

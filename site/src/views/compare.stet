@@ -45,8 +45,8 @@ pub view Compare(room: Room, on.edit) {
 
 view Candidate(room: Room, id: Int, on.edit) {
   live scheme = room.schemes[id]
-  live coverings = coverings_of(studio.library, room, @scheme)
-  live meetings = room.meetings
+  live coverings = coverings_of(studio.library, room, @scheme, :in_view)
+  live meetings = room.meetings_in(@scheme)
   live seed = @scheme.seed
   live board = compose(@coverings, @meetings, @seed)
 
@@ -87,7 +87,7 @@ pub SurfaceRow is fields.Fields
 view Differences(room: Room) {
   live rows =
     room.surfaces.map((id, it) => SurfaceRow { id, name: it.name, area: it.measure.net_area() })
-  live columns = [data_table.column("name", "Surface"), data_table.column("area", "Area")]
+  live columns = [data_table.column("name", "Surface"), data_table.column("area", "Net area")]
     + room.schemes.map((id, it) => data_table.column("{id}", it.name, has_data: false))
   live table = data_table.table(@rows, row => "{row.id}", @columns, is_paged: false)
 

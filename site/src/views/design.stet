@@ -15,7 +15,7 @@ pub view Design(room: Room, scheme_id: Int) {
   var opened: Dialog? = none
 
   live dialog: Dialog? = if hand.waiting is none { @opened } else { :new_surface }
-  live coverings = coverings_of(studio.library, room, room.schemes[scheme_id])
+  live coverings = coverings_of(studio.library, room, room.schemes[scheme_id], :in_view)
 
   fn close() {
     @opened = none
@@ -52,6 +52,7 @@ pub view Design(room: Room, scheme_id: Int) {
     />
     <Surfaces
       room={room}
+      scheme={room.schemes[scheme_id]}
       coverings={@coverings}
       on.add={@opened = :new_surface}
       on.choose={@opened = :picker([value])}

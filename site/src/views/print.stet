@@ -1,7 +1,7 @@
 // What the client is given: a sheet for each room's chosen scheme, and then the schedule.
 import icons { Icon }
 import ../board { compose }
-import ../coverage { Covering, Finish, coverings_of, total_area }
+import ../coverage { Covering, Finish, area_under, coverings_of, total_area }
 import ../room { Room }
 import ../schedule { Usage, schedule }
 import ../studio
@@ -30,8 +30,9 @@ pub view Print() {
 }
 
 view RoomSheet(room: Room) {
-  live coverings = coverings_of(studio.library, room, room.chosen())
-  live board = compose(@coverings, room.meetings, room.chosen().seed)
+  live coverings = coverings_of(studio.library, room, room.chosen(), :in_view)
+  live to_finish = coverings_of(studio.library, room, room.chosen(), :to_finish)
+  live board = compose(@coverings, room.meetings_in(room.chosen()), room.chosen().seed)
 
   <section class="paper sheet room-sheet" aria-label={room.name}>
     <RunningHead>
@@ -46,16 +47,16 @@ view RoomSheet(room: Room) {
           <Figure board={@board} coverings={@coverings}/>
           <Neighbors board={@board} coverings={@coverings}/>
         </div>
-        <Key coverings={@coverings}/>
+        <Key in_view={@coverings} to_finish={@to_finish}/>
       </div>
     </RunningHead>
   </section>
 }
 
 // The room's own part of the schedule, keyed to its board.
-view Key(coverings: List<Covering>) {
-  live total = total_area(coverings)
-  live lines = schedule(studio.library, [Usage { room: "", coverings }])
+view Key(in_view: List<Covering>, to_finish: List<Covering>) {
+  live total = total_area(in_view)
+  live lines = schedule(studio.library, [Usage { room: "", coverings: to_finish }])
 
   <div>
     <ul class="key">
@@ -71,35 +72,40 @@ view Key(coverings: List<Covering>) {
               "{surfaces} · {line.material.product}"
             }
           }
-          area={line.area}
+          in_view={area_under(in_view, :material(line.code))}
+          to_finish={line.area}
           total={@total}
         />
       }
-      for it in coverings {
+      for it in to_finish {
         if it.finish is :bare(_) {
           <KeyLine
             finish={it.finish}
             name="No material yet"
             note={it.surface}
-            area={it.area}
+            in_view={area_under(in_view, it.finish)}
+            to_finish={it.area}
             total={@total}
           />
         }
       }
     </ul>
     <p class="basis">
-      "Swatches are in proportion to {studio.units.area_text(@total)} of surfaces, with doors and windows subtracted."
+      "Swatches are in proportion to {studio.units.area_text(@total)} in view, with doors and windows subtracted."
     </p>
   </div>
 }
 
-view KeyLine(finish: Finish, name: Str, note: Str, area: Int, total: Int) {
+view KeyLine(finish: Finish, name: Str, note: Str, in_view: Int, to_finish: Int, total: Int) {
   <li>
     <Chip finish={finish}/>
     <b>{code_text(finish)}</b>
     <div class="what">{name}<small>{note}</small></div>
     <div class="amount">
-      {studio.units.area_text(area)}<small>{percent_text(area, total)}</small>
+      {studio.units.area_text(in_view)}
+      if in_view != to_finish { " in view" }
+      <small>{percent_text(in_view, total)}</small>
+      if in_view != to_finish { "{studio.units.area_text(to_finish)} to finish" }
     </div>
   </li>
 }

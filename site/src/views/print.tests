@@ -1,6 +1,8 @@
 import test_tabs { css }
 import ../catalog { Block }
-import ../helpers { add_surface, arrangement_of, crowded_flat, knot, open_project, small_flat }
+import ../helpers {
+  add_surface, arrangement_of, crowded_flat, knot, layered_den, open_project, small_flat,
+}
 import ../project { Project }
 
 with test_tabs
@@ -16,6 +18,20 @@ test "each room gets a sheet whose key matches its board" {
   expect tab.texts(css("[aria-label=Den] .what small"))[1] == "Floor, Shelves · Oiled, 70 × 350 mm"
   expect tab.texts(css("[aria-label=Hall] .key b")) == ["P2", "W1"]
   expect tab.texts(css("[aria-label=Hall] .amount")) == ["18.00 m² 75.0%", "6.00 m² 25.0%"]
+}
+
+test "the key labels both areas where they differ" {
+  tab = open_project(layered_den())
+  tab.click("Print")
+  expect tab.texts(css(".key b")) == ["P1", "W1", "F1", "F2", "F3"]
+  expect tab.texts(css(".amount")) == [
+    "40.00 m² 64.5%",
+    "14.00 m² in view 22.6% 20.00 m² to finish",
+    "4.00 m² in view 6.5% 6.00 m² to finish",
+    "3.50 m² in view 5.6% 4.00 m² to finish",
+    "0.50 m² 0.81%",
+  ]
+  expect tab.is_visible("Materials that meet in the room are side by side: 4 of 4 pairs.")
 }
 
 test "the sheet has the chosen scheme as it was arranged, and keys what's still bare" {

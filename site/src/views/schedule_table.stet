@@ -54,7 +54,7 @@ pub view ScheduleSheet(is_sortable: Bool) {
     data_table.column("kind", "Kind", sortable: is_sortable, width: 124),
     data_table.column("product", "Product", sortable: false, cell_class: "wrap"),
     data_table.column("where", "Where", width: 270, cell_class: "wrap", has_data: false),
-    data_table.column("area", "Net area", sortable: is_sortable, width: 104),
+    data_table.column("area", "Area to finish", sortable: is_sortable, width: 140),
   ]
   live table = data_table.table(@rows, row => row.code.text(), @columns, is_paged: false)
   live bare = unfinished(usages_of(studio.project))
@@ -62,7 +62,9 @@ pub view ScheduleSheet(is_sortable: Bool) {
   <section class="paper sheet schedule">
     <hgroup>
       <h2>"Schedule of finishes"</h2>
-      <p>"{studio.project.name} · Areas are net of openings, with no allowance for waste"</p>
+      <p>
+        "{studio.project.name} · Areas are net of openings and of what's set into them, with no allowance for waste"
+      </p>
     </hgroup>
     <data_table.Table
       table={@table}
@@ -93,7 +95,7 @@ fn download() {
     "Kind",
     "Product",
     "Where",
-    "Net area ({studio.units.area_sign})",
+    "Area to finish ({studio.units.area_sign})",
   ])
   for row in @rows {
     area = studio.units.squares(row.area).to_fixed(4)

@@ -1,5 +1,5 @@
 import test_tabs { BrowserTab, css }
-import ../helpers { open_project, small_flat }
+import ../helpers { layered_den, open_project, small_flat }
 
 with test_tabs
 
@@ -16,7 +16,7 @@ test "each material is scheduled once, with its area from every room" {
   expect column(tab, 5)[2] == "Den: Floor, Shelves Hall: Floor"
   expect column(tab, 6) == ["30.00 m²", "18.00 m²", "21.00 m²", "4.90 m²", "0.10 m²"]
 
-  tab.click("Net area")
+  tab.click("Area to finish")
   expect column(tab, 1) == ["M1", "F1", "P2", "W1", "P1"]
 }
 
@@ -42,7 +42,18 @@ test "the spreadsheet has the same lines" {
   [file] = tab.downloads() else panic("one file is downloaded")
   lines = file.text().replace("\"", "").lines().map(it => Text(it))
   expect file.name == "Small flat schedule.csv" and lines.size == 6
-  expect lines[0].ends_with("Where,Net area (m²)")
+  expect lines[0].ends_with("Where,Area to finish (m²)")
   expect lines[3]
     == "W1,Oak parquet,Wood,Oiled, 70 × 350 mm,Den: Floor, Shelves; Hall: Floor,21.0000"
+}
+
+test "what's laid over a surface doesn't come off it in the schedule or the spreadsheet" {
+  tab = open_project(layered_den())
+  tab.click("Schedule")
+  expect column(tab, 1) == ["P1", "W1", "F1", "F2", "F3"]
+  expect column(tab, 6) == ["40.00 m²", "20.00 m²", "6.00 m²", "4.00 m²", "0.50 m²"]
+
+  tab.click("Download CSV")
+  expect tab.downloads()[0].text().lines()[1..].map(it => it.cut_last(',').1 else "")
+    == ["40.0000", "20.0000", "6.0000", "4.0000", "0.5000"]
 }

@@ -16,7 +16,7 @@ pub view Stage(room: Room, scheme_id: Int, coverings: List<Covering>, on.choose:
   var shows_joins = false
 
   // These are named so that the search runs again only when one of them changes.
-  live meetings = room.meetings
+  live meetings = room.meetings_in(room.schemes[scheme_id])
   live seed = room.schemes[scheme_id].seed
   live board = compose(coverings, @meetings, @seed)
 
@@ -34,7 +34,7 @@ pub view Stage(room: Room, scheme_id: Int, coverings: List<Covering>, on.choose:
             <hgroup>
               <h2>{room.name}</h2>
               <p>
-                "{room.schemes[scheme_id].name} · {studio.units.area_text(@board.total_area())} of surfaces, shown in proportion"
+                "{room.schemes[scheme_id].name} · {studio.units.area_text(@board.total_area())} in view, shown in proportion"
               </p>
             </hgroup>
             <p class="project print-only">{studio.project.name}</p>

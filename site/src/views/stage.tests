@@ -9,7 +9,7 @@ test "the board has a tile for each material, with the door left out of the wall
   tab = open_project(small_flat())
   expect tiles_of(tab)
     == ["F1 Rust velvet, 9.8%", "M1 Aged brass, 0.20%", "P1 Sage, 60.0%", "W1 Oak parquet, 30.0%"]
-  expect tab.is_visible("Scheme A · 50.00 m² of surfaces, shown in proportion")
+  expect tab.is_visible("Scheme A · 50.00 m² in view, shown in proportion")
   expect tab.texts(css(".tag b")).sorted() == ["F1", "P1", "W1"]
   expect tab.texts(css(".tag .share")).sorted() == ["30.0%", "60.0%", "9.8%"]
 

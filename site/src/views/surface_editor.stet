@@ -163,7 +163,7 @@ view Sum(measure: Measure) {
       "{units.area_text(pieces_area(measure.pieces))} − {units.area_text(openings_area(measure.openings))} = "
     }
     <b>{units.area_text(measure.net_area())}</b>
-    " on the board"
+    " net"
   </p>
 }
 

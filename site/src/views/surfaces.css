@@ -39,5 +39,7 @@ li.lit { background: var(--desk) }
 .details > * { overflow: hidden; text-overflow: ellipsis; white-space: nowrap }
 .details b { font-weight: 600 }
 .area, .share { text-align: right; font-variant-numeric: tabular-nums }
-.finish, .share, .meets { color: var(--soft-ink); font-size: .78rem }
-.meets { grid-column: 1 / -1 }
+.finish, .share, .seat, .meets { color: var(--soft-ink); font-size: .78rem }
+.finish { grid-column: 1 }
+.areas, .seat, .meets { grid-column: 1 / -1 }
+.areas { display: flex; flex-wrap: wrap; justify-content: space-between; column-gap: .5rem; font-size: .78rem }

@@ -1,13 +1,25 @@
 // The list of a room's surfaces, with what each is finished in and how large it is.
 import icons { Icon }
-import ../coverage { Covering, total_area }
-import ../room { Room }
+import ../coverage { Covering, Finish, finish_of, total_area }
+import ../room { Meeting, Room, Scheme, between }
+import ../stacking { Layer }
 import ../studio
 import ../units { percent_text }
 import ./finishes { Chip, title_of }
 import ./hand
 
-pub view Surfaces(room: Room, coverings: List<Covering>, on.edit: Int, on.choose: Int, on.add) {
+// `coverings` has what's in view.
+pub view Surfaces(
+  room: Room,
+  scheme: Scheme,
+  coverings: List<Covering>,
+  on.edit: Int,
+  on.choose: Int,
+  on.add,
+) {
+  live meetings = Set.of(room.meetings_in(scheme))
+  live total = total_area(coverings)
+
   <aside class="panel surfaces" aria-label="Surfaces">
     <header>
       <h2>"Surfaces"</h2>
@@ -22,46 +34,53 @@ pub view Surfaces(room: Room, coverings: List<Covering>, on.edit: Int, on.choose
       "Drop a block here to enter a new surface for it"
     </div>
     <ul tabindex="-1">
-      for covering in coverings {
+      for layer in room.layers(scheme) {
+        id = layer.surface_id
+        name = room.surfaces[id].name
+        finish = finish_of(studio.library, scheme, id)
         <li
-          class.lit={hand.is_lit([covering.surface_id])}
-          data-surfaces={hand.attribute_for([covering.surface_id])}
-          on.pointerenter={hand.point_at([covering.surface_id])}
+          class.lit={hand.is_lit([id])}
+          data-surfaces={hand.attribute_for([id])}
+          on.pointerenter={hand.point_at([id])}
           on.pointerleave={hand.point_at(none)}
         >
-          <button
-            class="plain"
-            aria-label="Choose a material for {covering.surface}"
-            on.click={on.choose(covering.surface_id)}
-          >
-            <Chip finish={covering.finish}/>
+          <button class="plain" aria-label="Choose a material for {name}" on.click={on.choose(id)}>
+            <Chip finish={finish}/>
           </button>
-          <button
-            class="plain details"
-            aria-label="Edit {covering.surface}"
-            on.click={on.edit(covering.surface_id)}
-          >
-            <Details room={room} covering={covering} coverings={coverings}/>
+          <button class="plain details" aria-label="Edit {name}" on.click={on.edit(id)}>
+            <Details room={room} layer={layer} finish={finish} meetings={@meetings} total={@total}/>
           </button>
         </li>
       }
     </ul>
-    <p class="hint">"All of this room's schemes share these sizes, and what meets what."</p>
+    <p class="hint">
+      "All of this room's schemes share these sizes, what meets what, and what sits on what."
+    </p>
   </aside>
 }
 
-view Details(room: Room, covering: Covering, coverings: List<Covering>) {
-  neighbors = room.neighbors_of(covering.surface_id).map(id => room.surfaces[id].name)
+view Details(room: Room, layer: Layer, finish: Finish, meetings: Set<Meeting>, total: Int) {
+  surface = room.surfaces.get(layer.surface_id) else return
+  neighbors = room.surfaces.filter_map((id, it) => {
+    if meetings.has(try between(id, layer.surface_id)) { it.name } else { none }
+  })
 
-  <b>{covering.surface}</b>
-  <span class="area">{studio.units.area_text(covering.area)}</span>
+  <b>{surface.name}</b>
+  if layer.in_view == layer.to_finish {
+    <span class="area">{studio.units.area_text(layer.in_view)}</span>
+  }
   <span class="finish">
-    if covering.finish is :bare(_) {
-      "No material yet"
-    } else {
-      {title_of(covering.finish, coverings)}
-    }
+    if finish is :bare(_) { "No material yet" } else { {title_of(finish, [])} }
   </span>
-  <span class="share">{percent_text(covering.area, total_area(coverings))}</span>
+  <span class="share">{percent_text(layer.in_view, total)}</span>
+  if layer.in_view != layer.to_finish {
+    <span class="areas">
+      <span>"{studio.units.area_text(layer.in_view)} in view"</span>
+      <span>"{studio.units.area_text(layer.to_finish)} to finish"</span>
+    </span>
+  }
+  if layer.host_id is some(id) and room.surfaces.get(id) is some(host) {
+    <span class="seat">"{surface.way.label} {host.name}"</span>
+  }
   if not neighbors.is_empty() { <span class="meets">"Meets {neighbors.join(", ")}"</span> }
 }

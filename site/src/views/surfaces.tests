@@ -1,5 +1,5 @@
 import test_tabs { BrowserTab, css, open_tab, role }
-import ../helpers { open_project, small_flat, tiles_of }
+import ../helpers { layered_den, open_project, small_flat, tiles_of }
 
 with test_tabs
 
@@ -25,7 +25,7 @@ test "two windows come off the walls, on the board and after a reload" {
   enter_size(tab, "Window 1", "250cm", "2")
   tab.type("Window 1 count", "2")
   expect tab.texts(css(".size .area")) == ["32.00 m²", "−2.00 m²", "−10.00 m²"]
-  expect tab.texts(css(".sum")) == ["32.00 m² − 12.00 m² = 20.00 m² on the board"]
+  expect tab.texts(css(".sum")) == ["32.00 m² − 12.00 m² = 20.00 m² net"]
   tab.click("Save")
   tab.reload()
   expect tiles_of(tab).has("P1 Sage, 50.0%") and tiles_of(tab).has("W1 Oak parquet, 37.5%")
@@ -118,4 +118,26 @@ test "two tabs share the project, and neither can undo the other's work" {
   expect second.is_disabled("Undo")
   first.click("Undo")
   expect first.is_disabled("Undo") and first.count(css(".details")) == 4
+}
+
+test "the board goes by what's in view, and the list labels both areas where they differ" {
+  tab = open_project(layered_den())
+  expect tab.is_visible("Scheme A · 62.00 m² in view, shown in proportion")
+  expect tiles_of(tab) == [
+    "F1 Berber wool, 6.5%",
+    "F2 Moss velvet, 5.6%",
+    "F3 Rust velvet, 0.81%",
+    "P1 Chalk, 64.5%",
+    "W1 Oak parquet, 22.6%",
+  ]
+  expect tab.texts(css(".callout b")) == ["F3"]
+  expect tab.is_visible("Materials that meet in the room are side by side: 4 of 4 pairs.")
+  expect tab.texts(css(".details :is(.area, .areas)")) == [
+    "14.00 m² in view 20.00 m² to finish", "40.00 m²", "4.00 m² in view 6.00 m² to finish",
+    "3.50 m² in view 4.00 m² to finish", "0.50 m²",
+  ]
+  expect tab.texts(css(".details .share")) == ["22.6%", "64.5%", "6.5%", "5.6%", "0.81%"]
+  expect tab.texts(css(".details .seat")) == ["Laid over Floor", "Laid over Rug", "Laid over Sofa"]
+  expect tab.texts(css(".details .meets"))
+    == ["Meets Walls, Rug", "Meets Floor", "Meets Floor, Sofa", "Meets Rug, Cushions", "Meets Sofa"]
 }
