@@ -1,10 +1,15 @@
 // A surface's sizes as they're being typed, and what they come to.
 import ./measure { Count, Measure, Opening, OpeningKind, Piece }
+import ./room { Surface }
+import ./stacking { Way }
 import ./units { Units }
 
 // `kind` only matters for an opening.
 pub data Row { width: Text = "", height: Text = "", count: Text = "1", kind: OpeningKind = :other }
 pub data MeasureDraft { pieces: List<Row> = [Row {}], openings: List<Row> = [] }
+
+// What the surface sits on, and how.
+pub data SeatDraft { host_id: Int? = none, way: Way = :laid_over, footprint: Row = Row {} }
 
 pub type Problem = no_size | half_filled | bad_length(typed: Text) | bad_count | nothing_left
 
@@ -23,6 +28,11 @@ pub fn MeasureDraft.of(measure: Measure, units: Units) -> MeasureDraft {
     pieces: measure.pieces.map(piece => row_of(piece, units)),
     openings: measure.openings.map(it => Row { ..row_of(it.size, units), kind: it.kind }),
   }
+}
+
+pub fn SeatDraft.of(surface: Surface, units: Units) -> SeatDraft {
+  footprint = if surface.footprint is some(it) { row_of(it, units) } else { Row {} }
+  SeatDraft { host_id: surface.host_id, way: surface.way, footprint }
 }
 
 fn row_of(piece: Piece, units: Units) -> Row {
@@ -68,6 +78,31 @@ pub fn MeasureDraft.read(self, units: Units) -> Measure {
     .filter(row => not row.is_blank())
     .map(row => Opening { kind: row.kind, size: row.read(units) })
   Measure.of(pieces, openings) else fail Problem.nothing_left
+}
+
+// The footprint isn't shown while the surface sits on nothing, so a mistake in it can't count then.
+pub fn SeatDraft.read(self, name: Str, take measure: Measure, units: Units) -> Surface {
+  footprint: Piece? = if @footprint.is_blank() {
+    none
+  } else {
+    @footprint.read(units) catch problem {
+      if @host_id is none { none } else { fail problem }
+    }
+  }
+
+  Surface { name, measure, host_id: @host_id, way: @way, footprint }
+}
+
+test "a seat that isn't touched reads back as it was" (
+  piece: Piece,
+  host_id: Int?,
+  way: Way,
+  footprint: Piece?,
+  units: Units,
+) {
+  measure = Measure.of([piece]) else panic("it has no openings")
+  surface = Surface { name: "Sofa", measure, host_id, way, footprint }
+  expect SeatDraft.of(surface, units).read("Sofa", measure, units) == surface
 }
 
 test "a draft that isn't touched reads back as the same measure" (

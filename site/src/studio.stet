@@ -82,9 +82,9 @@ pub fn finish_surfaces(surface_ids: [Int], pick: Pick?) {
   change(it => it.finish_surfaces(in_room, in_scheme, surface_ids, pick))
 }
 
-pub fn add_surface(surface: Surface, neighbors: [Int], pick: Pick?) {
+pub fn add_surface(surface: Surface, neighbors: [Int], pick: Pick?, is_only_here: Bool) {
   (in_room, in_scheme) = (@room_id else return, @scheme_id)
-  change(it => it.add_surface(in_room, in_scheme, surface, neighbors, pick))
+  change(it => it.add_surface(in_room, in_scheme, surface, neighbors, pick, is_only_here: is_only_here))
 }
 
 // The copy is put in view, ready to be changed.

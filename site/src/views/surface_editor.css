@@ -25,6 +25,8 @@ legend small { margin-left: .4rem; color: var(--soft-ink); font-weight: 400 }
   text-align: right;
 }
 
+.seat { display: grid; grid-template-columns: repeat(2, minmax(0, 1fr)); gap: .4rem }
+.seat select { width: 100%; min-width: 0 }
 .meets { display: grid; gap: .35rem }
 
 @media (width < 560px) {

@@ -1,4 +1,4 @@
-import test_tabs { BrowserTab, css, open_tab, role }
+import test_tabs { BrowserTab, css, open_tab }
 import ../helpers { layered_den, open_project, small_flat, tiles_of }
 
 with test_tabs
@@ -40,7 +40,7 @@ test "a new surface takes its share as a blank, beside what it meets" {
   enter_size(tab, "Part 2", "1", "0.5")
   tab.click("Add part")
   tab.type("Meets", "wal")
-  tab.click(role(:option, "Walls"))
+  tab.click(css("[role=option]", text: "Walls"))
   tab.click("Save")
   expect tiles_of(tab).has("Ceiling (no material), 20.0%")
   expect tab.is_visible("Meets Floor, Shelves, Ceiling")
@@ -52,7 +52,7 @@ test "what a surface meets can be changed, and the other surfaces follow" {
   tab.click("Edit Lamp")
   tab.click(css(".chip-remove"))
   tab.type("Meets", "sof")
-  tab.click(role(:option, "Sofa"))
+  tab.click(css("[role=option]", text: "Sofa"))
   tab.click("Save")
   expect tab.texts(css(".details .meets"))[2..]
     == ["Meets Walls", "Meets Floor, Lamp", "Meets Sofa"]

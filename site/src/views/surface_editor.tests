@@ -1,0 +1,199 @@
+// Sitting one surface on another, and leaving surfaces out, as a designer does it.
+import test_tabs { BrowserTab, css, open_tab, role }
+import ../helpers { layered_den, open_project, tiles_of }
+
+with test_tabs
+
+const first_tiles: List<Text> = [
+  "F1 Berber wool, 6.5%",
+  "F2 Moss velvet, 5.6%",
+  "F3 Rust velvet, 0.81%",
+  "P1 Chalk, 64.5%",
+  "W1 Oak parquet, 22.6%",
+]
+
+fn enter_size(tab: BrowserTab, row: Str, width: Str, height: Str) {
+  tab.type("{row} width", width)
+  tab.type("{row} height", height)
+}
+
+fn begin_surface(tab: BrowserTab, name: Str, width: Str, height: Str, on: Str = "Nothing") {
+  tab.click("Add surface")
+  tab.type("Name", name)
+  enter_size(tab, "Part 1", width, height)
+  tab.type("Sits on", on)
+}
+
+fn finish(tab: BrowserTab, surface: Str, material: Str) {
+  tab.click("Choose a material for {surface}")
+  tab.click(css(".picker [aria-label$='{material}']"))
+}
+
+fn areas(tab: BrowserTab) -> List<Text> { tab.texts(css(".details :is(.area, .areas)")) }
+
+fn joined(pairs: Int) -> Text {
+  "Materials that meet in the room are side by side: {pairs} of {pairs} pairs."
+}
+
+// Each code with its area to finish, and then any note about what's bare.
+fn scheduled(tab: BrowserTab) -> List<Text> {
+  tab.click("Schedule")
+  (codes, amounts) = (tab.texts(css("tbody b")), tab.texts(css("tbody td:nth-child(6)")))
+  bare = tab.texts(css(".unfinished"))
+  tab.click("Design")
+  List.filled_by(codes.size, at => "{codes[at]} {amounts[at].cut(' ').0}") + bare
+}
+
+fn keyed(tab: BrowserTab) -> List<Text> {
+  tab.click("Print")
+  (codes, amounts) = (tab.texts(css(".key b")), tab.texts(css(".amount")))
+  tab.click("Design")
+  List.filled_by(codes.size, at => "{codes[at]} {amounts[at]}")
+}
+
+// What's saved must be just as it was, and so must Undo.
+fn expect_refused(tab: BrowserTab, button: Str, surface: Str, scheme: Str, excess: Str) {
+  before = (tab.stored(:unsent, "project"), tab.is_disabled("Undo"))
+  tab.click(button)
+  expect tab.has_text(
+    css("body"),
+    "That would cover {excess} m² more of {surface} than there is, in {scheme}.",
+  )
+  expect (tab.stored(:unsent, "project"), tab.is_disabled("Undo")) == before
+}
+
+test "a stack is entered in the form, and each change is one step for Undo" {
+  set_time_limit(120s)
+  tab = open_project(layered_den())
+  for name in ["Cushions", "Sofa", "Rug"] {
+    tab.click("Edit {name}")
+    tab.click("Delete surface")
+  }
+
+  begin_surface(tab, "Rug", "3", "2", on: "Floor")
+  tab.click("Save")
+  begin_surface(tab, "Sofa", "2", "2", on: "Rug")
+  enter_size(tab, "Footprint", "1", "1")
+  tab.type("Footprint count", "2")
+  tab.click("Save")
+  begin_surface(tab, "Cushions", "0.5", "0.5", on: "Sofa")
+  tab.type("Part 1 count", "2")
+  tab.click("Save")
+  for (surface, material) in [
+    ("Rug", "Berber wool"), ("Sofa", "Moss velvet"), ("Cushions", "Rust velvet"),
+  ] {
+    finish(tab, surface, material)
+  }
+
+  expect tiles_of(tab) == first_tiles and tab.is_visible(joined(4))
+
+  // Saving a form as it was opened changes nothing.
+  tab.click("Edit Sofa")
+  expect (tab.value("Footprint width"), tab.value("Footprint count")) == ("1 m", "2")
+  tab.click("Save")
+  for _ in 0..9 { tab.click("Undo") }
+  expect tiles_of(tab) == first_tiles and tab.is_disabled("Undo")
+}
+
+test "what sat on a deleted surface drops for good, and one Undo brings it all back" {
+  tab = open_project(layered_den())
+  first = areas(tab)
+  tab.click("Edit Rug")
+  tab.click("Delete surface")
+  expect tab.texts(css(".seat")) == ["Laid over Floor", "Laid over Sofa"]
+  expect areas(tab)[0] == "18.00 m² in view 20.00 m² to finish"
+  tab.click("Undo")
+  expect tiles_of(tab) == first_tiles and areas(tab) == first and tab.is_disabled("Undo")
+}
+
+test "a surface that drops to nothing keeps its footprint for when it sits on something again" {
+  tab = open_project(layered_den())
+  for name in ["Rug", "Floor"] {
+    tab.click("Edit {name}")
+    tab.click("Delete surface")
+  }
+
+  expect tab.texts(css(".seat")) == ["Laid over Sofa"]
+  tab.click("Edit Sofa")
+  tab.type("Sits on", "Walls")
+  tab.click("Save")
+  expect areas(tab)[0] == "38.00 m² in view 40.00 m² to finish"
+}
+
+test "a floor that's wholly covered has no swatch, and is finished only if the rug is laid over it" {
+  set_time_limit(120s)
+  tab = open_project(layered_den())
+  tab.click("Edit Rug")
+  enter_size(tab, "Part 1", "5", "4")
+  tab.click("Save")
+  expect tiles_of(tab) == ["F1 Berber wool, 29.0%"] + first_tiles[1..4]
+  expect tab.texts(css(".callout b")) == ["F3"] and tab.is_visible(joined(2))
+  expect keyed(tab)[1] == "W1 0.00 m² in view 0.0% 20.00 m² to finish"
+  expect scheduled(tab) == ["P1 40.00", "W1 20.00", "F1 20.00", "F2 4.00", "F3 0.50"]
+
+  tab.click("Edit Rug")
+  tab.type("Part 1 width", "5.1")
+  expect_refused(tab, "Save", "Floor", "Scheme A", "0.40")
+  tab.click("Cancel")
+  tab.click("Edit Floor")
+  tab.click("Cut-out")
+  enter_size(tab, "Cut-out 1", "1", "1")
+  expect_refused(tab, "Save", "Floor", "Scheme A", "1.00")
+  tab.click("Cancel")
+
+  // A bare floor that's hidden still wants a material, but doesn't hold up the tone.
+  is_bare = each(false, true)
+  if is_bare {
+    tab.click("Choose a material for Floor")
+    tab.click("Leave bare")
+    expect scheduled(tab).last() == "Still without a material. Den: Floor."
+    expect keyed(tab).last() == "? 0.00 m² in view 0.0% 20.00 m² to finish"
+    tab.click("Compare")
+    expect tab.count(css(".tone")) == 1
+    tab.click("Design")
+  }
+
+  tab.click("Edit Rug")
+  tab.type("How", "Set into")
+  tab.click("Save")
+  expect keyed(tab).map(it => Text(it.cut(' ').0)) == ["P1", "F1", "F2", "F3"]
+  expect scheduled(tab) == ["P1 40.00", "F1 20.00", "F2 4.00", "F3 0.50"]
+}
+
+test "a surface can't be made to sit on what sits on it, or on one that has gone" {
+  tab = open_project(layered_den())
+  tab.click("Edit Floor")
+  expect tab.texts(css("select option")) == ["Nothing", "Walls", "Rug", "Sofa", "Cushions"]
+  tab.type("Sits on", "Cushions")
+  tab.click("Save")
+  expect tab.is_visible("Nothing can sit on itself, even by way of other surfaces.")
+  expect tiles_of(tab) == first_tiles and tab.is_disabled("Undo")
+
+  other = open_tab("/")
+  other.click("Edit Cushions")
+  other.click("Delete surface")
+  tab.click("Save")
+  expect tab.has_text(role(:alert), "The surface that this was to sit on has gone.")
+  tab.type("Sits on", "Nothing")
+  tab.click("Save")
+  expect tab.count(css("dialog")) == 0 and tab.is_disabled("Undo")
+}
+
+test "a half-filled footprint is a mistake only while it's shown" {
+  tab = open_project(layered_den())
+  begin_surface(tab, "Stool", "1", "1", on: "Floor")
+  tab.type("Footprint width", "0.4")
+  tab.click("Save")
+  expect tab.is_visible("Each row needs both a width and a height.")
+  tab.type("Sits on", "Nothing")
+  tab.click("Save")
+  expect areas(tab).last() == "1.00 m²" and tab.count(css(".details .seat")) == 3
+}
+
+test "two tabs can't cover a surface twice between them" {
+  first = open_project(layered_den())
+  second = open_tab("/")
+  for tab in [first, second] { begin_surface(tab, "Carpet", "4", "2", on: "Floor") }
+  second.click("Save")
+  expect_refused(first, "Save", "Floor", "Scheme A", "2.00")
+}
