@@ -87,6 +87,11 @@ pub fn add_surface(surface: Surface, neighbors: [Int], pick: Pick?, is_only_here
   change(it => it.add_surface(in_room, in_scheme, surface, neighbors, pick, is_only_here: is_only_here))
 }
 
+pub fn set_left_out(surface_id: Int, is_left_out: Bool) {
+  in_scheme = @scheme_id
+  change_room(it => it.set_left_out(in_scheme, surface_id, is_left_out))
+}
+
 // The copy is put in view, ready to be changed.
 pub fn copy_scheme() {
   original = @scheme_id

@@ -54,9 +54,9 @@ fn Sight.has_same_surface(self, now: Sight, id: Int) -> Bool {
     and before.neighbors_of(id).filter(it => after.surfaces.has(it)) == after.neighbors_of(id)
 }
 
-// A surface's name, and its code in the scheme that's in view.
-fn Sight.finish(self, surface_id: Int) -> (Text, Code?)? {
+// A surface's name, its code in the scheme that's in view, and whether that leaves it out.
+fn Sight.finish(self, surface_id: Int) -> (Text, Code?, Bool)? {
   room = try @room()
   scheme = try room.schemes.get(@scheme_id)
-  ((try room.surfaces.get(surface_id)).name, scheme.finishes.get(surface_id))
+  ((try room.surfaces.get(surface_id)).name, scheme.finishes.get(surface_id), scheme.left_out.has(surface_id))
 }

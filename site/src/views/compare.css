@@ -38,6 +38,7 @@ footer { display: grid; gap: .4rem; margin-top: auto }
   color: var(--soft-ink);
 }
 
+.left-out { margin: 0; color: var(--soft-ink); font-size: .85em }
 .differs { color: var(--ink); font-weight: 600 }
 .whose { flex-basis: 100%; margin: 0; color: var(--soft-ink); font-size: .85rem }
 

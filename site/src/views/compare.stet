@@ -2,8 +2,8 @@
 import fields
 import extra/data_table
 import ../board { compose }
-import ../coverage { coverings_of, finish_of }
-import ../room { Room }
+import ../coverage { Finish, coverings_of, finish_of }
+import ../room { Room, Scheme }
 import ../studio
 import ../tone { tone_of }
 import ./figure { Figure }
@@ -48,6 +48,7 @@ view Candidate(room: Room, id: Int, on.edit) {
   live coverings = coverings_of(studio.library, room, @scheme, :in_view)
   live meetings = room.meetings_in(@scheme)
   live seed = @scheme.seed
+  live left_out = room.surfaces.filter((it, _) => @scheme.left_out.has(it)).map((_, it) => it.name)
   live board = compose(@coverings, @meetings, @seed)
 
   <section class="paper" aria-label={@scheme.name}>
@@ -64,6 +65,7 @@ view Candidate(room: Room, id: Int, on.edit) {
       }
       <Figure board={@board} coverings={@coverings}/>
       <footer>
+        if not @left_out.is_empty() { <p class="left-out">"Left out: {@left_out.join(", ")}"</p> }
         if tone_of(studio.library, @coverings) is some(tone) {
           <p class="tone">
             <span class="swatch" style.background-color="{tone.color}"></span>
@@ -119,14 +121,20 @@ view Differences(room: Room) {
   </section>
 }
 
-view FinishCell(room: Room, scheme_id: Int, surface_id: Int) {
-  finish = finish_of(studio.library, room.schemes.get(scheme_id) else return, surface_id)
+// It's none if the scheme leaves the surface out.
+fn finish_in(scheme: Scheme, surface_id: Int) -> Finish? {
+  if scheme.left_out.has(surface_id) { none } else { finish_of(studio.library, scheme, surface_id) }
+}
 
-  <span
-    class="finish"
-    class.differs={finish != finish_of(studio.library, room.chosen(), surface_id)}
-  >
-    <Chip finish={finish}/>
-    if finish is :bare(_) { "No material" } else { {title_of(finish, [])} }
+view FinishCell(room: Room, scheme_id: Int, surface_id: Int) {
+  finish = finish_in(room.schemes.get(scheme_id) else return, surface_id)
+
+  <span class="finish" class.differs={finish != finish_in(room.chosen(), surface_id)}>
+    if finish is some(it) {
+      <Chip finish={it}/>
+      if it is :bare(_) { "No material" } else { {title_of(it, [])} }
+    } else {
+      "Left out"
+    }
   </span>
 }

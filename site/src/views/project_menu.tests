@@ -2,7 +2,7 @@ import json
 import test_tabs { BrowserTab, css, open_tab }
 import ../catalog { Block }
 import ../example { example_project }
-import ../helpers { open_project, small_flat, tiles_of }
+import ../helpers { layered_den, open_project, small_flat, tiles_of }
 
 with test_tabs
 
@@ -128,6 +128,17 @@ test "a refusal, or a file that isn't a project, leaves the project alone" {
   choose(tab, "Open the example")
   tab.click("Cancel")
   upload(tab, "notes.json", `{"name": "Shopping"}`)
+  expect tab.is_visible("That isn't a project file from this page, or it's damaged.")
+  expect tab.texts(css("h1")) == ["Small flat"] and tab.is_disabled("Undo")
+}
+
+test "a file that covers too much of a surface, or has one sit on itself, is refused" {
+  tab = open_project(small_flat())
+  (good, bad) = each(
+    (`"footprint":{"width":20000`, `"footprint":{"width":60001`),
+    (`"host_id":1`, `"host_id":5`),
+  )
+  upload(tab, "den.json", json.encode(layered_den()).replace(good, bad))
   expect tab.is_visible("That isn't a project file from this page, or it's damaged.")
   expect tab.texts(css("h1")) == ["Small flat"] and tab.is_disabled("Undo")
 }

@@ -1,6 +1,7 @@
 // Sitting one surface on another, and leaving surfaces out, as a designer does it.
 import test_tabs { BrowserTab, css, open_tab, role }
-import ../helpers { layered_den, open_project, tiles_of }
+import ../helpers { add_surface, lay, layered_den, open_project, tiles_of }
+import ../room { Room }
 
 with test_tabs
 
@@ -196,4 +197,149 @@ test "two tabs can't cover a surface twice between them" {
   for tab in [first, second] { begin_surface(tab, "Carpet", "4", "2", on: "Floor") }
   second.click("Save")
   expect_refused(first, "Save", "Floor", "Scheme A", "2.00")
+}
+
+// Scheme B leaves out the rug, and is chosen and in view.
+fn den_without_rug() -> BrowserTab {
+  tab = open_project(layered_den())
+  tab.click("New scheme")
+  tab.click("Leave out Rug")
+  tab.click("Choose Scheme B")
+  tab
+}
+
+fn expect_without_rug(tab: BrowserTab) {
+  expect tab.has_text(css(".stage hgroup"), "· 62.00 m² in view")
+  expect tiles_of(tab) == first_tiles[1..4] + ["W1 Oak parquet, 29.0%"]
+  expect areas(tab)[..3] == ["18.00 m² in view 20.00 m² to finish", "40.00 m²", "Left out"]
+  expect tab.texts(css(".details .meets"))
+    == ["Meets Walls, Sofa", "Meets Floor", "Meets Floor, Cushions", "Meets Sofa"]
+  expect tab.is_visible(joined(3))
+  expect scheduled(tab) == ["P1 40.00", "W1 20.00", "F2 4.00", "F3 0.50"]
+}
+
+test "a scheme leaves out the rug by itself, through a reload, a file and a copy, and gets it back" {
+  set_time_limit(120s)
+  tab = den_without_rug()
+  match each("at once", "reload", "file") {
+    "reload" => tab.reload()
+    "file" => {
+      tab.click("Project")
+      tab.click("Save to a file")
+      tab.click("Put back Rug")
+      tab.add_file("den.json", "application/json", tab.downloads()[0].body)
+      tab.type("Open a project file", "den.json")
+      tab.click("Replace")
+    }
+    else => {}
+  }
+
+  expect_without_rug(tab)
+  tab.click("Scheme A")
+  expect tiles_of(tab) == first_tiles and tab.is_visible(joined(4))
+  tab.click("Scheme B")
+  tab.click("New scheme")
+  expect_without_rug(tab)
+
+  tab.click("Scheme B")
+  expect tab.is_disabled("Choose a material for Rug") and tab.count(css("li[data-surfaces]")) == 4
+  tab.click("Put back Rug")
+  expect tiles_of(tab) == first_tiles and tab.is_visible(joined(4))
+  tab.click("Undo")
+  expect_without_rug(tab)
+}
+
+test "changing a swatch leaves alone a left-out surface that had its material" {
+  tab = open_project(layered_den())
+  finish(tab, "Rug", "Oak parquet")
+  tab.click("Leave out Rug")
+  tab.click("Change W1 Oak parquet")
+  tab.click(css(".picker [aria-label='Walnut']"))
+  tab.click("Put back Rug")
+  expect tab.texts(css(".details .finish"))[..3] == ["W2 Walnut", "P1 Chalk", "W1 Oak parquet"]
+}
+
+test "a feature wall can be in one scheme only" {
+  set_time_limit(120s)
+  tab = den_without_rug()
+  begin_surface(tab, "Feature wall", "4", "2.5", on: "Walls")
+  tab.click("Window")
+  enter_size(tab, "Window 1", "1.5", "2")
+  tab.type("How", "Set into")
+  tab.click("Only in this scheme")
+  tab.click("Save")
+  finish(tab, "Feature wall", "Forest")
+  tiles = tiles_of(tab)
+  expect tiles[2..4] == ["P1 Chalk, 53.2%", "P2 Forest, 11.3%"] and tab.is_visible(joined(4))
+  expect areas(tab)[1] == "33.00 m²" and areas(tab).last() == "7.00 m²"
+  expect scheduled(tab)[..2] == ["P1 33.00", "P2 7.00"]
+
+  tab.click("Compare")
+  expect tab.texts(css(".left-out")) == ["Left out: Feature wall", "Left out: Rug"]
+  expect tab.texts(css("tbody td"))[20..] == ["Feature wall", "7.00 m²", "Left out", "P2 Forest"]
+  expect tab.texts(css(".differs")) == ["F1 Berber wool", "Left out"]
+  tab.click("Edit Scheme A")
+  expect tiles_of(tab) == first_tiles and areas(tab)[1] == "40.00 m²"
+
+  tab.click("Scheme B")
+  tab.click("Edit Feature wall")
+  tab.type("How", "Laid over")
+  tab.click("Save")
+  expect tiles_of(tab) == tiles and scheduled(tab)[..2] == ["P1 40.00", "P2 7.00"]
+}
+
+test "a change is refused for whichever scheme it would overfill, and the form keeps what's typed" {
+  set_time_limit(120s)
+  tab = den_without_rug()
+  begin_surface(tab, "Carpet", "4", "4", on: "Floor")
+  expect_refused(tab, "Save", "Floor", "Scheme A", "2.00")
+  expect (tab.value("Name"), tab.value("Part 1 width"), tab.value("Sits on"))
+    == ("Carpet", "4", "1")
+  tab.click("Only in this scheme")
+  tab.click("Save")
+  expect tiles_of(tab).has("W1 Oak parquet, 3.2%") and areas(tab)[0].starts_with("2.00 m² in view")
+
+  expect_refused(tab, "Put back Rug", "Floor", "Scheme B", "2.00")
+  tab.click("Edit Rug")
+  enter_size(tab, "Part 1", "1", "1.5")
+  expect_refused(tab, "Save", "Rug", "Scheme A", "0.50")
+  tab.click("Cancel")
+
+  // The last step is still the carpet's.
+  tab.click("Undo")
+  expect_without_rug(tab)
+}
+
+test "a surface can't go if what's on it wouldn't fit below, and a room with none left isn't printed" {
+  set_time_limit(120s)
+  var project = layered_den(), room = Room("Landing")
+  floor = add_surface(edit project, edit room, "Floor", (200, 200), :oak)
+  screen = add_surface(edit project, edit room, "Screen", (300, 200), :rattan)
+  hanging = add_surface(edit project, edit room, "Hanging", (250, 200), :fern)
+  lay(edit room, screen, floor, footprint: (200, 50))
+  lay(edit room, hanging, screen)
+  _ = project.add_room(room)
+  tab = open_project(project)
+  tab.click("Landing")
+  expect areas(tab).map(it => Text(it.cut(' ').0)) == ["3.00", "1.00", "5.00"]
+
+  tab.click("Edit Screen")
+  expect_refused(tab, "Delete surface", "Floor", "Scheme A", "1.00")
+  tab.click("Cancel")
+  expect not tab.has_text(css("body"), "That would cover")
+  expect_refused(tab, "Leave out Screen", "Floor", "Scheme A", "1.00")
+
+  tab.click("Leave out Hanging")
+  tab.click("Leave out Screen")
+  expect tiles_of(tab) == ["W1 Oak parquet, 100.0%"] and areas(tab)[0] == "4.00 m²"
+  tab.click("Print")
+  expect tab.texts(css(".room-sheet h2")) == ["Den", "Landing"]
+
+  tab.click("Design")
+  tab.click("Leave out Floor")
+  expect tab.has_text(css(".stage"), "This scheme leaves out every surface.")
+  tab.click("Compare")
+  expect tab.is_visible("Left out: Floor, Screen, Hanging")
+  tab.click("Print")
+  expect tab.texts(css(".room-sheet h2")) == ["Den"]
 }

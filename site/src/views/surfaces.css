@@ -11,6 +11,9 @@ li {
 }
 
 li.lit { background: var(--desk) }
+li > .icon { flex: none; margin-inline: -.45rem -.35rem; color: var(--soft-ink) }
+.out b, .out .area { color: var(--soft-ink) }
+.out .area { font-style: italic }
 
 .landing {
   margin: .7rem 0 .5rem;

@@ -1,5 +1,6 @@
 // The list of a room's surfaces, with what each is finished in and how large it is.
 import icons { Icon }
+import widgets/toasts
 import ../coverage { Covering, Finish, finish_of, total_area }
 import ../room { Meeting, Room, Scheme, between }
 import ../stacking { Layer }
@@ -38,17 +39,45 @@ pub view Surfaces(
         id = layer.surface_id
         name = room.surfaces[id].name
         finish = finish_of(studio.library, scheme, id)
+        is_left_out = scheme.left_out.has(id)
+        // One that's left out takes no material, so that it comes back with the one that it had.
         <li
           class.lit={hand.is_lit([id])}
-          data-surfaces={hand.attribute_for([id])}
+          class.out={is_left_out}
+          data-surfaces={if is_left_out { none } else { hand.attribute_for([id]) }}
           on.pointerenter={hand.point_at([id])}
           on.pointerleave={hand.point_at(none)}
         >
-          <button class="plain" aria-label="Choose a material for {name}" on.click={on.choose(id)}>
+          <button
+            class="plain"
+            aria-label="Choose a material for {name}"
+            disabled={is_left_out}
+            on.click={on.choose(id)}
+          >
             <Chip finish={finish}/>
           </button>
           <button class="plain details" aria-label="Edit {name}" on.click={on.edit(id)}>
-            <Details room={room} layer={layer} finish={finish} meetings={@meetings} total={@total}/>
+            if is_left_out {
+              <b>{name}</b><span class="area">"Left out"</span><FinishName finish={finish}/>
+            } else {
+              <Details
+                room={room}
+                layer={layer}
+                finish={finish}
+                meetings={@meetings}
+                total={@total}
+              />
+            }
+          </button>
+          <button
+            class="ghost icon small"
+            aria-label={if is_left_out { "Put back {name}" } else { "Leave out {name}" }}
+            data-tip={
+              if is_left_out { "Put back in this scheme" } else { "Leave out of this scheme" }
+            }
+            on.click={set_left_out(id, name, not is_left_out)}
+          >
+            if is_left_out { <Icon name={icons.eye_off}/> } else { <Icon name={icons.eye}/> }
           </button>
         </li>
       }
@@ -57,6 +86,19 @@ pub view Surfaces(
       "All of this room's schemes share these sizes, what meets what, and what sits on what."
     </p>
   </aside>
+}
+
+fn set_left_out(id: Int, name: Str, is_left_out: Bool) {
+  studio.set_left_out(id, is_left_out) catch refused {
+    attempt = if is_left_out { "left out" } else { "put back" }
+    toasts.show("{name} can't be {attempt}. {refused.message(studio.units)}", kind: :error)
+  }
+}
+
+view FinishName(finish: Finish) {
+  <span class="finish">
+    if finish is :bare(_) { "No material yet" } else { {title_of(finish, [])} }
+  </span>
 }
 
 view Details(room: Room, layer: Layer, finish: Finish, meetings: Set<Meeting>, total: Int) {
@@ -69,9 +111,7 @@ view Details(room: Room, layer: Layer, finish: Finish, meetings: Set<Meeting>, t
   if layer.in_view == layer.to_finish {
     <span class="area">{studio.units.area_text(layer.in_view)}</span>
   }
-  <span class="finish">
-    if finish is :bare(_) { "No material yet" } else { {title_of(finish, [])} }
-  </span>
+  <FinishName finish={finish}/>
   <span class="share">{percent_text(layer.in_view, total)}</span>
   if layer.in_view != layer.to_finish {
     <span class="areas">

@@ -49,6 +49,15 @@ test "a material goes in no scheme but the one that it was being picked for" {
   expect second.texts(css(".details .finish"))[1] == "P1 Sage"
 }
 
+test "a material doesn't go on a surface that has been left out since it was being picked for" {
+  first = open_project(small_flat())
+  second = open_tab("/")
+  first.click("Choose a material for Walls")
+  second.click("Leave out Walls")
+  try_to_click(first, css(".picker [aria-label=Ochre]"))
+  expect second.texts(css(".details .finish"))[1] == "P1 Sage"
+}
+
 test "what's typed for a material that has been deleted isn't dropped as if it were saved" {
   first = open_project(small_flat())
   second = open_tab("/")
@@ -141,6 +150,8 @@ type Change =
   | add_neighbor
   | remove_neighbor
   | delete_surface
+  | seat_surface
+  | leave_out
   | set_finish
   | rename_scheme
   | choose_scheme
@@ -165,6 +176,13 @@ fn make(change: Change, edit project: Project) {
     :add_neighbor => project.change_room(den, it => it.set_neighbors(floor, it.surfaces.keys()))
     :remove_neighbor => project.change_room(den, it => it.set_neighbors(floor, [walls]))
     :delete_surface => project.change_room(den, it => it.remove_surface(floor))
+    :seat_surface => project.change_room(den, it => it.revise_surface(floor, Surface {
+      ..it.surfaces[floor],
+      host_id: walls,
+    }))
+    :leave_out => project.change_room(den, it => {
+      for id in [floor, sofa] { it.set_left_out(scheme_a, id, true) }
+    })
     :set_finish => project.finish_surfaces(den, scheme_a, [sofa], :block(:moss))
     :rename_scheme => project.change_room(den, it => it.rename_scheme(scheme_a, "Quiet"))
     :choose_scheme => project.change_room(den, it => it.choose(scheme_b))
