@@ -9,6 +9,9 @@ test "the first visit shows the example, with all its neighbors together" {
 
   // The walls are 50.76 m², less 13.13 m² of openings, in a room of 101.12 m².
   expect tiles_of(tab).has("P1 Plaster pink, 37.2%")
+  expect tiles_of(tab).has("W1 Oak parquet, 14.5%")
+  expect tab.texts(css(".areas")) == ["14.64 m² in view 21.84 m² to finish"]
+  expect tab.is_visible("Warm plaster · 101.12 m² in view, shown in proportion")
   expect tab.is_visible("Materials that meet in the room are side by side: 10 of 10 pairs.")
 }
 

@@ -4,12 +4,15 @@ import ./measure { Count, Measure, Opening, OpeningKind, Piece }
 import ./project { Project }
 import ./room { Room, Surface }
 
-// `blocks` has the surface's material under each scheme, and `meets` names earlier surfaces.
+// `blocks` has the surface's material under each scheme, and `meets` and `laid_over` name earlier
+// surfaces.
 data Part {
   name: Text,
   pieces: List<Piece>,
   openings: List<Opening> = [],
   meets: List<Text> = [],
+  laid_over: Text? = none,
+  footprint: Piece? = none,
   blocks: List<Block>,
 }
 
@@ -26,7 +29,6 @@ fn living_room() -> List<Part> {
     Part {
       name: "Floor",
       pieces: [mm(5200, 4200)],
-      openings: [hole(:other, 3000, 2400)],
       blocks: [:oak, :smoked, :ash],
     },
     Part {
@@ -55,7 +57,7 @@ fn living_room() -> List<Part> {
     Part {
       name: "Rug",
       pieces: [mm(3000, 2400)],
-      meets: ["Floor"],
+      laid_over: "Floor",
       blocks: [:berber, :linen, :berber],
     },
     Part {
@@ -138,7 +140,6 @@ fn bedroom() -> List<Part> {
     Part {
       name: "Floor",
       pieces: [mm(4000, 3600)],
-      openings: [hole(:other, 1600, 2000)],
       blocks: [:oak],
     },
     Part {
@@ -156,7 +157,7 @@ fn bedroom() -> List<Part> {
       blocks: [:rattan],
     },
     Part { name: "Curtains", pieces: [mm(800, 2400, count: 2)], meets: ["Walls"], blocks: [:fern] },
-    Part { name: "Bedspread", pieces: [mm(2400, 2200)], meets: ["Floor"], blocks: [:linen] },
+    Part { name: "Bedspread", pieces: [mm(2400, 2200)], laid_over: "Floor", footprint: mm(1600, 2000), blocks: [:linen] },
     Part {
       name: "Headboard",
       pieces: [mm(1600, 900)],
@@ -171,7 +172,9 @@ fn furnish(edit project: Project, name: Str, schemes: [Str], parts: [Part]) {
   var room = Room(name)
   for part in parts {
     measure = Measure.of(part.pieces, part.openings) else panic("the example's openings fit")
-    id = room.add_surface(Surface { name: part.name, measure }) catch _ {
+    host_id = room.surfaces.filter((_, it) => it.name == part.laid_over).keys().first()
+    surface = Surface { name: part.name, measure, host_id, footprint: part.footprint }
+    id = room.add_surface(surface) catch _ {
       panic("the example's footprints fit")
     }
 

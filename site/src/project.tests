@@ -1,4 +1,5 @@
 import json
+import ./board { Board, compose }
 import ./catalog { Block }
 import ./coverage { coverings_of }
 import ./example { example_project }
@@ -20,6 +21,63 @@ test "a file from the first release opens as it was, and is saved in the same fo
   saved = first_release.utf8_lossy()
   expect json.try_decode<Project>(saved) == small_flat()
   expect json.encode(small_flat()) == saved.trim().replace(`"seed":0`, `"seed":0,"left_out":[]`)
+}
+
+// The example as it was saved when its rug and its bed were cut out of the floors. Don't write it
+// again.
+const cut_out_example: [u8] = embed "golden/cut_out_example.json"
+
+fn boards_of(project: Project) -> List<Board> {
+  project.rooms.values().flat_map(room => room.schemes.map((_, scheme) => {
+    compose(
+      coverings_of(project.library, room, scheme, :in_view),
+      room.meetings_in(scheme),
+      scheme.seed,
+    )
+  }))
+}
+
+// In square meters.
+fn scheduled(project: Project) -> Map<Text, Text> {
+  Map.of(schedule_of(project), it => (it.code.text(), Units.metric.squares(it.area).to_fixed(2)))
+}
+
+test "an older file keeps its cut-outs, its areas and its arrangements" {
+  older = json.decode<Project>(cut_out_example)
+  expect older.rooms.map((_, it) => it.surfaces[1].measure.openings.size) == [1, 0, 1]
+  expect scheduled(older)["W1"] == "39.44"
+
+  // The release that saved the file put each board's tiles at these places.
+  corners = boards_of(older).map(board => board.tiles.map(it => (it.rect.left, it.rect.top)))
+  expect corners == [
+    [
+      (0, 0), (357885, 0), (974518, 0), (974518, 306517), (0, 579351), (0, 767678),
+      (220293, 579351), (530082, 579351), (1159985, 579351), (1159985, 622057),
+    ],
+    [
+      (0, 0), (357885, 0), (974518, 0), (974518, 306517), (0, 579351), (0, 767678),
+      (220293, 579351), (530082, 579351), (1159985, 579351), (1159985, 622057),
+    ],
+    [
+      (0, 0), (0, 139831), (256760, 139831), (256760, 147026), (0, 406050), (0, 699331),
+      (70729, 699331), (141459, 406050), (494264, 0),
+    ],
+    [(0, 0), (684670, 0), (684670, 167441), (989599, 0), (989599, 250758), (989599, 792719)],
+    [(0, 0), (684670, 0), (684670, 167441), (989599, 0), (989599, 250758), (989599, 792719)],
+    [
+      (0, 0), (0, 411764), (185034, 411764), (185034, 694117), (370068, 0), (564307, 0),
+      (370068, 308196), (370068, 798360),
+    ],
+  ]
+}
+
+test "the example has the boards that it had, and now schedules all of its floors" {
+  older = json.decode<Project>(cut_out_example)
+  expect boards_of(example_project()) == boards_of(older)
+
+  var areas = scheduled(older)
+  areas["W1"] = "49.84"
+  expect scheduled(example_project()) == areas
 }
 
 test "a file whose next room would replace one that it has isn't loaded" {
