@@ -1,17 +1,17 @@
 // Enlarged copies of the accents, which hang under the board. An accent keeps its true tile too.
 import ./arrange { is_accent }
 import ./board { Board, Tile }
+import ./coverage { Finish }
 import ./rect { whole_board }
+import ./stems { Stem, stems_for }
 import ./tiling { Weight }
 
 pub const largest_side = 140_000
-pub const columns = 4
 
 // A square that has `times` the area that the accent has on the board.
 pub data Enlargement { times: Int, side: Int }
 
-// `pin_x` is where its line starts on the tile.
-pub data Callout { tile: Tile, enlargement: Enlargement, column: Int, row: Int, pin_x: Int }
+pub data Callout { tile: Tile, enlargement: Enlargement, column: Int, row: Int, stem: Stem }
 
 // Whether the square is as large as its label says, to the nearest unit of its side.
 spec fn is_truthful(it: Enlargement, area: Int, total: Int) -> Bool {
@@ -29,7 +29,13 @@ fn enlarge(area: Weight, total: Weight) -> Enlargement {
   Enlargement { times: Int(times), side: Int(times * share / total).isqrt() }
 }
 
-// They go from left to right as their tiles do, so that their lines seldom cross.
+// With many rows, there's one column fewer, to leave room for the lines between them.
+pub fn columns_for(callouts: Int) -> Int {
+  if callouts <= 12 { 4 } else { 3 }
+}
+
+// They're in the order of their stems' feet. Within a column, the first goes lowest, since its line
+// passes to the left of the others.
 pub fn callouts_of(board: Board) -> List<Callout> {
   spec room_area = board.tiles.sum(it => it.area)
 
@@ -42,7 +48,9 @@ pub fn callouts_of(board: Board) -> List<Callout> {
 
   // None is hidden behind another, or off the side of the board.
   claim every it in result {
-    0 <= it.column < columns and it.row >= 0 and it.enlargement.side <= largest_side
+    0 <= it.column < columns_for(result.size)
+      and it.row >= 0
+      and it.enlargement.side <= largest_side
   }
 
   claim every later in 0..result.size {
@@ -52,20 +60,26 @@ pub fn callouts_of(board: Board) -> List<Callout> {
   }
 
   total = board.total_area()
-  accents = board.tiles
-    .filter(it => is_accent(it.area, total))
-    .sorted_by(it => it.rect.left + it.rect.right)
+  small = board.tiles.filter(it => is_accent(it.area, total))
+  stems = stems_by_finish(small)
+  accents = small.sorted_by(it => stems[it.finish].foot.x)
+  columns = columns_for(accents.size)
   rows = accents.size.ceil_div(columns)
 
   var callouts = List<Callout>(), next_column = 0
   for at, tile in accents {
     invariant callouts.map(it => it.tile) == accents[..at]
     invariant every done, it in callouts {
-      if rows > 1 { it.column * rows + it.row == done } else { it.column < next_column }
+      if rows > 1 {
+        min(it.column * rows + rows, accents.size) - 1 - it.row == done
+      } else {
+        it.column < next_column
+      }
     }
 
     // A single row has room to spare, so each can hang near its tile.
-    nearest = (tile.rect.left + tile.rect.right) / 2 * columns / whole_board.width()
+    stem = stems[tile.finish]
+    nearest = stem.foot.x * columns / whole_board.width()
     column = if rows > 1 {
       at / rows
     } else {
@@ -74,11 +88,14 @@ pub fn callouts_of(board: Board) -> List<Callout> {
 
     next_column = column + 1
 
-    // Accents are often stacked, so lines from their middles would run together.
-    pin_x = tile.rect.left + tile.rect.width() * (at + 1) / (accents.size + 1)
-    enlargement = enlarge(tile.area, total)
-    callouts.push(Callout { tile, enlargement, column, row: at % rows, pin_x })
+    row = if rows > 1 { min(column * rows + rows, accents.size) - 1 - at } else { 0 }
+    callouts.push(Callout { tile, enlargement: enlarge(tile.area, total), column, row, stem })
   }
 
   callouts
+}
+
+fn stems_by_finish(tiles: [Tile]) -> Map<Finish, Stem> {
+  stems = stems_for(tiles.map(it => it.rect))
+  Map.of_pairs(List.filled_by(tiles.size, at => (tiles[at].finish, stems[at])))
 }

@@ -21,5 +21,5 @@ test "every accent gets a place of its own" (small: List<Small>) {
   callouts = callouts_of(board_of([10_000] + accents.map(it => Int(it))))
   expect Set.of(callouts.map(it => it.tile.finish)).size == accents.size
   expect Set.of(callouts.map(it => (it.column, it.row))).size == accents.size
-  expect callouts.all(it => 0 <= it.column < columns)
+  expect callouts.all(it => 0 <= it.column < columns_for(accents.size))
 }

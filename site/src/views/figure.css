@@ -13,7 +13,7 @@
 /* Tiles have no gaps or borders, since those would take more from a small one than a large one. */
 .tile, .enlarged { outline: .5px solid rgb(40 30 20 / .22); outline-offset: -.5px }
 
-.lines { inset: 0; width: 100%; overflow: visible; pointer-events: none; fill: none }
+.lines { inset: 0; width: 100%; overflow: visible; pointer-events: none; fill: none; stroke-linejoin: round }
 .halo { stroke: white; stroke-opacity: .7; stroke-width: 4 }
 .leader { stroke: var(--ink); stroke-width: 1.3 }
 .pin { fill: white; stroke: var(--ink); stroke-width: 1.8 }
@@ -58,6 +58,10 @@
   .name, .short .share { display: none }
   .full.bare .name { display: block }
   .tag { top: .3em; left: .3em; padding: .1em .3em }
+}
+
+@container (width < 340px) {
+  .callout { gap: .3cqw; letter-spacing: -.02em }
 }
 
 /* A page break would part callouts from their labels, so a tall figure narrows until it fits under

@@ -2,27 +2,18 @@
 // markup keeps its proportions on a phone, on a wide screen and on paper.
 import ../arrange { is_accent }
 import ../board { Board, Tile }
-import ../callouts { Callout, callouts_of, columns, largest_side }
+import ../callouts { callouts_of, largest_side }
 import ../coverage { Covering }
+import ../leaders { Hung, hang }
 import ../rect { Rect, board_height, board_width }
 import ../units { percent_text }
 import ./finishes { Fill, code_text, name_of, title_of }
-
-// The gap between the board and its callouts, and the room that each of those has.
-const gap = 44_000
-const indent = 16_000
-const column_width = board_width / columns
-const row_height = largest_side + 16_000
 
 // Patterns are drawn for a board that's 1200 pixels wide.
 fn pixels(length: Int) -> F64 { F64(length) / 1000.0 }
 
 // As a percentage of the board's width, which is what CSS's cqw measures here.
 fn across(length: Int) -> F64 { 100.0 * F64(length) / F64(board_width) }
-
-fn corner_of(callout: Callout) -> (Int, Int) {
-  (callout.column * column_width + indent, board_height + gap + callout.row * row_height)
-}
 
 // How much of its label a tile has room for.
 type LabelSize = full | short | tiny
@@ -46,8 +37,8 @@ pub view Figure(
   // In a steady order, tiles glide to their new places, and Tab follows the list of surfaces.
   live tiles =
     board.tiles.sorted_by(tile => coverings.find_where(it => it.finish == tile.finish) else 0)
-  live callouts = callouts_of(board)
-  live height = @callouts.map(it => corner_of(it).1 + largest_side).max() else board_height
+  live callouts = hang(callouts_of(board))
+  live height = @callouts.map(it => it.corner.y + largest_side).max() else board_height
 
   <div class="figure" style.aspect-ratio="{board_width} / {@height}">
     for tile in @tiles {
@@ -66,7 +57,7 @@ pub view Figure(
       </Over>
     }
     <svg class="lines" viewBox="0 0 {pixels(board_width)} {pixels(@height)}" aria-hidden="true">
-      for callout in @callouts key callout.tile.finish { <Leader callout={callout}/> }
+      for it in @callouts key it.callout.tile.finish { <Leader hung={it}/> }
     </svg>
     for tile in @tiles {
       if is_accent(tile.area, @total) { continue }
@@ -83,9 +74,9 @@ pub view Figure(
         <Joins board={board}/>
       </svg>
     }
-    for callout in @callouts key callout.tile.finish {
-      <Enlarged callout={callout} name={name_of(callout.tile.finish, coverings)} total={@total}>
-        cover(callout.tile)
+    for it in @callouts key it.callout.tile.finish {
+      <Enlarged hung={it} name={name_of(it.callout.tile.finish, coverings)} total={@total}>
+        cover(it.callout.tile)
       </Enlarged>
     }
   </div>
@@ -104,15 +95,15 @@ view Over(tile: Tile, children: view(), ...div) {
   </div>
 }
 
-view Enlarged(callout: Callout, name: Str, total: Int, children: view()) {
-  (left, top) = corner_of(callout)
+view Enlarged(hung: Hung, name: Str, total: Int, children: view()) {
+  callout = hung.callout
   side = callout.enlargement.side
 
   <div
     class="callout"
-    style.left="{across(left)}cqw"
-    style.top="{across(top)}cqw"
-    style.width="{across(column_width - indent)}cqw"
+    style.left="{across(hung.corner.x)}cqw"
+    style.top="{across(hung.corner.y)}cqw"
+    style.width="{across(hung.width)}cqw"
   >
     <div class="enlarged" style.width="{across(side)}cqw" style.height="{across(side)}cqw">
       <Fill finish={callout.tile.finish} width={pixels(side)} height={pixels(side)}/>
@@ -127,26 +118,14 @@ view Enlarged(callout: Callout, name: Str, total: Int, children: view()) {
   </div>
 }
 
-// Runs from an accent's true tile to its callout. For a lower row, it passes beside those above.
-view Leader(callout: Callout) {
-  rect = callout.tile.rect
-  (x, y) = (pixels(callout.pin_x), pixels(rect.top + rect.bottom) / 2.0)
-  (left, top) = corner_of(callout)
-  middle = callout.enlargement.side / 2
-  lane =
-    pixels(if callout.row == 0 { left + middle } else { left - min(5000 * callout.row, indent) })
-  ending = if callout.row == 0 {
-    "V{pixels(top)}"
-  } else {
-    "V{pixels(top + middle)}H{pixels(left)}"
-  }
-
-  path =
-    "M{x} {y}V{pixels(board_height + gap / 5)}L{lane} {pixels(board_height + gap * 4 / 5)}{ending}"
+// Runs from an accent's true tile to its callout.
+view Leader(hung: Hung) {
+  pin = hung.callout.stem.pin
+  path = "M{hung.line.map(it => "{pixels(it.x)} {pixels(it.y)}").join("L")}"
 
   <path class="halo" d={path}/>
   <path class="leader" d={path}/>
-  <circle class="pin" cx={x} cy={y} r="4"/>
+  <circle class="pin" cx={pixels(pin.x)} cy={pixels(pin.y)} r="4"/>
 }
 
 // A stitch across each edge where neighbors touch, and a dashed line between those that don't.

@@ -1,9 +1,10 @@
 // Measures boards as the browser lays them out, wherever they're shown.
 import test_tabs { BoundingBox, BrowserTab, css }
 import ../catalog { Block }
-import ../helpers { add_surface, open_project }
+import ../helpers { add_surface, gap_between, open_project }
 import ../project { Project }
 import ../room { Room }
+import ../stems { Point }
 
 with test_tabs
 
@@ -196,4 +197,32 @@ test "a board is to scale on a small phone" {
   tab.resize(320, 740)
   tab.reload()
   expect_to_scale(tab, ".stage .paper", scheme_a)
+}
+
+fn points_of(path: Str) -> List<Point> {
+  path[1..].split('L').list().map(pair => {
+    numbers = pair.words().list().filter_map(it => (1000.0 * try it.to_float()).round().to_int())
+    Point { x: numbers[0], y: numbers[1] }
+  })
+}
+
+test "no two of six trims' lines cross or touch as they're drawn" {
+  var project = Project("Trims", :metric), room = Room("Hall")
+  _ = add_surface(edit project, edit room, "Walls", (1000, 500), :chalk)
+  for block in [Block.sage, :ochre, :forest, :putty, :plaster, :butter] {
+    _ = add_surface(edit project, edit room, "{block.label} trim", (30, 30), block)
+  }
+
+  _ = project.add_room(room)
+  tab = open_project(project)
+  expect tab.count(css(".leader")) == 6
+  lines = List.filled_by(6, at => {
+    points_of(
+      tab.attribute(css("path:nth-of-type({2 * at + 2}).leader"), "d") else panic("it has a path")
+    )
+  })
+
+  for later, line in lines {
+    for other in lines[..later] { expect gap_between(line, other) >= 10.0 }
+  }
 }

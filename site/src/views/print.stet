@@ -23,7 +23,9 @@ pub view Print() {
       </button>
     </div>
     for id, room in studio.project.rooms key id {
-      if room.surfaces.any((it, _) => not room.chosen().left_out.has(it)) { <RoomSheet room={room}/> }
+      if room.surfaces.any((it, _) => not room.chosen().left_out.has(it)) {
+        <RoomSheet room={room}/>
+      }
     }
     <ScheduleSheet is_sortable={false}/>
   </div>

@@ -53,7 +53,9 @@ pub view Stage(room: Room, scheme_id: Int, coverings: List<Covering>, on.choose:
         if room.surfaces.is_empty() {
           <p class="empty">"This room has no surfaces yet. Add one, and it will fill the board."</p>
         } else if coverings.is_empty() {
-          <p class="empty">"This scheme leaves out every surface. Put one back, and it will fill the board."</p>
+          <p class="empty">
+            "This scheme leaves out every surface. Put one back, and it will fill the board."
+          </p>
         } else {
           <Figure board={@board} coverings={coverings} shows_joins={@shows_joins}>
             view cover(tile) {
