@@ -100,7 +100,7 @@ def check_example(tab):
 
 
 def check_long_keys(tab):
-    for walls in [14, 40]:
+    for walls in [14, 40, 70]:
         open_saved(tab, json.dumps(project("Job", [room("Den", walls)])))
         for paper in [LETTER, A4]:
             pages = before_schedule(printed(tab, paper))
@@ -111,7 +111,7 @@ def check_long_keys(tab):
 # These run from rooms with space to spare, through those with only a footnote or a pair too many,
 # to keys and lists of neighbors that take several pages. Forms allow 60 letters, and W is the widest.
 def check_every_page_names_one_room(tab):
-    sizes = [(it, False) for it in [1, 12, 13, 14, 27, 40]] + [(it, True) for it in [5, 8, 9, 20]]
+    sizes = [(it, False) for it in [1, 12, 13, 14, 18, 19, 20, 27, 40]] + [(it, True) for it in [5, 8, 9, 20]]
     for padding in ["", " by the garden door" * 3, "W" * 60]:
         def padded(name):
             return (name + padding)[:60]
@@ -139,10 +139,31 @@ def check_names_longer_than_forms_allow(tab):
 
 # One more wall sends each of these on to a second page.
 def check_fullest_single_pages(tab):
-    fullest = [(LETTER, 12, False), (A4, 12, False), (LETTER, 11, True), (A4, 10, True)]
+    fullest = [(LETTER, 18, False), (A4, 18, False), (LETTER, 11, True), (A4, 10, True)]
     for paper, walls, all_meet in fullest:
         open_saved(tab, json.dumps(project("Job", [room("Den", walls, all_meet=all_meet)])))
         assert len(before_schedule(printed(tab, paper))) == 1, f"{walls} walls run on, on {paper}"
+
+
+def check_key_goes_under_the_board(tab):
+    open_saved(tab, json.dumps(project("Job", [room("Den", 14)])))
+    for paper in [LETTER, A4]:
+        pages = before_schedule(printed(tab, paper))
+        assert len(pages) == 1, f"14 walls take {len(pages)} pages, on {paper}"
+        expect_whole_key(pages, 14)
+
+
+# The board floats beside the key, and a float that didn't fit would be sent to the next page.
+def check_tall_boards_start_their_sheets(tab):
+    for accents in [6, 13, 40]:
+        den = room("Den", accents + 1)
+        wall = {"width": 1_000_000, "height": 400_000, "count": 1}
+        den["surfaces"][-1][1]["measure"] = {"pieces": [wall], "openings": []}
+        open_saved(tab, json.dumps(project("Job", [den])))
+        for paper in [LETTER, A4]:
+            pages = before_schedule(printed(tab, paper))
+            assert count(pages[0], "Enlarged") == accents, f"{accents} callouts are split, on {paper}"
+            expect_whole_key(pages, accents)
 
 
 # The browser's own menu prints whichever screen is showing.
@@ -161,6 +182,7 @@ def check_other_screens(tab):
 if __name__ == "__main__":
     for check in [check_example, check_long_keys, check_every_page_names_one_room,
                   check_names_longer_than_forms_allow, check_fullest_single_pages,
+                  check_key_goes_under_the_board, check_tall_boards_start_their_sheets,
                   check_other_screens]:
         with chromium.open_tab(os.environ["SITE"]) as tab:
             check(tab)

@@ -1,47 +1,48 @@
 header { display: flex; align-items: baseline; justify-content: space-between; gap: 1rem }
 hgroup { display: flex; flex-wrap: wrap; align-items: baseline; gap: 0 .8rem }
 
-.spread {
+/* The sheet has three columns, each with a gutter on its left. The board floats in the first two, so
+   the key's lines go down the third, and then across all three under the board. */
+.spread { --gutter: 1.6rem; display: flow-root; margin-left: calc(-1 * var(--gutter)) }
+
+.board {
   display: grid;
-  grid-template-columns: minmax(0, 2.1fr) minmax(0, 1fr);
-  align-items: start;
-  gap: 1.6rem;
+  grid-template-columns: minmax(0, 1fr);
+  gap: .8rem;
+  float: left;
+  width: calc(66.66% - var(--gutter));
+  margin: 0 0 .5rem var(--gutter);
 }
 
-.board { display: grid; gap: .8rem }
+.legend { line-height: 0; orphans: 1; widows: 1 }
+.key { --swatch: 2.3em; display: contents; font-size: .82rem; line-height: 1.25; list-style: none }
 
-.key {
-  --swatch: 2.3em;
-  margin: 0;
-  padding: 0;
-  border-top: 1px solid var(--ink);
-  font-size: .82rem;
-  line-height: 1.25;
-  list-style: none;
-}
-
-.key li {
-  display: flex;
+.key li, .basis {
+  display: inline-flex;
   align-items: center;
   gap: .65em;
-  margin: 0;
+  width: calc(33.33% - var(--gutter));
+  margin: 0 0 0 var(--gutter);
   padding: .42em 0;
-  border-bottom: 1px solid var(--border);
+  border-top: 1px solid var(--border);
+  vertical-align: top;
   break-inside: avoid;
 }
 
+.key li:first-child { border-top-color: var(--ink) }
 .key b { min-width: 1.9em }
 .key small { display: block; color: var(--soft-ink); font-size: .84em; line-height: inherit }
 .what { flex: 1; min-width: 0; overflow-wrap: anywhere }
 .amount { text-align: right; white-space: nowrap; font-variant-numeric: tabular-nums }
-.basis { margin: .6rem 0 0; color: var(--soft-ink); font-size: .7rem; line-height: 1.35 }
+.basis { color: var(--soft-ink); font-size: .7rem; line-height: 1.35 }
 
 @media screen {
   .spread { margin-top: 1rem }
 }
 
 @media screen and (width < 760px) {
-  .spread { grid-template-columns: minmax(0, 1fr) }
+  .board, .key li, .basis { width: calc(100% - var(--gutter)) }
+  .board { float: none; margin-bottom: 1.6rem }
 }
 
 @media print {

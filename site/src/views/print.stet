@@ -60,7 +60,7 @@ view Key(in_view: List<Covering>, to_finish: List<Covering>) {
   live total = total_area(in_view)
   live lines = schedule(studio.library, [Usage { room: "", coverings: to_finish }])
 
-  <div>
+  <div class="legend">
     <ul class="key">
       for line in @lines {
         surfaces = line.places.flat_map(it => it.surfaces).join(", ")

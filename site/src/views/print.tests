@@ -74,6 +74,28 @@ test "a board with nine accents is on one page with its room's name" {
   expect figure.y + figure.height - sheet.y <= 710.0
 }
 
+// The sizes are those of A4 and US Letter, in landscape and less their margins.
+test "a long key goes on under the board, in order and clear of it" {
+  var project = Project("Job", :metric), room = Room("Den")
+  for at in 0..20 {
+    _ = add_surface(edit project, edit room, "Wall {at + 1}", (200, 200), Block.all[at])
+  }
+
+  _ = project.add_room(room)
+  tab = open_project(project)
+  tab.click("Print")
+  tab.set_printing(true)
+  for (width, height) in [(1039, 710), (973, 732)] {
+    tab.resize(width, height)
+    (board, lines) = (tab.bounding_box(css(".board")), tab.bounding_boxes(css(".key li")))
+    expect lines.any(it => (it.x - board.x).abs() < 1.0 and it.y < board.y + board.height + 60.0)
+    for at, line in lines {
+      expect not line.overlaps(board) and line.y + line.height <= F64(height)
+      expect at == 0 or (lines[at - 1].y, lines[at - 1].x) < (line.y, line.x)
+    }
+  }
+}
+
 fn room_with_accents(edit project: Project, accents: Int) -> Room {
   var room = Room("Drawing room and library, with the alcove by the garden door")
   room.rename_scheme(room.chosen_id, "The second thoughts after the site visit, with darker floors")
