@@ -43,7 +43,7 @@ fn fanned(pins: [Point], spacing: Int, shift: Int) -> List<Stem> {
   // More lines need more depth to fan out in.
   level = board_height + 3500 * pins.size.clamp(4, 16)
   var stems = pins.map(pin => Stem { pin, foot: pin }), waiting = List.filled_by(pins.size, at => at)
-  for x in spread(pins.map(it => max(0, it.x + shift)).sorted(), spacing) {
+  for x in spread(pins.map(it => max(spacing / 2, it.x + shift)).sorted(), spacing) {
     slant = waiting.map(at => (F64(pins[at].x - x) / F64(level - pins[at].y), -pins[at].y))
     next = waiting.remove(slant.find(slant.min() else break) else break)
     stems[next].foot = Point { x, y: level }
@@ -52,11 +52,11 @@ fn fanned(pins: [Point], spacing: Int, shift: Int) -> List<Stem> {
   stems
 }
 
-// Moves these apart as far as they need to go, within the board's width.
+// Moves these apart as far as they need to go, short of the board's right edge.
 fn spread(take xs: List<Int>, spacing: Int) -> List<Int> {
   for at in 1..xs.size { xs[at] = max(xs[at], xs[at - 1] + spacing) }
   for at in reverse 0..xs.size {
-    xs[at] = min(xs[at], if xs.get(at + 1) is some(next) { next - spacing } else { board_width })
+    xs[at] = min(xs[at], if xs.get(at + 1) is some(next) { next - spacing } else { board_width - spacing / 2 })
   }
 
   xs
@@ -70,7 +70,7 @@ fn eased(stems: [Stem], at: Int, tile: Rect, spacing: Int) -> Stem {
   for (across, down) in spots_for(tile) {
     pin = spot_on(tile, across, down)
     for x in [pin.x] + [0, -1, 1, -2, 2, -4, 4, -8, 8].map(it => stems[at].foot.x + it * spacing / 2) {
-      if not (0 <= x <= board_width) { continue }
+      if not (spacing / 2 <= x <= board_width - spacing / 2) { continue }
       stem = Stem { pin, foot: Point { ..best.foot, x } }
       cost = cost_of(stem, stems, at, tile, spacing) else continue
       if cost < least { (best, least) = (stem, cost) }
