@@ -176,12 +176,16 @@ pub fn meet(one: Finish, other: Finish, coverings: [Covering], meetings: [Meetin
     }
   }
 
+  (ones, others) = (surfaces_in(one, coverings), surfaces_in(other, coverings))
   meetings.any(it => {
-    (covers(one, it.first, coverings) and covers(other, it.second, coverings))
-      or (covers(other, it.first, coverings) and covers(one, it.second, coverings))
+    (ones.has(it.first) and others.has(it.second)) or (others.has(it.first) and ones.has(it.second))
   })
 }
 
-fn covers(finish: Finish, surface_id: Int, coverings: [Covering]) -> Bool {
-  coverings.any(it => it.surface_id == surface_id and it.finish == finish)
+fn surfaces_in(finish: Finish, coverings: [Covering]) -> List<Int> {
+  claim every id: Int {
+    result.has(id) == any it in coverings { it.surface_id == id and it.finish == finish }
+  }
+
+  coverings.filter(it => it.finish == finish).map(it => it.surface_id)
 }
