@@ -2,19 +2,30 @@
 // `coverings_of` and `compose`, and don't depend on what those two hand each other.
 import ./board { Board, Pair, compose, is_between, meet }
 import ./coverage {
-  Covering, Finish, area_given, area_of, coverings_add_up, coverings_of, finish_of, whole_area,
+  Covering, Finish, are_coverings_of, area_given, area_of, coverings_add_up, coverings_of,
+  finish_of, whole_area,
 }
 import ./library { Library }
 import ./rect { whole_board }
 import ./room { Meeting, Room, Scheme }
 
-pub proof fn swatches_follow_the_room(library: Library, room: Room, scheme: Scheme, meetings: [Meeting]) {
-  require room.schemes.values().has(scheme)
+pub proof fn swatches_follow_the_room(
+  library: Library,
+  room: Room,
+  scheme: Scheme,
+  meetings: [Meeting],
+) {
+  require room.has_scheme(scheme)
   claim if coverings_of(library, room, scheme, :in_view) returns coverings {
     if compose(coverings, meetings, scheme.seed) returns board {
       total = whole_area(room, scheme, :in_view)
       every entry in library.entries {
-        has_share(board, :material(entry.code), area_given(room, scheme, entry.code, :in_view), total)
+        has_share(
+          board,
+          :material(entry.code),
+          area_given(room, scheme, entry.code, :in_view),
+          total,
+        )
       }
     }
   }
@@ -63,7 +74,11 @@ pub proof fn no_meeting_is_lost(
   claim if coverings_of(library, room, scheme, :in_view) returns coverings {
     if room.meetings_in(scheme) returns meetings {
       if compose(coverings, meetings, scheme.seed) returns board {
-        is_joined_or_listed(board, finish_of(library, scheme, one), finish_of(library, scheme, other))
+        is_joined_or_listed(
+          board,
+          finish_of(library, scheme, one),
+          finish_of(library, scheme, other),
+        )
       }
     }
   }
@@ -71,12 +86,24 @@ pub proof fn no_meeting_is_lost(
   if coverings_of(library, room, scheme, :in_view) returns coverings {
     if room.meetings_in(scheme) returns meetings {
       (a, b) = (finish_of(library, scheme, one), finish_of(library, scheme, other))
-      prove any it in coverings { it.surface_id == one and it.finish == a }
-      prove any it in coverings { it.surface_id == other and it.finish == b }
+      is_covering(coverings, library, room, scheme, one)
+      is_covering(coverings, library, room, scheme, other)
       prove meetings.has(Meeting { first: min(one, other), second: max(one, other) })
       prove meet(a, b, coverings, meetings) and meet(b, a, coverings, meetings)
     }
   }
+}
+
+proof fn is_covering(coverings: [Covering], library: Library, room: Room, scheme: Scheme, id: Int) {
+  require are_coverings_of(coverings, library, room, scheme, :in_view)
+  require room.area(scheme, id, :in_view) > 0
+  claim any it in coverings {
+    it.surface_id == id and it.finish == finish_of(library, scheme, id)
+  }
+
+  spec ids = room.surfaces.keys().filter(it => room.area(scheme, it, :in_view) > 0)
+  prove ids.has(id)
+  prove coverings[ids.find(id) else 0].surface_id == id
 }
 
 spec fn is_joined_or_listed(board: Board, one: Finish, other: Finish) -> Bool {

@@ -69,6 +69,7 @@ pub fn callouts_of(board: Board) -> List<Callout> {
   var callouts = List<Callout>(), next_column = 0
   for at, tile in accents {
     invariant callouts.map(it => it.tile) == accents[..at]
+    invariant every it in callouts { 0 <= it.column < columns and it.row >= 0 }
     invariant every done, it in callouts {
       if rows > 1 {
         min(it.column * rows + rows, accents.size) - 1 - it.row == done

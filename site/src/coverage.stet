@@ -3,6 +3,7 @@ import ./library { Library }
 import ./material { Code }
 import ./room { Room, Scheme }
 import ./stacking { Basis }
+import ./stacking_rules { no_scheme_covers_too_much }
 import ./tiling { Weight }
 import ./units { Area }
 
@@ -51,7 +52,18 @@ pub spec fn are_coverings_of(
   scheme: Scheme,
   basis: Basis,
 ) -> Bool {
-  ids = room.surfaces.keys().filter(id => room.area(scheme, id, basis) > 0)
+  are_coverings_among(room.surfaces.keys(), coverings, library, room, scheme, basis)
+}
+
+spec fn are_coverings_among(
+  surface_ids: [Int],
+  coverings: [Covering],
+  library: Library,
+  room: Room,
+  scheme: Scheme,
+  basis: Basis,
+) -> Bool {
+  ids = surface_ids.filter(id => room.area(scheme, id, basis) > 0)
   coverings.size == ids.size and every at, it in coverings {
     it.surface_id == ids[at]
       and it.surface == room.surfaces[ids[at]].name
@@ -63,12 +75,29 @@ pub spec fn are_coverings_of(
 pub fn coverings_of(library: Library, room: Room, scheme: Scheme, basis: Basis) -> List<Covering> {
   claim are_coverings_of(result, library, room, scheme, basis)
 
-  room.layers(scheme).filter(it => it.area(basis) > 0).map(it => Covering {
-    surface_id: it.surface_id,
-    surface: room.surfaces[it.surface_id].name,
-    finish: finish_of(library, scheme, it.surface_id),
-    area: it.area(basis),
-  })
+  var coverings = List<Covering>()
+  for done, layer in room.layers(scheme) {
+    invariant are_coverings_among(
+      room.surfaces.keys()[..done],
+      coverings,
+      library,
+      room,
+      scheme,
+      basis,
+    )
+
+    (id, area) = (layer.surface_id, layer.area(basis))
+    if area > 0 {
+      coverings.push(Covering {
+        surface_id: id,
+        surface: room.surfaces[id].name,
+        finish: finish_of(library, scheme, id),
+        area,
+      })
+    }
+  }
+
+  coverings
 }
 
 pub fn total_area(coverings: [Covering]) -> Area { coverings.sum(it => it.area) }
@@ -93,14 +122,35 @@ pub spec fn whole_area(room: Room, scheme: Scheme, basis: Basis) -> Int {
   room.surfaces.keys().sum(id => room.area(scheme, id, basis))
 }
 
-pub proof fn coverings_add_up(coverings: [Covering], library: Library, room: Room, scheme: Scheme, basis: Basis) {
-  require room.schemes.values().has(scheme)
+pub proof fn coverings_add_up(
+  coverings: [Covering],
+  library: Library,
+  room: Room,
+  scheme: Scheme,
+  basis: Basis,
+) {
+  require room.has_scheme(scheme)
   require are_coverings_of(coverings, library, room, scheme, basis)
   claim every it in library.entries {
     area_of(coverings, :material(it.code)) == area_given(room, scheme, it.code, basis)
   }
 
   claim coverings.sum(it => it.area) == whole_area(room, scheme, basis)
+
+  // The surfaces that were skipped have none of this area, and not less than none.
+  prove every id in room.surfaces.keys() { room.area(scheme, id, basis) >= 0 } by {
+    no_scheme_covers_too_much(room, scheme, id)
+  }
+
+  spec ids = room.surfaces.keys().filter(id => room.area(scheme, id, basis) > 0)
+  prove coverings.sum(it => it.area) == ids.sum(id => room.area(scheme, id, basis))
+  prove every it in library.entries {
+    area_of(coverings, :material(it.code)) == ids.sum(id => if scheme.finishes.get(id) == it.code {
+      room.area(scheme, id, basis)
+    } else {
+      0
+    })
+  }
 }
 
 // Whether each finish has just one swatch, with the area of all its surfaces.

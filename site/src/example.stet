@@ -26,11 +26,7 @@ pub fn example_project() -> Project {
 
 fn living_room() -> List<Part> {
   [
-    Part {
-      name: "Floor",
-      pieces: [mm(5200, 4200)],
-      blocks: [:oak, :smoked, :ash],
-    },
+    Part { name: "Floor", pieces: [mm(5200, 4200)], blocks: [:oak, :smoked, :ash] },
     Part {
       name: "Walls",
       pieces: [mm(5200, 2700, count: 2), mm(4200, 2700, count: 2)],
@@ -137,11 +133,7 @@ fn kitchen() -> List<Part> {
 
 fn bedroom() -> List<Part> {
   [
-    Part {
-      name: "Floor",
-      pieces: [mm(4000, 3600)],
-      blocks: [:oak],
-    },
+    Part { name: "Floor", pieces: [mm(4000, 3600)], blocks: [:oak] },
     Part {
       name: "Walls",
       pieces: [mm(4000, 2500, count: 2), mm(3600, 2500, count: 2)],
@@ -157,7 +149,13 @@ fn bedroom() -> List<Part> {
       blocks: [:rattan],
     },
     Part { name: "Curtains", pieces: [mm(800, 2400, count: 2)], meets: ["Walls"], blocks: [:fern] },
-    Part { name: "Bedspread", pieces: [mm(2400, 2200)], laid_over: "Floor", footprint: mm(1600, 2000), blocks: [:linen] },
+    Part {
+      name: "Bedspread",
+      pieces: [mm(2400, 2200)],
+      laid_over: "Floor",
+      footprint: mm(1600, 2000),
+      blocks: [:linen],
+    },
     Part {
       name: "Headboard",
       pieces: [mm(1600, 900)],
@@ -174,9 +172,7 @@ fn furnish(edit project: Project, name: Str, schemes: [Str], parts: [Part]) {
     measure = Measure.of(part.pieces, part.openings) else panic("the example's openings fit")
     host_id = room.surfaces.filter((_, it) => it.name == part.laid_over).keys().first()
     surface = Surface { name: part.name, measure, host_id, footprint: part.footprint }
-    id = room.add_surface(surface) catch _ {
-      panic("the example's footprints fit")
-    }
+    id = room.add_surface(surface) catch _ { panic("the example's footprints fit") }
 
     room.set_neighbors(id, room.surfaces.filter((_, it) => part.meets.has(it.name)).keys())
   }

@@ -117,6 +117,10 @@ pub spec fn Room.area(self, scheme: Scheme, surface_id: Int, basis: Basis) -> In
   area_left(@surfaces, scheme.left_out, surface_id, basis)
 }
 
+pub spec fn Room.has_scheme(self, scheme: Scheme) -> Bool {
+  any _, it in @schemes { identical(it, scheme) }
+}
+
 pub spec fn Room.leaves_out(self, scheme_id: Int, surface_id: Int) -> Bool {
   @schemes.get(scheme_id) is some(it) and it.left_out.has(surface_id)
 }
@@ -225,6 +229,10 @@ pub fn Room.add_surface(edit self, take surface: Surface, only_in: Int? = none) 
     }
   }
 
+  claim every scheme: Int {
+    every other: Int { @code_on(scheme, other) == (old self).code_on(scheme, other) }
+  }
+
   claim @schemes.keys() == (old @schemes).keys()
   claim identical(self, Room {
     ..old self,
@@ -277,13 +285,7 @@ pub fn Room.remove_surface(edit self, id: Int) {
 
   claim if succeeds {
     every other, it in @surfaces {
-      before = (old @surfaces)[other]
-      it
-        == if before.host_id == id {
-          Surface { ..before, host_id: (old @surfaces)[id].host_id }
-        } else {
-          before
-        }
+      it == dropped((old @surfaces)[other], id, (old @surfaces).get(id)?.host_id)
     }
   }
 
@@ -309,13 +311,10 @@ pub fn Room.remove_surface(edit self, id: Int) {
     @schemes[other].name == it.name and @schemes[other].seed == it.seed
   }
 
-  below = (@surfaces.get(id) else return).host_id
-  var surfaces = @surfaces, schemes = @schemes
-  surfaces.retain((other, _) => other != id)
-  for _, edit surface in surfaces {
-    if surface.host_id == id { surface.host_id = below }
-  }
+  if not @surfaces.has(id) { return }
 
+  surfaces = without_surface(@surfaces, id)
+  var schemes = @schemes
   for _, edit scheme in schemes {
     scheme.finishes.swap_remove(id)
     scheme.left_out.swap_remove(id)
@@ -324,6 +323,29 @@ pub fn Room.remove_surface(edit self, id: Int) {
   check(surfaces, schemes)
   meetings = @meetings.filter(meeting => meeting.first != id and meeting.second != id)
   self = Room { ..self, surfaces, meetings, schemes }
+}
+
+fn without_surface(take surfaces: Map<Int, Surface>, id: Int) -> Map<Int, Surface> {
+  require surfaces.has(id)
+  claim every other: Int {
+    result.has(other) == (other != id and (old surfaces).has(other))
+  }
+
+  claim every other, it in result {
+    it == dropped((old surfaces)[other], id, (old surfaces)[id].host_id)
+  }
+
+  below = surfaces[id].host_id
+  for _, edit surface in surfaces {
+    if surface.host_id == id { surface.host_id = below }
+  }
+
+  surfaces.retain((other, _) => other != id)
+  surfaces
+}
+
+spec fn dropped(surface: Surface, from: Int, to: Int?) -> Surface {
+  if surface.host_id == from { Surface { ..surface, host_id: to } } else { surface }
 }
 
 // Leaves a surface out of a scheme, or puts it back.
@@ -376,7 +398,8 @@ pub fn Room.layers(self, scheme: Scheme) -> List<Layer> { layers_of(@surfaces, s
 pub fn Room.meetings_in(self, scheme: Scheme) -> List<Meeting> {
   claim every it: Meeting { result.has(it) == @meets_in(scheme, it.first, it.second) }
 
-  noted = @meetings.filter(it => not scheme.left_out.has(it.first) and not scheme.left_out.has(it.second))
+  noted =
+    @meetings.filter(it => not scheme.left_out.has(it.first) and not scheme.left_out.has(it.second))
   noted + @layers(scheme).filter_map(it => between(it.surface_id, try it.host_id))
 }
 

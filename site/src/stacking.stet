@@ -34,7 +34,7 @@ pub fn Layer.area(self, basis: Basis) -> Int {
 }
 
 // Whether going down from here passes only real surfaces, and no more than this many.
-spec fn reaches_ground(surfaces: Map<Int, Surface>, from: Int?, steps: Int) -> Bool {
+pub spec fn reaches_ground(surfaces: Map<Int, Surface>, from: Int?, steps: Int) -> Bool {
   decreases max(steps, 0)
 
   id = from else return true
@@ -42,7 +42,7 @@ spec fn reaches_ground(surfaces: Map<Int, Surface>, from: Int?, steps: Int) -> B
 }
 
 // The first surface that isn't left out, going down from here.
-spec fn first_there(
+pub spec fn first_there(
   surfaces: Map<Int, Surface>,
   left_out: Set<Int>,
   from: Int?,
@@ -70,7 +70,7 @@ pub spec fn net(measure: Measure) -> Int {
     - measure.openings.sum(it => it.size.width * it.size.height * it.size.count)
 }
 
-spec fn footprint_of(surface: Surface) -> Int {
+pub spec fn footprint_of(surface: Surface) -> Int {
   if surface.footprint is some(it) { it.width * it.height * it.count } else { net(surface.measure) }
 }
 
@@ -128,7 +128,10 @@ fn check_ground(surfaces: Map<Int, Surface>, top: Int) {
   claim succeeds == reaches_ground(surfaces, top, surfaces.size)
 
   var at: Int? = top
-  for _ in 0..surfaces.size {
+  for done in 0..surfaces.size {
+    invariant reaches_ground(surfaces, at, surfaces.size - done)
+      == reaches_ground(surfaces, top, surfaces.size)
+
     id = at else return
     at = (surfaces.get(id) else fail Refusal.no_such_host).host_id
   }
@@ -180,7 +183,10 @@ fn find_host(surfaces: Map<Int, Surface>, left_out: Set<Int>, top: Int) -> Int? 
   if left_out.has(top) { return none }
 
   var at = (try surfaces.get(top)).host_id
-  for _ in 0..surfaces.size {
+  for done in 0..surfaces.size {
+    invariant first_there(surfaces, left_out, at, surfaces.size - done)
+      == host_of(surfaces, left_out, top)
+
     id = try at
     below = try surfaces.get(id)
     if not left_out.has(id) { return id }

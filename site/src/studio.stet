@@ -84,7 +84,9 @@ pub fn finish_surfaces(surface_ids: [Int], pick: Pick?) {
 
 pub fn add_surface(surface: Surface, neighbors: [Int], pick: Pick?, is_only_here: Bool) {
   (in_room, in_scheme) = (@room_id else return, @scheme_id)
-  change(it => it.add_surface(in_room, in_scheme, surface, neighbors, pick, is_only_here: is_only_here))
+  change(
+    it => it.add_surface(in_room, in_scheme, surface, neighbors, pick, is_only_here: is_only_here)
+  )
 }
 
 pub fn set_left_out(surface_id: Int, is_left_out: Bool) {

@@ -58,5 +58,9 @@ fn Sight.has_same_surface(self, now: Sight, id: Int) -> Bool {
 fn Sight.finish(self, surface_id: Int) -> (Text, Code?, Bool)? {
   room = try @room()
   scheme = try room.schemes.get(@scheme_id)
-  ((try room.surfaces.get(surface_id)).name, scheme.finishes.get(surface_id), scheme.left_out.has(surface_id))
+  (
+    (try room.surfaces.get(surface_id)).name,
+    scheme.finishes.get(surface_id),
+    scheme.left_out.has(surface_id),
+  )
 }

@@ -42,7 +42,12 @@ pub view Design(room: Room, scheme_id: Int) {
   match @dialog {
     none => {}
     some(:picker(ids)) => <Picker room={room} surface_ids={ids} on.close={close()}/>
-    some(:new_surface) => <SurfaceEditor room={room} id={none} pick={hand.waiting} on.close={close()}/>
+    some(:new_surface) => <SurfaceEditor
+      room={room}
+      id={none}
+      pick={hand.waiting}
+      on.close={close()}
+    />
     some(:surface(id)) => if room.surfaces.has(id) {
       <SurfaceEditor room={room} id={id} on.close={close()}/>
     }
