@@ -103,7 +103,6 @@ proof fn is_covering(coverings: [Covering], library: Library, room: Room, scheme
 
   spec ids = room.surfaces.keys().filter(it => room.area(scheme, it, :in_view) > 0)
   prove ids.has(id)
-  prove coverings[ids.find(id) else 0].surface_id == id
 }
 
 spec fn is_joined_or_listed(board: Board, one: Finish, other: Finish) -> Bool {

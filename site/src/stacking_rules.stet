@@ -79,9 +79,6 @@ proof fn lands(
 
   if depth > 0 and from is some(id) {
     prove below(surfaces, from, 0) == from
-    prove every passed in 0..depth {
-      below(surfaces, surfaces[id].host_id, passed) == below(surfaces, from, passed + 1)
-    }
 
     lands(surfaces, left_out, surfaces[id].host_id, depth - 1, steps - 1)
   }
@@ -95,10 +92,7 @@ pub proof fn no_scheme_covers_too_much(room: Room, scheme: Scheme, id: Int) {
     <= room.area(scheme, id, :to_finish)
     <= net(room.surfaces[id].measure)
 
-  prove any _, it in room.schemes { identical(it, scheme) }
-  prove all_fit(room.surfaces, scheme.left_out)
   prove every it in room.surfaces.entry_list() { footprint_of(it.value) > 0 }
-  prove footprints_on(room.surfaces, scheme.left_out, id, :to_finish) >= 0
 }
 
 pub proof fn laying_over_takes_nothing_off(room: Room, scheme: Scheme, id: Int) {
