@@ -63,15 +63,18 @@ them is only tested.
 | Rule | What's proved | Where |
 |-|-|-|
 | Doors and windows are subtracted | A surface's area is its parts less its openings. It's refused exactly when nothing would be left. | measure.stet |
+| A surface has two areas | Its area in view is its net area less the footprints directly on it in that scheme, and its area to finish is less only those set into it. So one with things only laid over it is finished in full. However deep the stack, a surface is on the first one down that the scheme has. One that's left out has neither area. | stacking.stet, stacking_rules.stet |
+| No scheme covers more than there is | In every room that the page can hold, no area in view is below nothing or above the area to finish, and nothing sits on itself. This is checked on every change to the surfaces or to what's left out, and on loading. It's proved that the check is right, that no change gets past it, and that a refused change leaves the project as it was. | stacking.stet, stacking_rules.stet, room.stet, project.stet |
+| Leaving out changes no other scheme | Every other scheme keeps its materials, its areas and what meets there. The scheme itself keeps its materials and its seed, and leaves out nothing else. | room.stet, stacking_rules.stet |
 | A surface shows what it was given | It has the material that its scheme gives it, and is bare exactly when there's none or that has been deleted. A code finds its own material and no other. | coverage.stet, library.stet |
-| Swatches follow the areas | Each material in a scheme has one swatch, and the swatches fill the board with no gap or overlap. A swatch's share of the board is its surfaces' share of the room, to within 1/800,000 of the board for each other swatch. | tiling.stet, board.stet, board_rules.stet |
-| Enlargement is labeled | The board itself enlarges nothing. Each material under 1% of the room also gets a callout, and no other does. The callout's area is the multiple that its label is given, apart from rounding its side. No two callouts have the same row and column. | callouts.stet |
+| Swatches follow the areas | Each material that's in view in a scheme has one swatch, and no other does. The swatches fill the board with no gap or overlap. A swatch's share of the board is its surfaces' share of what's in view, to within 1/800,000 of the board for each other swatch. | tiling.stet, board.stet, board_rules.stet |
+| Enlargement is labeled | The board itself enlarges nothing. Each material under 1% of what's in view also gets a callout, and no other does. The callout's area is the multiple that its label is given, apart from rounding its side. No two callouts have the same row and column. | callouts.stet |
 | A material has one code | No code stands for two materials, no two codes read alike, and no kind has the same name twice, even in a file that's opened. Editing a material keeps its code, and is refused exactly when another has the name. A new material never gets a deleted one's code. Any library loads as it was saved, though the JSON between is only tested. | library.stet, material.stet |
 | Opening a file frees no code | After a file with the open project's name is opened, the codes that count as issued are exactly those of either, and a new material gets none of them. Anything else that's opened has just its own. Its materials and rooms are the ones that were read. | project.stet |
 | A new material goes only where it's put | No scheme names a code that wasn't issued, or a surface that isn't there. So adding a material changes no surface, and a surface is bare until it's given one. | project.stet, room.stet |
-| It's in the schedule once | A material has one line if any room's chosen scheme uses it, and none otherwise. The line has its total area, and its "Where" has just the rooms and surfaces that it's on. The surfaces named as without a material are just the bare ones. | schedule.stet |
-| Neighbors that are apart are listed | Two materials are listed, once, exactly when their surfaces meet and their swatches don't touch. A corner or a gap never counts as touching, and an edge of 4% of the board's height always does. | board.stet, board_rules.stet, rect.stet |
-| A change does only what it says | Setting a finish changes those surfaces in that scheme. Setting neighbors changes only that surface's meetings. Removing a surface takes just its own meetings and finishes. A copied scheme has its original's materials and arrangement. Copying or removing a scheme leaves the others alone, and the last one stays. No change to one room touches another. | room.stet, project.stet |
+| It's in the schedule once | A material has one line if any room's chosen scheme has some of it to finish, and none otherwise. The line has its total area to finish, and its "Where" has just the rooms and surfaces that make that up. The surfaces named as without a material are just the bare ones with something to finish. | schedule.stet |
+| Neighbors that are apart are listed | Two materials are listed, once, exactly when surfaces of theirs that are in view meet and their swatches don't touch. Surfaces meet if that's noted, or one sits on the other in that scheme. A corner or a gap never counts as touching, and an edge of 4% of the board's height always does. | board.stet, board_rules.stet, rect.stet |
+| A change does only what it says | Setting a finish changes those surfaces in that scheme. Setting neighbors changes only that surface's meetings. Removing a surface takes just its own meetings and finishes, and moves what sat on it to what it sat on. A copied scheme has its original's materials and arrangement, and leaves out the same surfaces. Copying or removing a scheme leaves the others alone, and the last one stays. No change to one room touches another. | room.stet, project.stet |
 
 It's also proved that `replace_project` is called only after a yes. That the menu uses it, and that
 the yes was about the project that's replaced, are only tested. Undo and Redo don't ask. In the
@@ -89,22 +92,28 @@ These are only tested:
   an arrangement that exists, most often in a crowded room, and Rearrange tries for another. Some
   rooms have none, since four rectangles can't all touch each other. The search isn't to be made
   longer, since saved boards must keep their arrangements, and the pairs that it misses are listed.
+- **That a change is refused only when it has to be,** and that the message has the right surface,
+  scheme and excess. Generated runs of changes are compared with a plain model.
+- **Callout lines.** None crosses another line or callout, on generated boards with up to 40 accents
+  and on one with 110. They're about 1% of the board's width apart where there's room. They run
+  closer with more than about twenty accents, and can touch where they start if specks lie together.
 - **Reading what's typed:** lengths, the rows of a surface's form, and which differently spelled
   names read alike.
 - **That each control makes the right change,** to the room and scheme in view, and that a new
-  surface gets the neighbors and material that were entered for it. Generated changes are also
+  surface gets the neighbors, material and schemes that were entered for it. Generated changes are also
   compared with a plain model.
 - **Saving and Undo.** A project reloads as it was after generated changes, and a file from the first
-  release still opens. No code changes its material over generated runs of Undo, Redo, reloads
-  and opening the job's own files.
+  release still opens. So does the earlier example, with its cut-outs and every tile where it was.
+  No code changes its material over generated runs of Undo, Redo, reloads and opening the job's own
+  files.
 - **Unreadable projects.** Each is offered exactly and until it's discarded, over generated runs of
   damage, changes and reloads in two tabs, and with storage full.
-- **Two tabs.** Each form that edits something is tried against sixteen kinds of change by another
+- **Two tabs.** Each form that edits something is tried against eighteen kinds of change by another
   tab. Two saves within a few milliseconds can still lose one, since browsers don't lock storage.
-- **The page,** including that each screen draws the right scheme, and how figures are rounded. Tests
-  read back its lists and figures, and try dragging, mistakes in forms, two tabs and files. They
-  measure every swatch and three rows of callouts in Design, in Compare, on a phone and under the
-  print styles, and that a board with up to 40 accents is no taller than its page.
+- **The page,** including that each screen draws the right scheme and area, and how figures are
+  rounded. Tests read back its lists and figures, and try dragging, mistakes in forms, two tabs and
+  files. They measure every swatch and three rows of callouts in Design, in Compare, on a phone and
+  under the print styles, and that a board with up to 40 accents is no taller than its page.
 - **Printed pages.** test/printed_pages.py has Chromium print the built site to PDF, on A4 and US
   Letter, and reads back each page's size and text. It doesn't see where on a page the text is, or
   any drawing. Other browsers and papers, and the breaks within a long schedule, aren't tested. The
@@ -115,6 +124,17 @@ These are only tested:
 - A surface with no material keeps its share of the board as a hatched blank, so that the rest
   stay honest. The schedule names it underneath.
 - Surfaces meet, and materials follow from them, so what meets what is entered once for all schemes.
+- A left-out surface can be measured and deleted, but takes no material until it's put back. A noted
+  meeting with it doesn't pass to what it sat on. "Only in this scheme" just leaves a new surface out
+  of the others, so it can be put in any of them later.
+- Changing a swatch changes the surfaces that are in view in it, and not one that's wholly hidden. A
+  bare surface that's wholly hidden is still keyed and named as bare, but doesn't hold up the tone.
+- A surface that sits on nothing remembers its way and footprint, for when it next sits on something.
+- Lengths are kept to a tenth of a millimeter, and footprints are compared exactly. Quarters and
+  eighths of an inch are rounded, so several footprints in those can be over by a hair and be refused.
+- A hyphen in a length can follow feet, or join a whole number to its fraction, and is never a minus.
+- Callouts hang in four columns, or three if there are more than twelve. Under the board, the key
+  reads across in three columns.
 - Looking at a scheme doesn't choose it. Only the chosen one is printed and scheduled.
 - A material's kind is part of its code, so it can't be changed. Deleting one leaves its surfaces
   bare. Its code is never used again, even if it went by Undo, since it may have been printed. So
