@@ -100,8 +100,8 @@ These are only tested:
 - **Reading what's typed:** lengths, the rows of a surface's form, and which differently spelled
   names read alike.
 - **That each control makes the right change,** to the room and scheme in view, and that a new
-  surface gets the neighbors, material and schemes that were entered for it. Generated changes are also
-  compared with a plain model.
+  surface gets the neighbors, material and schemes that were entered for it. Generated changes are
+  also compared with a plain model.
 - **Saving and Undo.** A project reloads as it was after generated changes, and a file from the first
   release still opens. So does the earlier example, with its cut-outs and every tile where it was.
   No code changes its material over generated runs of Undo, Redo, reloads and opening the job's own

@@ -60,7 +60,7 @@
   .tag { top: .3em; left: .3em; padding: .1em .3em }
 }
 
-@container (width < 340px) {
+@container (width < 295px) {
   .callout { gap: .3cqw; letter-spacing: -.02em }
 }
 
