@@ -27,7 +27,8 @@ The first visit opens an example house. Start your own from the Project menu.
   board with many callouts is drawn smaller, to stay whole on one page. The key goes beside the
   board, and then under it. A very crowded room's key and list of neighbors run on, and every page
   of them names the room, the scheme and the project, and holds no other room. Design and Compare
-  are named in the same way if the browser's own menu prints them.
+  are named in the same way if the browser's own menu prints them. The note that begins "Swatches
+  are in proportion" never has a page to itself.
 
 Work is saved in the browser as you go, one project at a time, and can be saved to a file. The last
 200 changes can be undone until the page is reloaded or another tab changes the project.
@@ -54,6 +55,22 @@ The notice says that the example is shown only while that's true.
   the same surfaces.
 - A change is refused whole if some scheme would then cover more of a surface than there is, or if
   a surface would sit on itself, even by way of others. So is a file like that.
+
+## The client copy
+
+While "Client copy" is ticked on the Print screen, the preview and what prints show no area,
+percentage or product. Names and headings print as they were typed, even "100% wool".
+
+- A board's labels have just the code and name, and its swatches keep their shares and places. A
+  callout still says "Enlarged", without the multiple, since any enlargement has to be labeled.
+- The working notes go: the count of pairs, the line that says none meet, and "Swatches are in
+  proportion". Neighbors that couldn't be placed together are still listed, without the count.
+- The key has the same lines, each with just its chip, code, name and surfaces.
+- The schedule has no Product or Area to finish, and no note about areas. It still names the
+  project, and the surfaces that have no material.
+- The box starts unticked, and keeps its setting until the page is reloaded. It changes nothing in
+  the project, is no step for Undo, and doesn't affect Design, Compare, Schedule or the CSV.
+  Unticking it brings back the full sheets.
 
 ## The rules, and what's proved
 
