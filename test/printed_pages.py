@@ -88,6 +88,13 @@ def expect_named(pages, names):
         assert not missing, f"a page doesn't name {missing}: {page.text[:60]}"
 
 
+def expect_note_accompanied(pages, name):
+    """Every board has a label with a percentage, and so has every line of a key."""
+    noted = [page for page in pages if count(page, "Swatches are in proportion")]
+    assert [count(page, "Swatches are") for page in noted] == [1], f"{name} hasn't just one note"
+    assert count(noted[0], "%"), f"the note has no board or key line with it: {noted[0].text}"
+
+
 def check_example(tab):
     pages = printed(tab, LETTER)
     headings = ["Living room Warm plaster", "Kitchen Sea glass", "Bedroom Garden"]
@@ -129,6 +136,7 @@ def check_every_page_names_one_room(tab):
                 own_pages = [page for page in pages if count(page, it[0])]
                 expect_named(own_pages, it)
                 expect_whole_key(own_pages, walls)
+                expect_note_accompanied(own_pages, it[0])
 
 
 def check_names_longer_than_forms_allow(tab):
@@ -151,6 +159,27 @@ def check_key_goes_under_the_board(tab):
         pages = before_schedule(printed(tab, paper))
         assert len(pages) == 1, f"14 walls take {len(pages)} pages, on {paper}"
         expect_whole_key(pages, 14)
+
+
+def room_in_one_paint(name, walls):
+    """Its key has one line, which the longest names make as tall as a page at about 20 walls."""
+    den = room(name, walls)
+    for number, surface in den["surfaces"]:
+        surface["name"] = f"Wall {number} ".ljust(60, "W")
+    den["schemes"][0][1]["finishes"] = [[it, paint(1)] for it in range(1, walls + 1)]
+    return den
+
+
+# With 19 walls the key just fills the first page, and with 58 the second.
+def check_note_never_has_a_page_to_itself(tab):
+    rooms = [room(f"Den {it}.", it) for it in [*range(15, 26), 58]]
+    rooms += [room_in_one_paint(f"Hall {it}.", it) for it in range(5, 26)]
+    open_saved(tab, json.dumps(project("Job", rooms)))
+    for paper in [LETTER, A4]:
+        pages = before_schedule(printed(tab, paper))
+        expect_named(pages, ["Scheme A", "Job"])
+        for name in (it["name"] for it in rooms):
+            expect_note_accompanied([page for page in pages if count(page, name)], name)
 
 
 # The board floats beside the key, and a float that didn't fit would be sent to the next page.
@@ -182,7 +211,7 @@ def check_other_screens(tab):
 if __name__ == "__main__":
     for check in [check_example, check_long_keys, check_every_page_names_one_room,
                   check_names_longer_than_forms_allow, check_fullest_single_pages,
-                  check_key_goes_under_the_board, check_tall_boards_start_their_sheets,
-                  check_other_screens]:
+                  check_key_goes_under_the_board, check_note_never_has_a_page_to_itself,
+                  check_tall_boards_start_their_sheets, check_other_screens]:
         with chromium.open_tab(os.environ["SITE"]) as tab:
             check(tab)

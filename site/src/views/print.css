@@ -48,4 +48,10 @@ hgroup { display: flex; flex-wrap: wrap; align-items: baseline; gap: 0 .8rem }
 @media print {
   .room-sheet { break-after: page }
   .key { font-size: .74rem }
+
+  /* The last row may hold only the note, so it takes the row before with it if it runs on. */
+  .legend:has(> .basis:last-child) { widows: 2 }
+
+  /* With nothing after it, a line that's taller than a page would end on the next sheet's page. */
+  .legend::after { content: ""; display: block }
 }

@@ -3,7 +3,7 @@ import icons { Icon }
 import ../board { compose }
 import ../coverage { Covering, Finish, area_under, coverings_of, total_area }
 import ../room { Room }
-import ../schedule { Usage, schedule }
+import ../schedule { Line, Usage, schedule }
 import ../studio
 import ../units { percent_text }
 import ./figure { Figure }
@@ -60,20 +60,19 @@ view Key(in_view: List<Covering>, to_finish: List<Covering>) {
   live total = total_area(in_view)
   live lines = schedule(studio.library, [Usage { room: "", coverings: to_finish }])
 
+  // The note follows the key, and takes the last line with it if it runs on. But a line that may
+  // fill a page can't go with it, so then the note comes first, beside the board.
+  live has_tall_line =
+    @lines.any(it => it.material.name.size + note_of(it).size >= tall_line_letters)
+
   <div class="legend">
+    if @has_tall_line { <Basis total={@total}/> }
     <ul class="key">
       for line in @lines {
-        surfaces = line.places.flat_map(it => it.surfaces).join(", ")
         <KeyLine
           finish={:material(line.code)}
           name={line.material.name}
-          note={
-            if line.material.product.is_empty() {
-              surfaces
-            } else {
-              "{surfaces} · {line.material.product}"
-            }
-          }
+          note={note_of(line)}
           in_view={area_under(in_view, :material(line.code))}
           to_finish={line.area}
           total={@total}
@@ -92,10 +91,22 @@ view Key(in_view: List<Covering>, to_finish: List<Covering>) {
         }
       }
     </ul>
-    <p class="basis">
-      "Swatches are in proportion to {studio.units.area_text(@total)} in view, with doors and windows subtracted."
-    </p>
+    if not @has_tall_line { <Basis total={@total}/> }
   </div>
+}
+
+// With fewer letters than this, even the widest, a line leaves room on its page for the note.
+const tall_line_letters = 400
+
+fn note_of(line: Line) -> Text {
+  surfaces = line.places.flat_map(it => it.surfaces).join(", ")
+  if line.material.product.is_empty() { surfaces } else { "{surfaces} · {line.material.product}" }
+}
+
+view Basis(total: Int) {
+  <p class="basis">
+    "Swatches are in proportion to {studio.units.area_text(total)} in view, with doors and windows subtracted."
+  </p>
 }
 
 view KeyLine(finish: Finish, name: Str, note: Str, in_view: Int, to_finish: Int, total: Int) {
