@@ -30,6 +30,7 @@ pub view Figure(
   board: Board,
   coverings: List<Covering>,
   shows_joins: Bool = false,
+  is_client_copy: Bool = false,
   cover: view(Tile),
 ) {
   live total = board.total_area()
@@ -42,11 +43,15 @@ pub view Figure(
 
   <div class="figure" style.aspect-ratio="{board_width} / {@height}">
     for tile in @tiles {
+      // A PDF keeps what's said to a screen reader too.
+      title = title_of(tile.finish, coverings)
       <Over
         tile={tile}
         class="tile"
         role="group"
-        aria-label="{title_of(tile.finish, coverings)}, {percent_text(tile.area, @total)}"
+        aria-label={
+          if is_client_copy { title } else { "{title}, {percent_text(tile.area, @total)}" }
+        }
       >
         <Fill
           finish={tile.finish}
@@ -65,7 +70,9 @@ pub view Figure(
         <span class="tag {label_size(tile.rect).name}" class.bare={tile.finish is :bare(_)}>
           <b>{code_text(tile.finish)}</b>
           <span class="name">{name_of(tile.finish, coverings)}</span>
-          <span class="share">{percent_text(tile.area, @total)}</span>
+          if not is_client_copy {
+            <span class="share">{percent_text(tile.area, @total)}</span>
+          }
         </span>
       </Over>
     }
@@ -75,7 +82,12 @@ pub view Figure(
       </svg>
     }
     for it in @callouts key it.callout.tile.finish {
-      <Enlarged hung={it} name={name_of(it.callout.tile.finish, coverings)} total={@total}>
+      <Enlarged
+        hung={it}
+        name={name_of(it.callout.tile.finish, coverings)}
+        total={@total}
+        is_client_copy={is_client_copy}
+      >
         cover(it.callout.tile)
       </Enlarged>
     }
@@ -95,7 +107,7 @@ view Over(tile: Tile, children: view(), ...div) {
   </div>
 }
 
-view Enlarged(hung: Hung, name: Str, total: Int, children: view()) {
+view Enlarged(hung: Hung, name: Str, total: Int, is_client_copy: Bool, children: view()) {
   callout = hung.callout
   side = callout.enlargement.side
 
@@ -112,8 +124,13 @@ view Enlarged(hung: Hung, name: Str, total: Int, children: view()) {
     <p>
       <b>{code_text(callout.tile.finish)}</b>
       <span class="name">{name}</span>
-      <span class="share">"{percent_text(callout.tile.area, total)} of room"</span>
-      <em>"Enlarged ×{callout.enlargement.times.with_commas()} in area"</em>
+      if is_client_copy {
+        // Without this word, a client would take the callout for the accent's true size.
+        <em>"Enlarged"</em>
+      } else {
+        <span class="share">"{percent_text(callout.tile.area, total)} of room"</span>
+        <em>"Enlarged ×{callout.enlargement.times.with_commas()} in area"</em>
+      }
     </p>
   </div>
 }

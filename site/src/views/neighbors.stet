@@ -4,7 +4,10 @@ import ../board { Board }
 import ../coverage { Covering }
 import ./finishes { Chip, title_of }
 
-pub view Neighbors(board: Board, coverings: List<Covering>) {
+// A client copy has only the list.
+pub view Neighbors(board: Board, coverings: List<Covering>, is_client_copy: Bool = false) {
+  if is_client_copy and board.apart.is_empty() { return }
+
   pairs = board.together.size + board.apart.size
 
   <div class="neighbors">
@@ -18,7 +21,10 @@ pub view Neighbors(board: Board, coverings: List<Covering>) {
     } else {
       <p class="has-apart">
         <Icon name={icons.unlink}/>
-        "{board.together.size} of {pairs.with_noun("pair", "pairs")} side by side. These meet in the room, but not on the board:"
+        if not is_client_copy {
+          "{board.together.size} of {pairs.with_noun("pair", "pairs")} side by side. "
+        }
+        "These meet in the room, but not on the board:"
       </p>
       <ul>
         for pair in board.apart key (pair.first.finish, pair.second.finish) {

@@ -1,3 +1,5 @@
+.client-copy { flex: none; margin: 0 0 0 auto }
+
 header { display: flex; align-items: baseline; justify-content: space-between; gap: 1rem }
 hgroup { display: flex; flex-wrap: wrap; align-items: baseline; gap: 0 .8rem }
 
@@ -41,6 +43,7 @@ hgroup { display: flex; flex-wrap: wrap; align-items: baseline; gap: 0 .8rem }
 }
 
 @media screen and (width < 760px) {
+  .desk-bar { flex-wrap: wrap }
   .board, .key li, .basis { width: calc(100% - var(--gutter)) }
   .board { float: none; margin-bottom: 1.6rem }
 }

@@ -12,12 +12,18 @@ import ./neighbors { Neighbors }
 import ./running_head { RunningHead }
 import ./schedule_table { ScheduleSheet }
 
+// It's kept here so that it outlasts a visit to another screen, and only this screen can read it.
+var is_client_copy = false
+
 pub view Print() {
   <div class="desk">
     <div class="desk-bar">
       <p>
         "A landscape sheet for each room's chosen scheme, and then the schedule. To send it, print to PDF."
       </p>
+      <label class="client-copy">
+        <input type="checkbox" checked={edit @is_client_copy}/>"Client copy"
+      </label>
       <button class="primary" on.click={Window.print()}>
         <Icon name={icons.printer}/>"Print boards"
       </button>
@@ -27,7 +33,7 @@ pub view Print() {
         <RoomSheet room={room}/>
       }
     }
-    <ScheduleSheet is_sortable={false}/>
+    <ScheduleSheet is_sortable={false} is_client_copy={@is_client_copy}/>
   </div>
 }
 
@@ -46,8 +52,8 @@ view RoomSheet(room: Room) {
       }
       <div class="spread">
         <div class="board">
-          <Figure board={@board} coverings={@coverings}/>
-          <Neighbors board={@board} coverings={@coverings}/>
+          <Figure board={@board} coverings={@coverings} is_client_copy={@is_client_copy}/>
+          <Neighbors board={@board} coverings={@coverings} is_client_copy={@is_client_copy}/>
         </div>
         <Key in_view={@coverings} to_finish={@to_finish}/>
       </div>
@@ -63,7 +69,7 @@ view Key(in_view: List<Covering>, to_finish: List<Covering>) {
   // The note follows the key, and takes the last line with it if it runs on. But a line that may
   // fill a page can't go with it, so then the note comes first, beside the board.
   live has_tall_line =
-    @lines.any(it => it.material.name.size + note_of(it).size >= tall_line_letters)
+    @lines.any(it => it.material.name.size + note_of(it, @is_client_copy).size >= tall_line_letters)
 
   <div class="legend">
     if @has_tall_line { <Basis total={@total}/> }
@@ -72,7 +78,7 @@ view Key(in_view: List<Covering>, to_finish: List<Covering>) {
         <KeyLine
           finish={:material(line.code)}
           name={line.material.name}
-          note={note_of(line)}
+          note={note_of(line, @is_client_copy)}
           in_view={area_under(in_view, :material(line.code))}
           to_finish={line.area}
           total={@total}
@@ -98,12 +104,18 @@ view Key(in_view: List<Covering>, to_finish: List<Covering>) {
 // With fewer letters than this, even the widest, a line leaves room on its page for the note.
 const tall_line_letters = 400
 
-fn note_of(line: Line) -> Text {
+fn note_of(line: Line, hides_product: Bool) -> Text {
   surfaces = line.places.flat_map(it => it.surfaces).join(", ")
-  if line.material.product.is_empty() { surfaces } else { "{surfaces} · {line.material.product}" }
+  if hides_product or line.material.product.is_empty() {
+    surfaces
+  } else {
+    "{surfaces} · {line.material.product}"
+  }
 }
 
 view Basis(total: Int) {
+  if @is_client_copy { return }
+
   <p class="basis">
     "Swatches are in proportion to {studio.units.area_text(total)} in view, with doors and windows subtracted."
   </p>
@@ -114,11 +126,13 @@ view KeyLine(finish: Finish, name: Str, note: Str, in_view: Int, to_finish: Int,
     <Chip finish={finish}/>
     <b>{code_text(finish)}</b>
     <div class="what">{name}<small>{note}</small></div>
-    <div class="amount">
-      {studio.units.area_text(in_view)}
-      if in_view != to_finish { " in view" }
-      <small>{percent_text(in_view, total)}</small>
-      if in_view != to_finish { "{studio.units.area_text(to_finish)} to finish" }
-    </div>
+    if not @is_client_copy {
+      <div class="amount">
+        {studio.units.area_text(in_view)}
+        if in_view != to_finish { " in view" }
+        <small>{percent_text(in_view, total)}</small>
+        if in_view != to_finish { "{studio.units.area_text(to_finish)} to finish" }
+      </div>
+    }
   </li>
 }

@@ -47,7 +47,10 @@ pub view Schedule() {
   </div>
 }
 
-pub view ScheduleSheet(is_sortable: Bool) {
+// Naming these keeps any column that's added later off a client copy.
+const client_fields: List<Text> = ["key", "material", "kind", "where"]
+
+pub view ScheduleSheet(is_sortable: Bool, is_client_copy: Bool = false) {
   live columns = [
     data_table.column("key", "Code", width: 96, has_data: false),
     data_table.column("material", "Material", sortable: is_sortable, cell_class: "wrap"),
@@ -55,7 +58,7 @@ pub view ScheduleSheet(is_sortable: Bool) {
     data_table.column("product", "Product", sortable: false, cell_class: "wrap"),
     data_table.column("where", "Where", width: 270, cell_class: "wrap", has_data: false),
     data_table.column("area", "Area to finish", sortable: is_sortable, width: 140),
-  ]
+  ].filter(it => not is_client_copy or client_fields.has(it.field))
   live table = data_table.table(@rows, row => row.code.text(), @columns, is_paged: false)
   live bare = unfinished(usages_of(studio.project))
 
@@ -63,7 +66,10 @@ pub view ScheduleSheet(is_sortable: Bool) {
     <hgroup>
       <h2>"Schedule of finishes"</h2>
       <p>
-        "{studio.project.name} · Areas are net of openings and of what's set into them, with no allowance for waste"
+        {studio.project.name}
+        if not is_client_copy {
+          " · Areas are net of openings and of what's set into them, with no allowance for waste"
+        }
       </p>
     </hgroup>
     <data_table.Table
