@@ -49,6 +49,32 @@ def project(name, rooms):
     }
 
 
+def layered_job(units):
+    """A floor, walls with a door and a window that meet it, and a rug that's laid over it."""
+    def size(width, height):
+        return {"width": round(width * 10_000), "height": round(height * 10_000), "count": 1}
+
+    job = project("Job", [room("Den", 3)])
+    den = job["rooms"][0][1]
+    floor, walls, rug = (surface for _, surface in den["surfaces"])
+    openings = [{"kind": "door", "size": size(1, 2)}, {"kind": "window", "size": size(1.5, 2)}]
+    floor.update(name="Floor", measure={"pieces": [size(5, 4)], "openings": []})
+    walls.update(name="Walls", measure={"pieces": [size(18, 2.5)], "openings": openings})
+    rug.update(name="Rug", measure={"pieces": [size(3, 2)], "openings": []}, host_id=1)
+    den["meetings"] = [{"first": 1, "second": 2}]
+
+    materials = [("wood", "Oak parquet", "herringbone", "Harlow Mills 204"),
+                 ("paint", "Chalk", "matte", "Estate emulsion"),
+                 ("fabric", "Berber wool", "diamond", "Hand-knotted")]
+    for entry, finish, (kind, name, pattern, product) in zip(
+            job["library"][0], den["schemes"][0][1]["finishes"], materials):
+        entry["code"] = finish[1] = {"kind": kind, "number": 1}
+        look = {**entry["material"]["look"], "pattern": pattern}
+        entry["material"] = {"name": name, "look": look, "product": product}
+    job["library"][1] = [[kind, 1] for kind, *_ in materials]
+    return {**job, "units": units}
+
+
 def open_saved(tab, text):
     tab.run(f"localStorage.setItem({json.dumps(STORAGE_KEY)}, {json.dumps(text)})")
     tab.load()
@@ -62,6 +88,13 @@ def printed(tab, paper, screen="Print"):
         is_turned = abs(page.width - paper[1] * 72) < 1 and abs(page.height - paper[0] * 72) < 1
         assert is_turned, f"a page of {page.width} × {page.height} points isn't landscape {paper}"
     return pages
+
+
+def toggle_client_copy(tab):
+    tab.click("Print")
+    tab.wait_for(".room-sheet")
+    tab.click("Client copy")
+    tab.wait_for(".desk:has(:checked):not(:has(.basis)), .desk:has(.basis):not(:has(:checked))")
 
 
 def count(page, words):
@@ -182,17 +215,66 @@ def check_note_never_has_a_page_to_itself(tab):
             expect_note_accompanied([page for page in pages if count(page, name)], name)
 
 
+def room_with_accents(name, accents, scheme="Scheme A"):
+    den = room(name, accents + 1, [scheme])
+    wall = {"width": 1_000_000, "height": 400_000, "count": 1}
+    den["surfaces"][-1][1]["measure"] = {"pieces": [wall], "openings": []}
+    return den
+
+
 # The board floats beside the key, and a float that didn't fit would be sent to the next page.
 def check_tall_boards_start_their_sheets(tab):
     for accents in [6, 13, 40]:
-        den = room("Den", accents + 1)
-        wall = {"width": 1_000_000, "height": 400_000, "count": 1}
-        den["surfaces"][-1][1]["measure"] = {"pieces": [wall], "openings": []}
-        open_saved(tab, json.dumps(project("Job", [den])))
+        open_saved(tab, json.dumps(project("Job", [room_with_accents("Den", accents)])))
         for paper in [LETTER, A4]:
             pages = before_schedule(printed(tab, paper))
             assert count(pages[0], "Enlarged") == accents, f"{accents} callouts are split, on {paper}"
             expect_whole_key(pages, accents)
+
+
+def check_client_copy(tab):
+    for units, sign in [("metric", "m²"), ("imperial", "ft²")]:
+        secrets = [sign, "%", "in view", "to finish", "pairs", "Swatches are", "Harlow", "Estate",
+                   "Hand-knotted"]
+        open_saved(tab, json.dumps(layered_job(units)))
+        for paper in [LETTER, A4]:
+            full = printed(tab, paper)
+            assert all(any(count(page, it) for page in full) for it in secrets), full
+
+            toggle_client_copy(tab)
+            pages = printed(tab, paper)
+            shown = [it for it in secrets if any(count(page, it) for page in pages)]
+            assert len(pages) == 2 and not shown, f"{len(pages)} pages, which show {shown}"
+            expect_named(pages, ["Job", "Chalk", "Oak parquet", "Berber wool"])
+            expect_named(pages[:1], ["Den", "Scheme A"])
+
+            toggle_client_copy(tab)
+            assert printed(tab, paper) == full, "unticking doesn't bring back the full sheets"
+
+
+def check_long_client_keys(tab):
+    for walls in [19, 70]:
+        open_saved(tab, json.dumps(project("Job", [room("Den", walls)])))
+        toggle_client_copy(tab)
+        for paper in [LETTER, A4]:
+            pages = printed(tab, paper)
+            assert not any(count(page, "Estate") for page in pages), "a product is printed"
+            sheet = before_schedule(pages)
+            expect_named(sheet, ["Den", "Scheme A", "Job", "Wall"])
+            for it in range(1, walls + 1):
+                line = f"P{it} Paint {it} Wall {it}"
+                assert sum(count(page, line) for page in sheet) == 1, f"P{it} isn't keyed once"
+
+
+def check_tall_client_boards(tab):
+    den, idea, job = ((it + " BY THE GARDEN DOOR" * 3)[:60] for it in ["DEN", "IDEA", "JOB"])
+    for accents in [6, 13, 40]:
+        open_saved(tab, json.dumps(project(job, [room_with_accents(den, accents, idea)])))
+        toggle_client_copy(tab)
+        for paper in [LETTER, A4]:
+            pages = before_schedule(printed(tab, paper))
+            assert count(pages[0], "Enlarged") == accents, f"{accents} callouts are split, on {paper}"
+            expect_named(pages, [den, idea, job, "Wall"])
 
 
 # The browser's own menu prints whichever screen is showing.
@@ -212,6 +294,7 @@ if __name__ == "__main__":
     for check in [check_example, check_long_keys, check_every_page_names_one_room,
                   check_names_longer_than_forms_allow, check_fullest_single_pages,
                   check_key_goes_under_the_board, check_note_never_has_a_page_to_itself,
-                  check_tall_boards_start_their_sheets, check_other_screens]:
+                  check_tall_boards_start_their_sheets, check_client_copy, check_long_client_keys,
+                  check_tall_client_boards, check_other_screens]:
         with chromium.open_tab(os.environ["SITE"]) as tab:
             check(tab)

@@ -92,7 +92,7 @@ class Tab:
         self.wait_for(".app")
 
     def click(self, label):
-        self.run("[...document.querySelectorAll('button, [role=tab]')]"
+        self.run("[...document.querySelectorAll('button, label, [role=tab]')]"
                  f".find(it => it.textContent.trim() == {json.dumps(label)}).click()")
 
     def print_to_pdf(self, paper):

@@ -1,4 +1,5 @@
 // What the Print screen shows while "Client copy" is ticked, and what the tick leaves alone.
+import random
 import test_tabs { BrowserTab, css }
 import ../catalog { Block }
 import ../helpers { add_surface, centimeters, knot, lay, open_project, small_flat, tiles_of }
@@ -6,6 +7,7 @@ import ../material { Material }
 import ../measure { Opening }
 import ../project { Project }
 import ../room { Room }
+import ../units { Units }
 
 with test_tabs
 
@@ -173,4 +175,66 @@ test "a client copy still lists the neighbors that are apart, but doesn't count 
   expect tab.texts(css(".neighbors")) == ["5 of 6 pairs side by side. {words}"]
   tab.click("Client copy")
   expect tab.texts(css(".neighbors")) == [words]
+}
+
+// Rooms with accents, bare surfaces, stacks and many neighbors. No name has a digit in it.
+fn random_job(seed: Int) -> Project {
+  var rng = random.new(seed)
+  var project = Project("Job", Units.all[seed % 2])
+  for walls in [1, 4, 9, 20] {
+    var room = Room("Den")
+    for _ in 0..walls {
+      size = (10 + rng.below(600), 10 + rng.below(300))
+      id = add_surface(edit project, edit room, "Wall", size, Block.all[rng.below(Block.all.size)])
+      room.set_neighbors(id, room.surfaces.keys().filter(_ => rng.below(2) == 0))
+      if id > 1 and rng.below(3) == 0 { lay(edit room, id, id - 1, footprint: (10, 10)) }
+      if rng.below(5) == 0 { room.set_finish(room.chosen_id, id, none) }
+    }
+
+    _ = project.add_room(room)
+  }
+
+  project
+}
+
+const own_words = """
+  Job JOB Den Wall Scheme A ? Enlarged No material yet (no material) and
+  These meet in the room but not on the board
+  Schedule of finishes Code Material Kind Where Still without a
+  """
+
+fn words_of(text: Str) -> List<Text> {
+  text.replace(",", " ").replace(":", " ").replace(".", " ").words().list().map(it => Text(it))
+}
+
+// Whatever isn't a code, a name or one of the sheets' own words could be a figure or a product.
+fn other_words(tab: BrowserTab, project: Project) -> List<Text> {
+  names =
+    project.library.entries.map(it => "{it.code.text()} {it.material.name} {it.code.kind.label}")
+  allowed = Set.of(words_of("{own_words} {names.join(" ")}"))
+  words_of(tab.texts(css(".sheet")).join(" ")).filter(it => not allowed.has(it))
+}
+
+test "no client copy has an area, a percentage or a product, and each keeps its lines and swatches" {
+  set_time_limit(120s)
+  project = random_job(each(0..6))
+  tab = open_project(project)
+  tab.click("Print")
+  kept = css(".tag b, .callout b, .neighbors li, .key b, tbody b, .unfinished")
+  (lines, full) = (tab.texts(kept), tab.texts(css(".sheet")))
+  swatches = swatches_of(tab)
+  expect not other_words(tab, project).is_empty() and tab.count(css(".callout")) > 0
+  expect tab.count(css(".sheet [aria-label*='%']")) > 0
+
+  tab.click("Client copy")
+  expect other_words(tab, project) == [] and tab.count(css(".sheet [aria-label*='%']")) == 0
+  expect tab.texts(kept) == lines and swatches_of(tab) == swatches
+  tab.click("Client copy")
+  expect tab.texts(css(".sheet")) == full
+}
+
+// The swatches' sizes, and how far across they are. The sheets above them can change in height.
+fn swatches_of(tab: BrowserTab) -> List<Text> {
+  tab.bounding_boxes(css(".tile, .enlarged"))
+    .map(it => [it.x, it.width, it.height].map(length => length.to_fixed(1)).join(" "))
 }
