@@ -21,9 +21,7 @@ pub view Print() {
       <p>
         "A landscape sheet for each room's chosen scheme, and then the schedule. To send it, print to PDF."
       </p>
-      <label class="client-copy">
-        <input type="checkbox" checked={edit @is_client_copy}/>"Client copy"
-      </label>
+      <ClientCopyBox/>
       <button class="primary" on.click={Window.print()}>
         <Icon name={icons.printer}/>"Print boards"
       </button>
@@ -35,6 +33,16 @@ pub view Print() {
     }
     <ScheduleSheet is_sortable={false} is_client_copy={@is_client_copy}/>
   </div>
+}
+
+view ClientCopyBox() {
+  // Ticking it doesn't change the project, add a step for Undo or save anything.
+  claim studio.change never called
+  claim never uses Storage
+
+  <label class="client-copy">
+    <input type="checkbox" checked={edit @is_client_copy}/>"Client copy"
+  </label>
 }
 
 view RoomSheet(room: Room) {
