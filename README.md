@@ -23,12 +23,12 @@ The first visit opens an example house. Start your own from the Project menu.
   surfaces they leave out. See them side by side, and choose the one to present.
 - **Schedule.** Every material in the chosen schemes, with its area to finish, on screen or as CSV.
 - **Print.** A keyed sheet for each room whose chosen scheme has surfaces, and then the schedule.
-  Pages are landscape, each room and the schedule start a new one, and no key line is cut in two. A
-  board with many callouts is drawn smaller, to stay whole on one page. The key goes beside the
-  board, and then under it. A very crowded room's key and list of neighbors run on, and every page
-  of them names the room, the scheme and the project, and holds no other room. Design and Compare
-  are named in the same way if the browser's own menu prints them. The note that begins "Swatches
-  are in proportion" never has a page to itself.
+  Pages are landscape, each room and the schedule start a new one, and no key line is cut in two
+  unless it's taller than a page. A board with many callouts is drawn smaller, to stay whole on one
+  page. The key goes beside the board, and then under it. A very crowded room's key and list of
+  neighbors run on, and every page of them names the room, the scheme and the project, and holds no
+  other room. Design and Compare are named in the same way if the browser's own menu prints them.
+  The note that begins "Swatches are in proportion" never has a page to itself.
 
 Work is saved in the browser as you go, one project at a time, and can be saved to a file. The last
 200 changes can be undone until the page is reloaded or another tab changes the project.
@@ -99,6 +99,9 @@ same way, it's proved that `discard` is called only after a yes, and only tested
 removes an unreadable project. That the menu opens a file as a file and the example as built in, and
 that Undo and Redo carry reserved codes across it, are only tested too.
 
+It's proved that the Client copy box makes no change to the project, and saves nothing. What a client
+copy shows is only tested.
+
 The proofs cover the calls that finish, so they don't rule out a panic. The rules about saved areas,
 codes and surfaces are checked at run time when a project is loaded, and one that breaks them is
 refused, or mended as the next section says.
@@ -131,10 +134,14 @@ These are only tested:
   rounded. Tests read back its lists and figures, and try dragging, mistakes in forms, two tabs and
   files. They measure every swatch and three rows of callouts in Design, in Compare, on a phone and
   under the print styles, and that a board with up to 40 accents is no taller than its page.
+- **The client copy.** On generated rooms, every word on its sheets is a code, a name or one of a short
+  list of the sheets' own. Its swatches and lines are those of the full sheets, which unticking brings
+  back. The other screens, the CSV and a saved file are compared before and after the tick.
 - **Printed pages.** test/printed_pages.py has Chromium print the built site to PDF, on A4 and US
   Letter, and reads back each page's size and text. It doesn't see where on a page the text is, or
   any drawing. Other browsers and papers, and the breaks within a long schedule, aren't tested. The
   heading is repeated as a table's head is, so a browser that doesn't repeat those would leave it out.
+  In the same way, the note about proportions is kept with the key by CSS's `widows`.
 
 ## Where the brief was silent
 
@@ -152,6 +159,9 @@ These are only tested:
 - A hyphen in a length can follow feet, or join a whole number to its fraction, and is never a minus.
 - Callouts hang in four columns, or three if there are more than twelve. Under the board, the key
   reads across in three columns.
+- The note about proportions follows the key, and takes the key's last row with it if it runs on. If
+  a line of the key has about 400 letters or more, the note comes first instead, beside the board.
+- A label with no room for its name has just its code, in a client copy as on the full sheet.
 - Looking at a scheme doesn't choose it. Only the chosen one is printed and scheduled.
 - A material's kind is part of its code, so it can't be changed. Deleting one leaves its surfaces
   bare. Its code is never used again, even if it went by Undo, since it may have been printed. So

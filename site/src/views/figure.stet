@@ -43,7 +43,6 @@ pub view Figure(
 
   <div class="figure" style.aspect-ratio="{board_width} / {@height}">
     for tile in @tiles {
-      // A PDF keeps what's said to a screen reader too.
       title = title_of(tile.finish, coverings)
       <Over
         tile={tile}

@@ -1,4 +1,5 @@
-// What the client is given: a sheet for each room's chosen scheme, and then the schedule.
+// What's printed, in full or as a client copy: a sheet for each room's chosen scheme, and then the
+// schedule.
 import icons { Icon }
 import ../board { compose }
 import ../coverage { Covering, Finish, area_under, coverings_of, total_area }
