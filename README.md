@@ -74,37 +74,40 @@ percentage or product. Names and headings print as they were typed, even "100% w
 
 ## The rules, and what's proved
 
-The proofs go from the project as it's saved to the figures that the page is drawn from. Drawing
-them is only tested.
+The proofs start from the project as it's saved, and end at exact areas, lists and places on the
+board. What comes after that is only tested: turning them into m², ft² and percentages, and showing
+them on screen, on paper and in the CSV. So is what comes before: reading what's typed, and which
+change each control makes.
 
 | Rule | What's proved | Where |
 |-|-|-|
-| Doors and windows are subtracted | A surface's area is its parts less its openings. It's refused exactly when nothing would be left. | measure.stet |
-| A surface has two areas | Its area in view is its net area less the footprints directly on it in that scheme, and its area to finish is less only those set into it. So one with things only laid over it is finished in full. However deep the stack, a surface is on the first one down that the scheme has. One that's left out has neither area. | stacking.stet, stacking_rules.stet |
-| No scheme covers more than there is | In every room that the page can hold, no area in view is below nothing or above the area to finish, and nothing sits on itself. This is checked on every change to the surfaces or to what's left out, and on loading. It's proved that the check is right, that no change gets past it, and that a refused change leaves the project as it was. | stacking.stet, stacking_rules.stet, room.stet, project.stet |
-| Leaving out changes no other scheme | Every other scheme keeps its materials, its areas and what meets there. The scheme itself keeps its materials and its seed, and leaves out nothing else. | room.stet, stacking_rules.stet |
+| Doors and windows are subtracted | A surface's net area is its parts less its openings. Its sizes are refused exactly when nothing would be left. | measure.stet |
+| A surface has two areas | Its area in view is its net area less the footprints directly on it in that scheme. Its area to finish is less only those set into it, so a floor under a rug is finished in full. However deep the stack, a surface sits on the first one below it that the scheme has. One that's left out has neither area. | stacking.stet, stacking_rules.stet |
+| No scheme covers more than there is | No area in view is below zero or above the area to finish, and nothing sits on itself. This is checked on loading, and on every change to the surfaces or to what's left out. It's proved that the check is right, that no change gets past it, and that a refused change leaves the project as it was. | stacking.stet, stacking_rules.stet, room.stet, project.stet |
+| Leaving out changes no other scheme | Every other scheme keeps its materials, its areas and what meets there. The scheme itself keeps its materials, and leaves out nothing else. | room.stet, stacking_rules.stet |
 | A surface shows what it was given | It has the material that its scheme gives it, and is bare exactly when there's none or that has been deleted. A code finds its own material and no other. | coverage.stet, library.stet |
 | Swatches follow the areas | Each material that's in view in a scheme has one swatch, and no other does. The swatches fill the board with no gap or overlap. A swatch's share of the board is its surfaces' share of what's in view, to within 1/800,000 of the board for each other swatch. | tiling.stet, board.stet, board_rules.stet |
-| Enlargement is labeled | The board itself enlarges nothing. Each material under 1% of what's in view also gets a callout, and no other does. The callout's area is the multiple that its label is given, apart from rounding its side. No two callouts have the same row and column. | callouts.stet |
-| A material has one code | No code stands for two materials, no two codes read alike, and no kind has the same name twice, even in a file that's opened. Editing a material keeps its code, and is refused exactly when another has the name. A new material never gets a deleted one's code. Any library loads as it was saved, though the JSON between is only tested. | library.stet, material.stet |
-| Opening a file frees no code | After a file with the open project's name is opened, the codes that count as issued are exactly those of either, and a new material gets none of them. Anything else that's opened has just its own. Its materials and rooms are the ones that were read. | project.stet |
-| A new material goes only where it's put | No scheme names a code that wasn't issued, or a surface that isn't there. So adding a material changes no surface, and a surface is bare until it's given one. | project.stet, room.stet |
+| Enlargement is labeled | The board itself enlarges nothing. Each material under 1% of what's in view also gets a callout, and no other does. The multiple for its label is true of its area, apart from rounding its side. No two callouts get the same row and column. | callouts.stet |
+| A material has one code | Within a project, no code stands for two materials, no two codes read alike, and no two materials of a kind have the same name. That holds in an opened file too. Editing a material keeps its code, and is refused exactly when another of its kind has the name. Deleting a material doesn't free its code. That Undo and Redo don't free one is only tested. | library.stet, material.stet |
+| Opening the same job's file frees no code | If the file's project has the open project's name, a new material gets no code that either has used. The file's own materials and rooms are unchanged. Any other file, the example and a new project take no codes from the open project. So a job's older file can give out a printed code again, if it's opened while another job is open. | project.stet |
+| A new material goes only where it's put | Adding a material changes no surface, and a new surface is bare until it's given one. | project.stet, room.stet |
 | It's in the schedule once | A material has one line if any room's chosen scheme has some of it to finish, and none otherwise. The line has its total area to finish, and its "Where" has just the rooms and surfaces that make that up. The surfaces named as without a material are just the bare ones with something to finish. | schedule.stet |
 | Neighbors that are apart are listed | Two materials are listed, once, exactly when surfaces of theirs that are in view meet and their swatches don't touch. Surfaces meet if that's noted, or one sits on the other in that scheme. A corner or a gap never counts as touching, and an edge of 4% of the board's height always does. | board.stet, board_rules.stet, rect.stet |
-| A change does only what it says | Setting a finish changes those surfaces in that scheme. Setting neighbors changes only that surface's meetings. Removing a surface takes just its own meetings and finishes, and moves what sat on it to what it sat on. A copied scheme has its original's materials and arrangement, and leaves out the same surfaces. Copying or removing a scheme leaves the others alone, and the last one stays. No change to one room touches another. | room.stet, project.stet |
+| A change does only what it says | Choosing a material changes just those surfaces, in that scheme. Setting neighbors changes only what that surface meets. Deleting a surface takes just its own meetings and materials, and moves what sat on it to what it sat on. A copied scheme has its original's materials and arrangement, and leaves out the same surfaces. Copying or deleting a scheme leaves the others alone, and the last one stays. No change to one room touches another. | room.stet, project.stet |
 
-It's also proved that `replace_project` is called only after a yes. That the menu uses it, and that
-the yes was about the project that's replaced, are only tested. Undo and Redo don't ask. In the
-same way, it's proved that `discard` is called only after a yes, and only tested that nothing else
-removes an unreadable project. That the menu opens a file as a file and the example as built in, and
-that Undo and Redo carry reserved codes across it, are only tested too.
+These rules are proved only in part:
 
-It's proved that the Client copy box makes no change to the project, and saves nothing. What a client
-copy shows is only tested.
+- **The page asks before it replaces a project, or discards one that it can't read.** It's proved
+  that the code for each runs only after a yes. It's only tested that the yes was to that question,
+  and that nothing else replaces or discards one. Undo and Redo don't ask.
+- **Ticking "Client copy" changes nothing in the project.** It's proved that the box itself changes
+  and saves nothing. That the rest of the Print screen doesn't, when the box is ticked, is only tested.
+  So is everything that a client copy shows or hides.
+- **A project opens as it was saved.** It's proved that its list of materials is accepted unchanged.
+  Loading its rooms, and writing and reading the saved text, are only tested. A project that breaks
+  the rules about areas, codes or surfaces is refused on loading, or mended as the next section says.
 
-The proofs cover the calls that finish, so they don't rule out a panic. The rules about saved areas,
-codes and surfaces are checked at run time when a project is loaded, and one that breaks them is
-refused, or mended as the next section says.
+The proofs say that an answer is right if there is one. They don't rule out a crash.
 
 These are only tested:
 
@@ -119,9 +122,9 @@ These are only tested:
   closer with more than about twenty accents, and can touch where they start if specks lie together.
 - **Reading what's typed:** lengths, the rows of a surface's form, and which differently spelled
   names read alike.
-- **That each control makes the right change,** to the room and scheme in view, and that a new
-  surface gets the neighbors, material and schemes that were entered for it. Generated changes are
-  also compared with a plain model.
+- **That each control makes the right change,** to the room and scheme in view. That includes a new
+  room's floor, walls and ceiling, a new surface's neighbors, material and schemes, and that the menu
+  tells a file from the example. Generated changes are also compared with a plain model.
 - **Saving and Undo.** A project reloads as it was after generated changes, and a file from the first
   release still opens. So does the earlier example, with its cut-outs and every tile where it was.
   No code changes its material over generated runs of Undo, Redo, reloads and opening the job's own
