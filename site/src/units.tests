@@ -43,6 +43,37 @@ test "a hyphen is never a minus or a range" (units: Units) {
   }
 }
 
+table Mark | text: Str {
+  space    | " "
+  hyphen   | "-"
+  stop     | "."
+  comma    | ","
+  slash    | "/"
+  colon    | ":"
+  plus     | "+"
+}
+
+type Feet = Int where 1 <= it <= 600
+type Inches = Int where 0 <= it <= 11
+
+test "whatever is typed between feet and inches, they're read in full or refused" (
+  units: Units,
+  feet: Feet,
+  inches: Inches,
+  marks: List<Mark>,
+) {
+  between = marks[..min(marks.size, 3)].map(it => it.text).join("")
+  for foot_sign in ["'", "’", "ft", " FT"] {
+    for (ending, halves) in [("", 0), (`"`, 0), (" in", 0), (`.5"`, 1), (",5in", 1), (` 1/2"`, 1)] {
+      typed = "{feet}{foot_sign}{between}{inches}{ending}"
+      meant = feet * foot + inches * inch + halves * inch / 2
+      is_clear = between.trim() is "" | "-"
+      expect (typed, units.read_length(typed).map(it => Int(it)))
+        == (typed, if is_clear { meant } else { none })
+    }
+  }
+}
+
 test "no text makes the reader panic" (units: Units, typed: Text) { _ = units.read_length(typed) }
 
 test "a length reads back as it was written" (units: Units, length: Length) {
