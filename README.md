@@ -18,7 +18,8 @@ The first visit opens an example house. Start your own from the Project menu.
 - **Design.** Add a room, and drag materials from the shelf onto its board, or click a swatch to
   choose one. Click a surface to enter its sizes, subtract doors and windows, and note what it
   meets and what it sits on. Sizes can be metric or imperial, as in `2.4`, `85 cm`, `6' 8"`,
-  `14'-6"` or `2-1/2"`.
+  `14'-6"` or `2-1/2"`. Inches that follow feet can't begin with a full stop or a comma: `12ft.6in`
+  and `12',6"` are refused, since they could mean 6 inches or 0.6. Type `12' 6"` or `12' 0.6"`.
 - **Compare.** A room's schemes share its surfaces, and differ in their materials and in which
   surfaces they leave out. See them side by side, and choose the one to present.
 - **Schedule.** Every material in the chosen schemes, with its area to finish, on screen or as CSV.

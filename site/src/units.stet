@@ -55,6 +55,10 @@ fn next_term(text: Str) -> (Str, Str, Str) {
 // The inches that follow some feet, with or without their sign. US drawings put a hyphen first.
 fn read_inches(text: Str) -> F64? {
   (number, sign, rest) = next_term(text.strip_prefix("-") else text)
+
+  // The stop in 12ft.6in may end "ft." or begin ".6", and nobody can tell which.
+  if number.trim().bytes.first() is some('.' | ',') { return none }
+
   is_inches = sign.is_empty() or size_of(sign.lower_ascii()) == inch
   if is_inches and rest.is_empty() { read_number(number) } else { none }
 }
