@@ -1,17 +1,20 @@
 #!/usr/bin/env python3
 """Prints long schedules to PDF, and reads back how they're split into pages."""
+import itertools
 import json
 import os
+import random
 import sys
 
 sys.dont_write_bytecode = True
 from paper import chromium
-from printed_pages import (A4, LETTER, before_schedule, count, expect_named, open_saved, printed,
-                           project, room, toggle_client_copy)
+from printed_pages import (A4, LETTER, before_schedule, count, expect_named, open_saved, paint,
+                           printed, project, room, toggle_client_copy)
 
 TITLE = "Schedule of finishes"
 FULL_HEADS = "Code Material Kind Product Where Area to finish"
 CLIENT_HEADS = "Code Material Kind Where"
+MARGIN = 11 / 25.4 * 72
 
 
 def schedules_of(tab, job):
@@ -30,6 +33,16 @@ def pages_with(pages, words):
     return [at for at, page in enumerate(pages) for _ in range(count(page, words))]
 
 
+def expect_legible(pages):
+    for page in pages:
+        for it in page.runs:
+            assert MARGIN - 1 < it.bottom and it.top < page.height - MARGIN + 1, f"{it} is cut off"
+        for a, b in itertools.combinations(page.runs, 2):
+            is_across = min(a.right, b.right) > max(a.left, b.left)
+            is_level = min(a.top, b.top) > max(a.bottom, b.bottom)
+            assert not (is_across and is_level), f"{a} is printed over {b}"
+
+
 def rooms_in_six_paints(rooms):
     return project("Job", [room(f"Room {it}", 6) for it in range(1, rooms + 1)])
 
@@ -46,6 +59,7 @@ def check_lines_stay_whole(tab):
 def check_lines_taller_than_a_page(tab):
     for pages, heads in schedules_of(tab, rooms_in_six_paints(60)):
         expect_named(pages, [TITLE, "Job", heads])
+        expect_legible(pages)
         for place in (f"Room {it}: Wall {wall}" for it in range(1, 61) for wall in range(1, 7)):
             assert len(pages_with(pages, place)) == 1, f"{place} isn't printed once"
 
@@ -60,8 +74,50 @@ def check_bare_surfaces_are_under_a_heading(tab):
             expect_named(pages, [TITLE, "Job"])
 
 
+def drawn_job(seed):
+    """A job, and the surfaces on each line of its schedule. The last line is of the bare ones."""
+    draw = random.Random(seed)
+    rooms = [room(f"Room {it}", 0) for it in range(draw.choice([2, 12, 45]))]
+    lines = [[] for _ in range(draw.randint(3, 12))]
+    [(_, wall)] = room("", 1)["surfaces"]
+    for number, line in enumerate(lines, 1):
+        for _ in range(draw.choice([1, 1, 3, 8, 20, draw.randint(30, 50), 90])):
+            owner = draw.choice(rooms)
+            line.append(f"[{number}/{len(line)}]")
+            name = line[-1] + draw.choice(["", "", " window reveal and architrave"])
+            owner["surfaces"].append([owner["next_id"], {**wall, "name": name}])
+            if number < len(lines):
+                owner["schemes"][0][1]["finishes"].append([owner["next_id"], paint(number)])
+            owner["next_id"] += 1
+
+    job = project(draw.choice(["Job", "Job " + "W" * 56]), [room("", len(lines))])
+    return {**job, "rooms": list(enumerate(rooms)), "next_id": len(rooms)}, lines
+
+
+def check_drawn_schedules(tab, seeds=range(6)):
+    for seed in seeds:
+        job, lines = drawn_job(seed)
+        starts = [f"P{it} Paint {it}" for it in range(1, len(lines))] + ["Still without a material"]
+        for pages, heads in schedules_of(tab, job):
+            expect_named(pages, [TITLE, job["name"]])
+            expect_legible(pages)
+            used = set()
+            for start, surfaces in zip(starts, lines):
+                found = [pages_with(pages, it) for it in [start, *surfaces]]
+                assert all(len(it) == 1 for it in found), f"seed {seed}: {start} is on {found}"
+
+                # Only a line that had a whole page to itself, and didn't fit that, may run on.
+                own = {at for [at] in found}
+                assert len(own) == 1 or not own & used, f"seed {seed}: {start} is cut, over {own}"
+                assert found[0] == [min(own)], f"seed {seed}: {start} doesn't begin its line"
+                if start != starts[-1]:
+                    expect_named([pages[at] for at in own], [heads])
+                used |= own
+            assert len(used) == len(pages), f"seed {seed}: only the pages {used} have a line"
+
+
 if __name__ == "__main__":
     for check in [check_lines_stay_whole, check_lines_taller_than_a_page,
-                  check_bare_surfaces_are_under_a_heading]:
+                  check_bare_surfaces_are_under_a_heading, check_drawn_schedules]:
         with chromium.open_tab(os.environ["SITE"]) as tab:
             check(tab)

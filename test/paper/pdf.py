@@ -1,10 +1,13 @@
-"""Reads each page's size and text from a PDF, as Chromium writes one."""
+"""Reads each page's size, its text and where that is from a PDF, as Chromium writes one."""
 import collections
 import re
 import zlib
 
 # The text is in the order it was drawn. A line break leaves no space, so all spaces are left out.
-Page = collections.namedtuple("Page", "width height text")
+Page = collections.namedtuple("Page", "width height text runs")
+
+# Letters that were drawn together, and about where their ink is, in points from the bottom left.
+Run = collections.namedtuple("Run", "text left right bottom top")
 
 
 def pages_of(pdf):
@@ -22,8 +25,8 @@ def pages_of(pdf):
         fonts = {name: letters_of(stream_of(linked(linked(node, name), b"ToUnicode")))
                  for name in re.findall(rb"/(F\d+) \d+ 0 R", node)}
         size = re.search(rb"/MediaBox \[0 0 (\S+) (\S+)\]", node)
-        text = text_of(stream_of(linked(node, b"Contents")), fonts)
-        return [Page(float(size[1]), float(size[2]), "".join(text.split()))]
+        runs = [it for it in runs_of(stream_of(linked(node, b"Contents")), fonts) if it.text]
+        return [Page(float(size[1]), float(size[2]), "".join(it.text for it in runs), runs)]
 
     return pages_under(linked(linked(pdf[pdf.rindex(b"trailer"):], b"Root"), b"Pages"))
 
@@ -45,11 +48,34 @@ def letters_of(table):
     return letters
 
 
-def text_of(contents, fonts):
-    text = ""
-    for font, glyphs in re.findall(rb"/(F\d+) \S+ Tf|<(\w+)> Tj", contents):
-        if font:
-            letters = fonts[font]
+# These are the operators that move or draw text, each with what comes before it.
+STEP = re.compile(rb"^([qQ]|ET)$|^((?:\S+ ){6})(cm|Tm)$|/(F\d+) (\S+) Tf|(\S+) \S+ Td|<(\w+)> Tj", re.M)
+
+
+def runs_of(contents, fonts):
+    """Nothing that the site prints is turned, so a frame only needs a scale and a shift."""
+    frames, text = [(1, 1, 0, 0)], ""
+    for mark, numbers, move, font, size, advance, glyphs in STEP.findall(contents):
+        scale_x, scale_y, x, y = frames[-1]
+        if mark == b"q":
+            frames.append(frames[-1])
+        elif mark == b"Q":
+            frames.pop()
+        elif move:
+            a, _, _, d, e, f = map(float, numbers.split())
+            origin = (x + scale_x * e, y + scale_y * f)
+            if move == b"cm":
+                frames[-1] = (scale_x * a, scale_y * d, *origin)
+            else:
+                left, bottom = origin
+                right = left
+        elif font:
+            letters, em = fonts[font], float(size) * scale_x
             digits = len(next(iter(letters)))
-        text += "".join(letters[glyphs[at:at + digits]] for at in range(0, len(glyphs), digits))
-    return text
+        elif advance:
+            right += float(advance) * scale_x
+        elif glyphs:
+            text += "".join(letters[glyphs[at:at + digits]] for at in range(0, len(glyphs), digits))
+        else:
+            yield Run("".join(text.split()), left, right, bottom, bottom + 0.7 * em)
+            text = ""
