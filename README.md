@@ -30,6 +30,9 @@ The first visit opens an example house. Start your own from the Project menu.
   neighbors run on, and every page of them names the room, the scheme and the project, and holds no
   other room. Design and Compare are named in the same way if the browser's own menu prints them.
   The note that begins "Swatches are in proportion" never has a page to itself.
+  Every page of the schedule has its title and the project's name, and the column heads are above
+  any lines. A line stays on one page, and so does "Still without a material". One that's taller
+  than a page starts a page and runs on, without repeating its code.
 
 Work is saved in the browser as you go, one project at a time, and can be saved to a file. The last
 200 changes can be undone until the page is reloaded or another tab changes the project.
@@ -142,8 +145,9 @@ These are only tested:
   list of the sheets' own. Its swatches and lines are those of the full sheets, which unticking brings
   back. The other screens, the CSV and a saved file are compared before and after the tick.
 - **Printed pages.** test/printed_pages.py has Chromium print the built site to PDF, on A4 and US
-  Letter, and reads back each page's size and text. It doesn't see where on a page the text is, or
-  any drawing. Other browsers and papers, and the breaks within a long schedule, aren't tested. The
+  Letter, and reads back each page's size and text. test/printed_schedule.py does so for long and
+  generated schedules, and also checks that none of their text is cut off or overprinted. Neither
+  sees any drawing, and other browsers and papers aren't tested. The
   heading is repeated as a table's head is, so a browser that doesn't repeat those would leave it out.
   In the same way, the note about proportions is kept with the key by CSS's `widows`.
 

@@ -103,9 +103,10 @@ def count(page, words):
 
 
 def before_schedule(pages):
-    starts = [at for at, page in enumerate(pages) if page.text.startswith("Scheduleoffinishes")]
-    assert len(starts) == 1, "the schedule doesn't start a page"
-    return pages[:starts[0]]
+    start = next(at for at, page in enumerate(pages) if count(page, "Schedule of finishes"))
+    top = max(pages[start].runs, key=lambda it: it.top)
+    assert top.text == "Scheduleoffinishes", "the schedule doesn't start a page"
+    return pages[:start]
 
 
 def expect_whole_key(pages, walls):

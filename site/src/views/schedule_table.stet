@@ -8,6 +8,7 @@ import ../material { Code }
 import ../schedule { Line, Place, schedule_of, unfinished, usages_of }
 import ../studio
 import ./finishes { Chip }
+import ./running_head { RunningHead }
 
 live rows = schedule_of(studio.project).map(row_of)
 
@@ -63,32 +64,36 @@ pub view ScheduleSheet(is_sortable: Bool, is_client_copy: Bool = false) {
   live bare = unfinished(usages_of(studio.project))
 
   <section class="paper sheet schedule">
-    <hgroup>
-      <h2>"Schedule of finishes"</h2>
-      <p>
-        {studio.project.name}
-        if not is_client_copy {
-          " · Areas are net of openings and of what's set into them, with no allowance for waste"
-        }
-      </p>
-    </hgroup>
-    <data_table.Table
-      table={@table}
-      label="Schedule of finishes"
-      empty="No surface has a material yet."
-    >
-      view cell(row, field) {
-        match field {
-          "key" => <b class="code"><Chip finish={:material(row.code)}/>{row.code.text()}</b>
-          "where" => for at, place in row.places key at { <div>{place}</div> }
-          "area" => "{studio.units.area_text(row.area)}"
-          else => "{@table.cell_text(row, field)}"
-        }
+    <RunningHead>
+      view heading() {
+        <hgroup>
+          <h2>"Schedule of finishes"</h2>
+          <p>
+            {studio.project.name}
+            if not is_client_copy {
+              " · Areas are net of openings and of what's set into them, with no allowance for waste"
+            }
+          </p>
+        </hgroup>
       }
-    </data_table.Table>
-    if not @bare.is_empty() {
-      <p class="unfinished">"Still without a material. {@bare.map(place_text).join(". ")}."</p>
-    }
+      <data_table.Table
+        table={@table}
+        label="Schedule of finishes"
+        empty="No surface has a material yet."
+      >
+        view cell(row, field) {
+          match field {
+            "key" => <b class="code"><Chip finish={:material(row.code)}/>{row.code.text()}</b>
+            "where" => for at, place in row.places key at { <div>{place}</div> }
+            "area" => "{studio.units.area_text(row.area)}"
+            else => "{@table.cell_text(row, field)}"
+          }
+        }
+      </data_table.Table>
+      if not @bare.is_empty() {
+        <p class="unfinished">"Still without a material. {@bare.map(place_text).join(". ")}."</p>
+      }
+    </RunningHead>
   </section>
 }
 
