@@ -1,6 +1,6 @@
 // Lengths in feet and inches, from what's typed to the figures that come of it.
 import test_tabs { BrowserTab, css }
-import ../helpers { open_project }
+import ../helpers { open_project, tiles_of }
 import ../project { Project }
 import ../room { Room }
 
@@ -49,4 +49,99 @@ test "inches that follow feet can't begin with a full stop or a comma, but can h
     tab.type("Part 1 width", typed)
     expect tab.texts(css(".sum")) == ["{area} ft² net"]
   }
+}
+
+const paints: List<Text> = ["Chalk", "Sage", "Ochre", "Forest", "Putty"]
+
+// It's 12' wide, and takes the next paint.
+fn add_strip(tab: BrowserTab, name: Str, height: Str, how: Str? = none) {
+  paint = paints[areas(tab).size]
+  tab.click("Add surface")
+  tab.type("Name", name)
+  tab.type("Part 1 width", "12'")
+  tab.type("Part 1 height", height)
+  if how is some(way) {
+    tab.type("Sits on", "Wall")
+    tab.type("How", way)
+  }
+
+  tab.click("Save")
+  expect tab.texts(css("dialog .alert")) == []
+  tab.click("Choose a material for {name}")
+  tab.click(css(".picker [aria-label='{paint}']"))
+}
+
+fn open_wall() -> BrowserTab {
+  tab = open_empty_den()
+  add_strip(tab, "Wall", "8'")
+  tab
+}
+
+// Each code in the spreadsheet, with its area to finish.
+fn scheduled(tab: BrowserTab) -> List<Text> {
+  tab.click("Schedule")
+  tab.click("Download CSV")
+  text = (tab.downloads().last()?.text() else panic("it's downloaded")).replace("\"", "")
+  expect tab.texts(css("tbody b")) == text.lines()[1..].map(it => Text(it.cut(',').0))
+  tab.click("Design")
+  text.lines()[1..].map(it => "{it.cut(',').0} {it.cut_last(',').1 else ""}")
+}
+
+test "a wainscot and a paper fill their wall exactly, and a sixteenth more or less counts" {
+  tab = open_wall()
+  add_strip(tab, "Wainscot", `32 1/4"`, how: "Set into")
+  add_strip(tab, "Paper", `63 3/4"`, how: "Set into")
+  expect tiles_of(tab) == ["P2 Sage, 33.6%", "P3 Ochre, 66.4%"]
+  expect scheduled(tab) == ["P2 32.2500", "P3 63.7500"]
+
+  tab.click("Edit Paper")
+  tab.type("Part 1 height", `63 13/16"`)
+  tab.click("Save")
+  expect tab.has_text(css(".alert"), "That would cover 0.063 ft² more of Wall than there is")
+  tab.type("Part 1 height", `63 11/16"`)
+  tab.click("Save")
+  expect tiles_of(tab)[0] == "P1 Chalk, 0.07%" and tab.texts(css(".callout b")) == ["P1"]
+  expect scheduled(tab) == ["P1 0.0625", "P2 32.2500", "P3 63.6875"]
+}
+
+const strips: List<List<Text>> = [
+  [`5 3/8"`, `30 3/8"`, `2 3/8"`, `57 7/8"`],
+  [`32 1/16"`, `63 15/16"`],
+]
+
+fn shows_wall(tab: BrowserTab) -> Bool {
+  tiles_of(tab).any(it => it.starts_with("P1")) or tab.texts(css(".callout b")).has("P1")
+}
+
+test "strips that fill a wall leave none of it, through their forms, a reload and a file" {
+  set_time_limit(120s)
+  tab = open_wall()
+  heights = strips[each(0, 1)]
+  for at, height in heights { add_strip(tab, "Strip {at}", height, how: "Set into") }
+  lines = scheduled(tab)
+  expect not shows_wall(tab) and lines.size == heights.size and lines[0].starts_with("P2")
+
+  for at, _ in heights {
+    tab.click("Edit Strip {at}")
+    tab.click("Save")
+  }
+
+  expect not shows_wall(tab) and scheduled(tab) == lines
+  tab.reload()
+  expect not shows_wall(tab) and scheduled(tab) == lines
+
+  tab.click("Project")
+  tab.click("Save to a file")
+  tab.add_file("job.json", "application/json", tab.downloads().last()?.body else [])
+  tab.click("Leave out Strip 0")
+  expect shows_wall(tab)
+  tab.type("Open a project file", "job.json")
+  tab.click("Replace")
+  expect not shows_wall(tab) and scheduled(tab) == lines
+}
+
+test "strips that are laid over all of a wall hide it, and it's still finished" {
+  tab = open_wall()
+  for at, height in strips[each(0, 1)] { add_strip(tab, "Strip {at}", height, how: "Laid over") }
+  expect not shows_wall(tab) and scheduled(tab)[0] == "P1 96.0000"
 }
