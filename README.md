@@ -107,7 +107,8 @@ These rules are proved only in part:
 - **Ticking "Client copy" changes nothing in the project.** It's proved that the box itself changes
   and saves nothing. That the rest of the Print screen doesn't, when the box is ticked, is only tested.
   So is everything that a client copy shows or hides.
-- **A project opens as it was saved.** It's proved that its list of materials is accepted unchanged.
+- **A project opens as it was saved.** It's proved that its list of materials is accepted unchanged,
+  and that each size converts to the saved numbers and back unchanged, as does an earlier version's.
   Loading its rooms, and writing and reading the saved text, are only tested. A project that breaks
   the rules about areas, codes or surfaces is refused on loading, or mended as the next section says.
 
@@ -125,7 +126,8 @@ These are only tested:
   and on one with 110. They're about 1% of the board's width apart where there's room. They run
   closer with more than about twenty accents, and can touch where they start if specks lie together.
 - **Reading what's typed:** lengths, the rows of a surface's form, and which differently spelled
-  names read alike.
+  names read alike. Every sixteenth of an inch up to 200 m is read and shown exactly, and generated
+  walls that are cut into strips have just the right area left.
 - **That each control makes the right change,** to the room and scheme in view. That includes a new
   room's floor, walls and ceiling, a new surface's neighbors, material and schemes, and that the menu
   tells a file from the example. Generated changes are also compared with a plain model.
@@ -162,8 +164,9 @@ These are only tested:
 - Changing a swatch changes the surfaces that are in view in it, and not one that's wholly hidden. A
   bare surface that's wholly hidden is still keyed and named as bare, but doesn't hold up the tone.
 - A surface that sits on nothing remembers its way and footprint, for when it next sits on something.
-- Lengths are kept to a tenth of a millimeter, and footprints are compared exactly. Quarters and
-  eighths of an inch are rounded, so several footprints in those can be over by a hair and be refused.
+- A length in halves, quarters, eighths or sixteenths of an inch is kept exactly, whether it's typed
+  as a fraction or a decimal, and footprints are compared exactly. So sizes in those that add up
+  leave nothing over. A form shows them as decimals, as in `2' 8.0625"`.
 - A hyphen in a length can follow feet, or join a whole number to its fraction, and is never a minus.
 - Callouts hang in four columns, or three if there are more than twelve. Under the board, the key
   reads across in three columns.
@@ -197,6 +200,15 @@ These are only tested:
 - Areas have no allowance for waste or pattern repeats, and patterns aren't drawn to scale.
 - "Overall tone" mixes the materials' ground colors by area. It's an estimate from screen colors.
 - The page is always light, since a dark ground would change how the colors read.
+
+## Limits
+
+- Any length that isn't a whole number of sixteenths of an inch is rounded to a tenth of a
+  millimeter. So sizes in thirty-seconds, thirds or tenths of an inch that add up can be over by a
+  hair and be refused, or leave a sliver with its own swatch and line.
+- A length that an earlier version rounded stays rounded until it's retyped. Its form shows that,
+  as in `2' 8.252"` for 32 1/4".
+- A room's or a material's total area has to be under 1,400 km², or the page can't add it up.
 
 ## The code
 

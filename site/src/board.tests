@@ -42,7 +42,7 @@ test "of five finishes that all meet, two pairs are listed as apart" {
 }
 
 test "the largest surface and the smallest can share a board" {
-  board = compose(surfaces([396_000_000_000_000, 100, 100]), meetings_of([(0, 1), (1, 2)]), 0)
+  board = compose(surfaces([25_344_000_000_000_000, 6400, 6400]), meetings_of([(0, 1), (1, 2)]), 0)
   expect board.tiles.size == 3 and board.together.size + board.apart.size == 2
 }
 

@@ -3,6 +3,7 @@ import ./catalog { Block }
 import ./measure { Count, Measure, Opening, OpeningKind, Piece }
 import ./project { Project }
 import ./room { Room, Surface }
+import ./units { millimeter }
 
 // `blocks` has the surface's material under each scheme, and `meets` and `laid_over` name earlier
 // surfaces.
@@ -189,7 +190,7 @@ fn furnish(edit project: Project, name: Str, schemes: [Str], parts: [Part]) {
 }
 
 fn mm(width: Int, height: Int, count: Count = 1) -> Piece {
-  Piece { width: width * 10, height: height * 10, count }
+  Piece { width: width * millimeter, height: height * millimeter, count }
 }
 
 fn hole(kind: OpeningKind, width: Int, height: Int, count: Count = 1) -> Opening {

@@ -6,9 +6,10 @@ import ./measure { Measure, Opening, Piece }
 import ./project { Project }
 import ./room { Room, Surface }
 import ./stems { Point }
+import ./units { millimeter }
 
 pub fn centimeters(width: Int, height: Int) -> Piece {
-  Piece { width: width * 100, height: height * 100 }
+  Piece { width: width * 10 * millimeter, height: height * 10 * millimeter }
 }
 
 pub fn add_surface(

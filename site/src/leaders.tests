@@ -78,5 +78,5 @@ test "a room can be nothing but accents" {
 }
 
 test "accents that are too small to have a place of their own still get lines" {
-  expect hang(callouts_of(board_of([396_000_000_000_000] + List.filled(6, 100), 0))).size == 6
+  expect hang(callouts_of(board_of([25_344_000_000_000_000] + List.filled(6, 6400), 0))).size == 6
 }

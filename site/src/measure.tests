@@ -1,14 +1,16 @@
 import json
+import ./helpers { centimeters }
+import ./units { Units, meter }
 
-const wall = Piece { width: 40_000, height: 25_000 }
+const wall = centimeters(400, 250)
 
 test "doors and windows are subtracted, each as many times as it occurs" {
-  door = Opening { kind: :door, size: Piece { width: 8000, height: 20_000 } }
-  windows = Opening { kind: :window, size: Piece { width: 10_000, height: 12_000, count: 2 } }
+  door = Opening { kind: :door, size: centimeters(80, 200) }
+  windows = Opening { kind: :window, size: Piece { ..centimeters(100, 120), count: 2 } }
   walls = Measure.of([Piece { ..wall, count: 2 }], [door, windows]) else panic("the openings fit")
 
   // 2 × 10 m², less 1.6 m² and 2 × 1.2 m², is 16 m².
-  expect walls.net_area() == 16 * 10_000 * 10_000
+  expect walls.net_area() == 16 * meter * meter
 }
 
 test "a surface with nothing left is refused" {
@@ -24,4 +26,13 @@ test "a saved surface with nothing left isn't loaded" {
   )
   expect json.try_decode<Measure>(saved) is not none
   expect json.try_decode<Measure>(saved.replace("50", "100")) is none
+}
+
+// An earlier version saved this for 12' by 32 1/4".
+test "a length that was saved rounded stays as it was, and its form shows that" {
+  saved = `{"width":36576,"height":8192,"count":1}`
+  piece = json.decode<Piece>(saved)
+  expect Units.imperial.squares(piece.area()).to_fixed(4) == "32.2520"
+  expect Units.imperial.length_text(piece.height) == `2' 8.252"`
+  expect json.encode(piece) == saved
 }

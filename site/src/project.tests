@@ -5,6 +5,7 @@ import ./coverage { coverings_of }
 import ./example { example_project }
 import ./helpers { small_flat }
 import ./schedule { schedule_of }
+import ./units { meter }
 
 // The code on each surface of a room's chosen scheme.
 fn codes_in(project: Project, room_id: Int) -> List<Text> {
@@ -139,7 +140,7 @@ test "the hall agrees with a plain model, and reloads as it is, after any change
 ) {
   var project = small_flat()
   project.remove_room(0)
-  var areas = Map.of_pairs([(1, 600_000_000), (2, 1_800_000_000)])
+  var areas = Map.of_pairs([(1, 6 * meter * meter), (2, 18 * meter * meter)])
   var schemes: List<Map<Int, Text>> = [Map.of_pairs([(1, Text("Oak parquet")), (2, Text("Chalk"))])]
   var chosen = 0
   for step in steps[..min(steps.size, 30)] {

@@ -1,11 +1,12 @@
 import json
 import ./measure { Piece }
+import ./units { meter }
 
 const oak = Code { kind: :wood, number: 1 }
 const ash = Code { kind: :wood, number: 2 }
 
 fn add(edit room: Room, name: Str) -> Int {
-  measure = Measure.of([Piece { width: 10_000, height: 10_000 }]) else panic("it has no openings")
+  measure = Measure.of([Piece { width: meter, height: meter }]) else panic("it has no openings")
   room.add_surface(Surface { name, measure })
 }
 

@@ -2,8 +2,9 @@ import colors
 import ./material { Look, Pattern }
 import ./measure { Measure, Piece }
 import ./room { Room, Surface }
+import ./units { meter }
 
-const square_meter = 10_000 * 10_000
+const square_meter = meter * meter
 
 fn add_material(edit project: Project, name: Str, pattern: Pattern) -> Code {
   gray = colors.rgb(128, 128, 128)
@@ -14,7 +15,7 @@ fn add_material(edit project: Project, name: Str, pattern: Pattern) -> Code {
 fn room_with(name: Str, surfaces: [(Str, Int, Code?)]) -> Room {
   var room = Room(name)
   for (surface, area, code) in surfaces {
-    measure = Measure.of([Piece { width: 10_000, height: 10_000, count: area }]) else panic("empty")
+    measure = Measure.of([Piece { width: meter, height: meter, count: area }]) else panic("empty")
     id = room.add_surface(Surface { name: surface, measure })
     room.set_finish(room.chosen_id, id, code)
   }

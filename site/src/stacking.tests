@@ -2,8 +2,9 @@ import json
 import ./helpers { centimeters, layered_den }
 import ./measure { Piece }
 import ./room { Room, SavedRoom }
+import ./units { meter, millimeter }
 
-const square_meter = 100_000_000
+const square_meter = meter * meter
 const floor = 1
 const rug = 3
 const sofa = 4
@@ -39,11 +40,15 @@ test "footprints may cover a surface exactly, and not by a tenth of a millimeter
   room.revise_surface(rug, Surface { ..room.surfaces[rug], footprint: whole })
   expect areas(room, :in_view)[0] == 0.0
 
-  wider = Surface { ..room.surfaces[rug], footprint: Piece { ..whole, width: whole.width + 1 } }
+  wider = Surface {
+    ..room.surfaces[rug],
+    footprint: Piece { ..whole, width: whole.width + millimeter / 10 },
+  }
+
   expect room.revise_surface(rug, wider) fails Refusal.covers_too_much(Excess {
     surface: "Floor",
     scheme: "Scheme A",
-    area: 40_000,
+    area: 4 * meter * millimeter / 10,
   })
 }
 

@@ -1,14 +1,18 @@
 // Lengths and areas, as people type them and read them.
 import json { Json }
 
-// Lengths are whole tenths of a millimeter, which makes both a millimeter and an inch exact.
-const millimeter = 10
-const meter = 1000 * millimeter
-const inch = 254
+// Lengths count eightieths of a millimeter, the largest unit in which both of these are whole.
+const tenth_mm = 8
+const sixteenth = 127
+
+pub const millimeter = 10 * tenth_mm
+pub const meter = 1000 * millimeter
+const inch = 16 * sixteenth
 const foot = 12 * inch
 
-// From 1 mm to 200 m.
-pub type Length = Int where millimeter <= it <= 200 * meter
+// From 1 mm to 200 m, in whole tenths of a millimeter or whole sixteenths of an inch.
+pub type Length = Int
+  where millimeter <= it <= 200 * meter and (it % tenth_mm == 0 or it % sixteenth == 0)
 
 // A Length times a Length.
 pub type Area = Int where it >= 0
@@ -42,7 +46,15 @@ pub fn Units.read_length(self, typed: Str) -> Length? {
     total += try read_inches(rest) * F64(inch)
   }
 
-  Length.of(try total.round().to_int())
+  nearest_length(total)
+}
+
+// Whole sixteenths of an inch are kept exactly, so that they add up. The leeway is only for the
+// error in a float. Anything else is rounded to a tenth of a millimeter.
+fn nearest_length(size: F64) -> Length? {
+  sixteenths = size / F64(sixteenth)
+  step = F64(if (sixteenths - sixteenths.round()).abs() < 1.0e-9 { sixteenth } else { tenth_mm })
+  Length.of(try ((size / step).round() * step).to_int())
 }
 
 // Splits text into its first number, the sign after that, and whatever is left.
@@ -94,10 +106,14 @@ fn read_fraction(text: Str) -> F64? {
 
 // It has enough places to read back exactly, so opening a form and saving it never moves a length.
 pub fn Units.length_text(self, length: Length) -> Text {
-  if self is :metric { return "{trimmed(F64(length) / F64(meter), 4)} m" }
+  if self is :metric { return "{trimmed(F64(length) / F64(meter), 7)} m" }
 
-  rounded = feet_and_inches(length, 2)
-  if @read_length(rounded) == length { rounded } else { feet_and_inches(length, 3) }
+  for places in 2..4 {
+    rounded = feet_and_inches(length, places)
+    if @read_length(rounded) == length { return rounded }
+  }
+
+  feet_and_inches(length, 4)
 }
 
 fn feet_and_inches(length: Length, places: Int) -> Text {

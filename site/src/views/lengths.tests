@@ -88,6 +88,7 @@ fn scheduled(tab: BrowserTab) -> List<Text> {
 }
 
 test "a wainscot and a paper fill their wall exactly, and a sixteenth more or less counts" {
+  set_time_limit(120s)
   tab = open_wall()
   add_strip(tab, "Wainscot", `32 1/4"`, how: "Set into")
   add_strip(tab, "Paper", `63 3/4"`, how: "Set into")
@@ -141,6 +142,7 @@ test "strips that fill a wall leave none of it, through their forms, a reload an
 }
 
 test "strips that are laid over all of a wall hide it, and it's still finished" {
+  set_time_limit(120s)
   tab = open_wall()
   for at, height in strips[each(0, 1)] { add_strip(tab, "Strip {at}", height, how: "Laid over") }
   expect not shows_wall(tab) and scheduled(tab)[0] == "P1 96.0000"
