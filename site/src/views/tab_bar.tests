@@ -1,8 +1,11 @@
 // The bars of rooms and of schemes, when they have more tabs than fit.
+import json
+import random { Rng }
 import test_tabs { BoundingBox, BrowserTab, css, open_tab, role }
 import ../helpers { open_project }
 import ../project { Project }
 import ../room { Room }
+import ../units { meter }
 
 with test_tabs
 
@@ -62,6 +65,55 @@ test "each new scheme's tab is in sight, and so is the board's whole width" {
   for letter in "ABCDEF".chars {
     tab.click("New scheme")
     expect_in_sight(tab, "Schemes", "Scheme {letter}", width)
+    expect_whole_board(tab)
+  }
+}
+
+// Forms allow 60 letters, and W is the widest.
+fn draw_names(edit rng: Rng, count: Int) -> List<Text> {
+  endings = ["", " hall", " by the garden door", " by the garden door".repeat(3), "W".repeat(57)]
+  List.filled_by(count, at => "{at}{endings[rng.below(endings.size)]}")
+}
+
+// The room that's kept in view has all the schemes, and the one that's chosen is in view.
+fn job_with(rooms: [Text], schemes: [Text], in_view: Int, chosen: Int) -> Project {
+  var project = Project("Job", :metric)
+  for at, name in rooms {
+    var room = Room.box(name, 3 * meter, 3 * meter, 3 * meter)
+    if at == in_view {
+      for _ in schemes[1..] { _ = room.copy_scheme(0) }
+      ids = room.schemes.keys()
+      for place, id in ids { room.rename_scheme(id, schemes[place]) }
+      room.choose(ids[chosen])
+    }
+
+    _ = project.add_room(room)
+  }
+
+  project
+}
+
+test "however many tabs there are, those in view stay in sight and the board stays whole" {
+  set_time_limit(120s)
+  count = each(1, 7, 60)
+  var rng = random.new(count)
+  (rooms, in_view) = (draw_names(edit rng, count), count / 2)
+  tab = open_project(job_with(rooms, ["First"], in_view, 0))
+  tab.press_in(role(:tab, rooms[0]), "home")
+  for _ in 0..in_view { tab.press("right") }
+
+  for width in [1280, 360, 1000, 700, 1920] {
+    // Another tab renames everything, and chooses another scheme.
+    (renamed, schemes) = (draw_names(edit rng, count), draw_names(edit rng, count))
+    chosen = rng.below(count)
+    tab.store(:unsent, "project", json.encode(job_with(renamed, schemes, in_view, chosen)))
+    tab.resize(width, 800)
+    for turn in [0.0, 50_000.0, -50_000.0] {
+      for bar in ["Rooms", "Schemes"] { tab.scroll_by(css("[aria-label={bar}]"), turn, 0.0) }
+      expect_in_sight(tab, "Rooms", renamed[in_view], width)
+      expect_in_sight(tab, "Schemes", schemes[chosen], width)
+    }
+
     expect_whole_board(tab)
   }
 }
