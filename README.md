@@ -34,6 +34,10 @@ The first visit opens an example house. Start your own from the Project menu.
   any lines. A line stays on one page, and so does "Still without a material". One that's taller
   than a page starts a page and runs on, without repeating its code.
 
+The tabs of the room and the scheme in view are always in sight. Up to five tabs wrap if they have
+to. With more, the bar is one row that scrolls, the tab in view stops at its end instead of leaving
+it, and a menu such as "All 15 rooms" lists them all.
+
 Work is saved in the browser as you go, one project at a time, and can be saved to a file. The last
 200 changes can be undone until the page is reloaded or another tab changes the project.
 
@@ -142,7 +146,8 @@ These are only tested:
 - **The page,** including that each screen draws the right scheme and area, and how figures are
   rounded. Tests read back its lists and figures, and try dragging, mistakes in forms, two tabs and
   files. They measure every swatch and three rows of callouts in Design, in Compare, on a phone and
-  under the print styles, and that a board with up to 40 accents is no taller than its page.
+  under the print styles, and that a board with up to 40 accents is no taller than its page. With up
+  to 60 rooms and schemes, at five widths, the tabs in view are in sight and the board is whole.
 - **The client copy.** On generated rooms, every word on its sheets is a code, a name or one of a short
   list of the sheets' own. Its swatches and lines are those of the full sheets, which unticking brings
   back. The other screens, the CSV and a saved file are compared before and after the tick.

@@ -75,15 +75,17 @@
 }
 
 .rooms {
+  --behind-tabs: var(--background);
   display: flex;
   align-items: center;
-  gap: .25rem;
+  gap: 0 .75rem;
   padding: 0 1rem;
   border-bottom: 1px solid var(--border);
   background: var(--background);
 }
 
-.rooms [role=tablist] { min-width: 0; margin: 0 .5rem 0 0; border: 0; box-shadow: none }
+.rooms [role=tablist] { margin: 0; border: 0; box-shadow: none }
+.rooms [role=tab][aria-selected=true] { background: var(--background) }
 .room { flex: 1; min-height: 0; margin: 0; padding: 0 }
 
 .empty { margin: auto; padding: 3rem 1.5rem; text-align: center }
@@ -121,7 +123,7 @@
   overflow-wrap: anywhere;
 }
 
-.paper hgroup p { margin: .1rem 0 0; color: var(--soft-ink); font-size: .85rem }
+.paper hgroup p { margin: .1rem 0 0; color: var(--soft-ink); font-size: .85rem; overflow-wrap: anywhere }
 
 .project {
   margin: 0;
@@ -181,6 +183,7 @@ dialog .remove { margin-right: auto }
   .top .pills { grid-area: 2 / 1 / 3 / 3; justify-content: space-between }
   .tools { grid-area: 1 / 2; gap: 0 }
   .top h1 { font-size: 1.05rem }
+  .rooms { flex-wrap: wrap }
   .paper { padding: .75rem }
   .desk { padding: .75rem }
 }

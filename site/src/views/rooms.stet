@@ -8,6 +8,7 @@ import ../room { Room }
 import ../studio
 import ./notices
 import ./rename { Rename }
+import ./tab_bar { TabBar }
 import ./while_current { WhileCurrent }
 
 // Draws the tabs, and under them `body` for the room that's in view.
@@ -16,19 +17,22 @@ pub view Rooms(body: view(Int, Room)) {
 
   if studio.room_id is some(id) and studio.room is some(room) {
     <div class="rooms">
-      <tabs.Tabs
+      <TabBar
         id="rooms"
+        noun="rooms"
         aria-label="Rooms"
         items={studio.project.rooms.keys()}
         selected={id}
         on.select={studio.show_room(value)}
       >
         view label(other) { {studio.project.rooms.get(other)?.name else ""} }
-      </tabs.Tabs>
-      <button class="ghost small" on.click={@is_adding = true}>
-        <Icon name={icons.plus}/>"Add room"
-      </button>
-      <RoomMenu key={id} id={id} name={room.name}/>
+      </TabBar>
+      <div class="room-tools">
+        <button class="ghost small" on.click={@is_adding = true}>
+          <Icon name={icons.plus}/>"Add room"
+        </button>
+        <RoomMenu key={id} id={id} name={room.name}/>
+      </div>
     </div>
     <tabs.Panel id="rooms" class="room">body(id, room)</tabs.Panel>
   } else {

@@ -1,4 +1,4 @@
-.schemes { display: flex; flex-wrap: wrap; align-items: center; gap: .25rem }
+.schemes { --behind-tabs: var(--desk); display: flex; flex-wrap: wrap; align-items: center; gap: .25rem }
 .choice { flex: none; margin-left: auto }
 
 .chosen {

@@ -1,11 +1,11 @@
 // The tabs that switch between a room's schemes, and the ways to add, choose and delete one.
 import icons { Icon }
 import widgets/menus
-import widgets/tabs
 import ../room { Room }
 import ../studio
 import ./notices
 import ./rename { Rename }
+import ./tab_bar { TabBar }
 
 fn remove_scheme(id: Int, name: Str) {
   studio.change_room(it => it.remove_scheme(id))
@@ -18,8 +18,9 @@ pub view Schemes(room: Room, id: Int) {
   live name = room.schemes[id].name
 
   <div class="schemes">
-    <tabs.Tabs
+    <TabBar
       id="schemes"
+      noun="schemes"
       class="pills"
       aria-label="Schemes"
       items={room.schemes.keys()}
@@ -30,7 +31,7 @@ pub view Schemes(room: Room, id: Int) {
         if other == room.chosen_id { <Icon name={icons.check}/> }
         {room.schemes.get(other)?.name else ""}
       }
-    </tabs.Tabs>
+    </TabBar>
     <button class="ghost small" on.click={studio.copy_scheme()}>
       <Icon name={icons.plus}/>"New scheme"
     </button>

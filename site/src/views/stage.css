@@ -1,5 +1,6 @@
 .stage {
   display: grid;
+  grid-template-columns: minmax(0, 1fr);
   align-content: start;
   justify-items: center;
   gap: .75rem;

@@ -42,7 +42,7 @@ const house: List<Text> = [
   "Landing",
 ]
 
-test "the fifteenth room's tab is in sight, on Design and on Compare" {
+test "the fifteenth room's tab is in sight, on Design and on Compare, and clicks reach the others" {
   set_time_limit(120s)
   var project = Project("Job", :metric)
   for name in house { _ = project.add_room(Room(name)) }
@@ -55,6 +55,13 @@ test "the fifteenth room's tab is in sight, on Design and on Compare" {
   expect_in_sight(tab, "Rooms", "Loft", width)
   tab.click("Compare")
   expect_in_sight(tab, "Rooms", "Loft", width)
+
+  for name in ["Entrance hall", "Landing"] {
+    tab.click("All 15 rooms")
+    expect tab.texts(role(:menuitemradio)) == house + ["Loft"]
+    tab.click(role(:menuitemradio, name))
+    expect_in_sight(tab, "Rooms", name, width)
+  }
 }
 
 test "each new scheme's tab is in sight, and so is the board's whole width" {
@@ -67,6 +74,10 @@ test "each new scheme's tab is in sight, and so is the board's whole width" {
     expect_in_sight(tab, "Schemes", "Scheme {letter}", width)
     expect_whole_board(tab)
   }
+
+  tab.tap("All 9 schemes")
+  tab.tap(role(:menuitemradio, "Coastal"))
+  expect_in_sight(tab, "Schemes", "Coastal", width)
 }
 
 // Forms allow 60 letters, and W is the widest.
@@ -95,7 +106,7 @@ fn job_with(rooms: [Text], schemes: [Text], in_view: Int, chosen: Int) -> Projec
 
 test "however many tabs there are, those in view stay in sight and the board stays whole" {
   set_time_limit(120s)
-  count = each(1, 7, 60)
+  count = each(1, 5, 7, 60)
   var rng = random.new(count)
   (rooms, in_view) = (draw_names(edit rng, count), count / 2)
   tab = open_project(job_with(rooms, ["First"], in_view, 0))
@@ -115,5 +126,10 @@ test "however many tabs there are, those in view stay in sight and the board sta
     }
 
     expect_whole_board(tab)
+    for (bar, noun) in [("Rooms", "rooms"), ("Schemes", "schemes")] {
+      if tab.overflows_horizontally(css("[aria-label={bar}]")) {
+        expect is_within(tab.bounding_box("All {count} {noun}"), window_of(width))
+      }
+    }
   }
 }
