@@ -92,6 +92,20 @@ test "a new surface waits while another scheme is in view, and its form can be c
   expect first.count(css("dialog")) == 0
 }
 
+test "a surface that a dropped block started isn't saved into the next room" {
+  (first, second) = (open_tab("/"), open_tab("/"))
+  for tab in [first, second] { tab.click("Kitchen") }
+  first.drag("Ochre", css(".landing"))
+  first.type("Name", "Pantry door")
+  first.type("Part 1 width", "0.8")
+  first.type("Part 1 height", "2")
+  choose(second, "Room options", "Delete room")
+  expect first.texts(css("dialog h2")) == []
+  expect first.texts(css("[aria-label=Rooms] [role=tab]")) == ["Living room", "Bedroom"]
+  saved = first.stored(:unsent, "project") else panic("the deletion is saved")
+  expect not saved.contains("Pantry door") and first.count(css(".block[aria-label=Ochre]")) == 1
+}
+
 test "a yes to replacing one project doesn't replace another" {
   first = open_project(small_flat())
   second = open_tab("/")
