@@ -228,3 +228,54 @@ test "no form takes back any change of another tab's, and none is held up by wor
     if tab.count(css("dialog")) > 0 { tab.press("escape") }
   }
 }
+
+// Every way to open a form that saves into the room in view.
+type Opener =
+  | add_surface
+  | drop_block
+  | edit_surface
+  | click_row
+  | click_swatch
+  | make_material
+  | rename_room
+  | rename_scheme
+
+fn open_by(tab: BrowserTab, opener: Opener) {
+  match opener {
+    :add_surface => tab.click("Add surface")
+    :drop_block => tab.drag("Ochre", css(".landing"))
+    :edit_surface => tab.click("Edit Floor")
+    :click_row => tab.click("Choose a material for Floor")
+    :click_swatch => tab.click("Change W1 Oak parquet")
+    :make_material => choose(tab, "Choose a material for Floor", "Make a new one")
+    :rename_room => choose(tab, "Room options", "Rename room")
+    :rename_scheme => choose(tab, "Scheme options", "Rename scheme")
+  }
+}
+
+fn flat_without(room_ids: [Int]) -> Project {
+  var project = small_flat()
+  for id in room_ids { project.remove_room(id) }
+  project
+}
+
+// The first room is in view. It's deleted, or they all are, or Undo puts another in front of it.
+test "a form closes for good when its room leaves the screen, however it was opened" {
+  set_time_limit(120s)
+  opener = Opener.all[each(0..Opener.all.size)]
+  tab = open_project(small_flat())
+  for (before, after) in [
+    (small_flat(), flat_without([den])),
+    (small_flat(), flat_without([den, hall])),
+    (flat_without([den]), small_flat()),
+  ] {
+    tab.store(:unsent, "project", json.encode(before))
+    open_by(tab, opener)
+    expect tab.count(css("dialog")) == 1
+    for theirs in [after, before] {
+      tab.store(:unsent, "project", json.encode(theirs))
+      expect (opener, tab.count(css("dialog"))) == (opener, 0)
+      expect tab.stored(:unsent, "project") == json.encode(theirs)
+    }
+  }
+}
