@@ -142,7 +142,8 @@ These are only tested:
 - **Unreadable projects.** Each is offered exactly and until it's discarded, over generated runs of
   damage, changes and reloads in two tabs, and with storage full.
 - **Two tabs.** Each form that edits something is tried against eighteen kinds of change by another
-  tab. Two saves within a few milliseconds can still lose one, since browsers don't lock storage.
+  tab. Each of a room's forms, however it's opened, closes when the room leaves the screen.
+  Two saves within a few milliseconds can still lose one, since browsers don't lock storage.
 - **The page,** including that each screen draws the right scheme and area, and how figures are
   rounded. Tests read back its lists and figures, and try dragging, mistakes in forms, two tabs and
   files. They measure every swatch and three rows of callouts in Design, in Compare, on a phone and
@@ -195,7 +196,8 @@ These are only tested:
   project gives a surface a code that was never issued, it opens with that surface bare for good.
 - If another tab changes what an open form is about, or renames or replaces the project, the form
   keeps what's typed but can't be saved. Forms aren't merged. If its surface or room is deleted, it
-  closes. Projects, rooms and schemes are told apart by their names and ids alone.
+  closes, even if a dropped block opened it, so it never saves into another room.
+  Projects, rooms and schemes are told apart by their names and ids alone.
 - Two materials are the same if their kinds are, and their names read alike: case, extra spaces,
   characters that aren't drawn, the kind of dash and the curl of a quote don't count. Letters from
   different alphabets, and full-width ones, make different names. If an earlier version saved two

@@ -1,4 +1,5 @@
 // The screen on which a room is designed, and the dialogs that open over it.
+import ../catalog { Pick }
 import ../coverage { coverings_of }
 import ../room { Room }
 import ../studio
@@ -8,18 +9,21 @@ import ./stage { Stage }
 import ./surface_editor { SurfaceEditor }
 import ./surfaces { Surfaces }
 
-type Dialog = new_surface | surface(id: Int) | picker(surface_ids: List<Int>)
+type Dialog = new_surface(Pick?) | surface(id: Int) | picker(surface_ids: List<Int>)
 
 pub view Design(room: Room, scheme_id: Int) {
+  // It's kept here, and nowhere that outlasts the room, so that a form closes when its room goes.
   var opened: Dialog? = none
 
-  live dialog: Dialog? = if hand.waiting is none { @opened } else { :new_surface }
   live coverings = coverings_of(studio.library, room, room.schemes[scheme_id], :in_view)
 
-  fn close() {
-    @opened = none
-    hand.stop_waiting()
+  task open_for_dropped_block {
+    restart on hand.dropped
+
+    if hand.take_dropped() is some(pick) { @opened = :new_surface(pick) }
   }
+
+  fn close() { @opened = none }
 
   <div class="design">
     <Materials/>
@@ -33,19 +37,19 @@ pub view Design(room: Room, scheme_id: Int) {
       room={room}
       scheme={room.schemes[scheme_id]}
       coverings={@coverings}
-      on.add={@opened = :new_surface}
+      on.add={@opened = :new_surface(none)}
       on.choose={@opened = :picker([value])}
       on.edit={@opened = :surface(value)}
     />
   </div>
   <InHand/>
-  match @dialog {
+  match @opened {
     none => {}
     some(:picker(ids)) => <Picker room={room} surface_ids={ids} on.close={close()}/>
-    some(:new_surface) => <SurfaceEditor
+    some(:new_surface(pick)) => <SurfaceEditor
       room={room}
       id={none}
-      pick={hand.waiting}
+      pick={pick}
       on.close={close()}
     />
     some(:surface(id)) => if room.surfaces.has(id) {

@@ -11,8 +11,8 @@ pub var held: Pick? = none
 // The surfaces that are under the pointer, which the board and the list both light up.
 pub var pointed: List<Int>? = none
 
-// A material that was dropped in for a new surface, and is waiting for that to be measured.
-pub var waiting: Pick? = none
+// A material that has just been dropped in for a new surface, until the room in view takes it.
+pub var dropped: Pick? = none
 
 live drag = dragging.drag<Pick>(
   on.lift: lift(value),
@@ -39,7 +39,7 @@ pub fn is_lit(surface_ids: [Int]) -> Bool {
   @pointed is some(ids) and ids.any(id => surface_ids.has(id))
 }
 
-pub fn stop_waiting() { @waiting = none }
+pub fn take_dropped() -> Pick? { @dropped.take() }
 
 pub fn attribute_for(surface_ids: [Int]) -> Text { surface_ids.map(id => "{id}").join(" ") }
 
@@ -58,7 +58,7 @@ fn aim() {
 fn put_down() {
   aim()
   if @held is some(pick) and @pointed is some(ids) {
-    if ids.is_empty() { @waiting = pick } else { studio.finish_surfaces(ids, pick) }
+    if ids.is_empty() { @dropped = pick } else { studio.finish_surfaces(ids, pick) }
   }
 
   let_go()

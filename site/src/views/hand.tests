@@ -22,9 +22,12 @@ test "a drop on a tile changes all its surfaces, and a drop on a row changes one
 
 test "a drop on the landing asks for a surface, and adds nothing if that's canceled" {
   tab = open_project(small_flat())
-  tab.drag("Ochre", css(".landing"))
-  expect tab.is_visible("New surface in Ochre")
-  tab.click("Cancel")
+  for _ in 0..2 {
+    tab.drag("Ochre", css(".landing"))
+    expect tab.is_visible("New surface in Ochre")
+    tab.click("Cancel")
+  }
+
   expect tab.is_disabled("Undo")
 
   tab.drag("Forest", css(".landing"))
