@@ -279,3 +279,26 @@ test "a form closes for good when its room leaves the screen, however it was ope
     }
   }
 }
+
+fn fill_in_and_send(tab: BrowserTab, opener: Opener) {
+  if opener is :click_row | :click_swatch { return tab.click(css(".picker [aria-label=Ochre]")) }
+
+  tab.type("Name", "Pantry door")
+  if opener is :add_surface | :drop_block {
+    tab.type("Part 1 width", "0.8")
+    tab.type("Part 1 height", "2")
+  }
+
+  tab.click(css("dialog .primary"))
+}
+
+test "a form saves into no other room, even if it hasn't yet heard that its own was deleted" {
+  set_time_limit(120s)
+  opener = Opener.all[each(0..Opener.all.size)]
+  tab = open_project(small_flat())
+  open_by(tab, opener)
+  tab.store(:unsent, "project", json.encode(flat_without([den])), is_heard: false)
+  fill_in_and_send(tab, opener)
+  saved = json.decode<Project>(tab.stored(:unsent, "project") else "")
+  expect (opener, saved.rooms == flat_without([den]).rooms) == (opener, true)
+}
