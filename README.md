@@ -142,7 +142,8 @@ These are only tested:
 - **Unreadable projects.** Each is offered exactly and until it's discarded, over generated runs of
   damage, changes and reloads in two tabs, and with storage full.
 - **Two tabs.** Each form that edits something is tried against eighteen kinds of change by another
-  tab. Each of a room's forms, however it's opened, closes when the room leaves the screen.
+  tab. Each of a room's forms, however it's opened, closes when the room leaves the screen,
+  and changes no other room if it's sent before the page has heard of that.
   Two saves within a few milliseconds can still lose one, since browsers don't lock storage.
 - **The page,** including that each screen draws the right scheme and area, and how figures are
   rounded. Tests read back its lists and figures, and try dragging, mistakes in forms, two tabs and

@@ -49,12 +49,14 @@ pub view Materials() {
 
 pub view Picker(room: Room, surface_ids: List<Int>, on.close) {
   var is_creating = false
+  var at_first = studio.sight
 
   live names = surface_ids.filter_map(id => room.surfaces.get(id)?.name).join(", ")
   live topic = Topic.finishes(surface_ids)
 
+  // Saving a new material reads the project afresh, which may put another room in view.
   fn choose(pick: Pick?) {
-    studio.finish_surfaces(surface_ids, pick)
+    if @at_first.agrees_with(studio.sight, @topic) { studio.finish_surfaces(surface_ids, pick) }
     on.close()
   }
 
