@@ -142,9 +142,9 @@ These are only tested:
 - **Unreadable projects.** Each is offered exactly and until it's discarded, over generated runs of
   damage, changes and reloads in two tabs, and with storage full.
 - **Two tabs.** Each form that edits something is tried against eighteen kinds of change by another
-  tab. Each of a room's forms, however it's opened, closes when the room leaves the screen,
-  and changes no other room if it's sent before the page has heard of that.
-  Two saves within a few milliseconds can still lose one, since browsers don't lock storage.
+  tab. Each of a room's forms, however it's opened, closes when the room leaves the screen, and
+  changes no other room if it's sent before the page has heard of that. Two saves within a few
+  milliseconds can still lose one, since browsers don't lock storage.
 - **The page,** including that each screen draws the right scheme and area, and how figures are
   rounded. Tests read back its lists and figures, and try dragging, mistakes in forms, two tabs and
   files. They measure every swatch and three rows of callouts in Design, in Compare, on a phone and
@@ -156,9 +156,9 @@ These are only tested:
 - **Printed pages.** test/printed_pages.py has Chromium print the built site to PDF, on A4 and US
   Letter, and reads back each page's size and text. test/printed_schedule.py does so for long and
   generated schedules, and also checks that none of their text is cut off or overprinted. Neither
-  sees any drawing, and other browsers and papers aren't tested. The
-  heading is repeated as a table's head is, so a browser that doesn't repeat those would leave it out.
-  In the same way, the note about proportions is kept with the key by CSS's `widows`.
+  sees any drawing, and other browsers and papers aren't tested. A heading is repeated as a table's
+  head is, so a browser that doesn't repeat those would leave it out. In the same way, the note about
+  proportions is kept with the key by CSS's `widows`.
 
 ## Where the brief was silent
 
@@ -179,7 +179,6 @@ These are only tested:
   reads across in three columns.
 - The note about proportions follows the key, and takes the key's last row with it if it runs on. If
   a line of the key has about 400 letters or more, the note comes first instead, beside the board.
-- A label with no room for its name has just its code, in a client copy as on the full sheet.
 - Looking at a scheme doesn't choose it. Only the chosen one is printed and scheduled.
 - A material's kind is part of its code, so it can't be changed. Deleting one leaves its surfaces
   bare. Its code is never used again, even if it went by Undo, since it may have been printed. So
@@ -197,8 +196,8 @@ These are only tested:
   project gives a surface a code that was never issued, it opens with that surface bare for good.
 - If another tab changes what an open form is about, or renames or replaces the project, the form
   keeps what's typed but can't be saved. Forms aren't merged. If its surface or room is deleted, it
-  closes, even if a dropped block opened it, so it never saves into another room.
-  Projects, rooms and schemes are told apart by their names and ids alone.
+  closes, and it never saves into another room. Projects, rooms and schemes are told apart by their
+  names and ids alone.
 - Two materials are the same if their kinds are, and their names read alike: case, extra spaces,
   characters that aren't drawn, the kind of dash and the curl of a quote don't count. Letters from
   different alphabets, and full-width ones, make different names. If an earlier version saved two
@@ -217,6 +216,12 @@ These are only tested:
 - A length that an earlier version rounded stays rounded until it's retyped. Its form shows that,
   as in `2' 8.252"` for 32 1/4".
 - A room's or a material's total area has to be under 1,400 km², or the page can't add it up.
+- A board that's drawn small drops its labels' names, as does a swatch with no room for one, and a
+  callout cuts a long name short. That goes for a client copy too. The key has the names in full.
+- A line of a room's key that's taller than a page overprints the next page's heading.
+- A name that's typed in Meets counts only once it's picked from the list.
+- A job's codes aren't reserved while another job is open, so its older file can reissue one.
+- A file with a counter that was edited by hand to the largest number opens, but can't be added to.
 
 ## The code
 

@@ -94,8 +94,8 @@ def drawn_job(seed):
     return {**job, "rooms": list(enumerate(rooms)), "next_id": len(rooms)}, lines
 
 
-def check_drawn_schedules(tab, seeds=range(6)):
-    for seed in seeds:
+def check_drawn_schedules(tab):
+    for seed in range(6):
         job, lines = drawn_job(seed)
         starts = [f"P{it} Paint {it}" for it in range(1, len(lines))] + ["Still without a material"]
         for pages, heads in schedules_of(tab, job):
