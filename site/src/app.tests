@@ -1,5 +1,6 @@
 import test_tabs { css, open_tab }
-import ./helpers { crowded_flat, open_project, small_flat, tiles_of }
+import ./helpers/page { open_project, tiles_of }
+import ./helpers/projects { crowded_flat, small_flat }
 
 with test_tabs
 

@@ -2,7 +2,7 @@ import random
 import ./board { Board, compose }
 import ./callouts { callouts_of }
 import ./coverage { Covering }
-import ./helpers { gap_between }
+import ./helpers/geometry { gap_between }
 import ./room { Meeting }
 
 fn board_of(areas: [Int], seed: u32, meetings: List<Meeting> = []) -> Board {

@@ -1,5 +1,5 @@
 import json
-import ./helpers { centimeters }
+import ./helpers/projects { centimeters }
 import ./units { Units, meter }
 
 const wall = centimeters(400, 250)

@@ -3,7 +3,7 @@ import ./board { Board, compose }
 import ./catalog { Block }
 import ./coverage { coverings_of }
 import ./example { example_project }
-import ./helpers { small_flat }
+import ./helpers/projects { add_surface, small_flat }
 import ./schedule { schedule_of }
 import ./units { meter }
 

@@ -1,13 +1,11 @@
 import json
-import ./measure { Piece }
-import ./units { meter }
+import ./helpers/projects { sized }
 
 const oak = Code { kind: :wood, number: 1 }
 const ash = Code { kind: :wood, number: 2 }
 
 fn add(edit room: Room, name: Str) -> Int {
-  measure = Measure.of([Piece { width: meter, height: meter }]) else panic("it has no openings")
-  room.add_surface(Surface { name, measure })
+  room.add_surface(Surface { name, measure: sized(100, 100) })
 }
 
 test "meeting goes both ways, and ends when a surface is removed" {

@@ -1,10 +1,9 @@
 import colors
+import ./helpers/projects { square_meter }
 import ./material { Look, Pattern }
 import ./measure { Measure, Piece }
 import ./room { Room, Surface }
 import ./units { meter }
-
-const square_meter = meter * meter
 
 fn add_material(edit project: Project, name: Str, pattern: Pattern) -> Code {
   gray = colors.rgb(128, 128, 128)

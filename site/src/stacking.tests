@@ -1,20 +1,15 @@
 import json
-import ./helpers { centimeters, layered_den }
+import ./helpers/projects { centimeters, layered_den, sized, square_meter }
 import ./measure { Piece }
 import ./room { Room, SavedRoom }
 import ./units { meter, millimeter }
 
-const square_meter = meter * meter
 const floor = 1
 const rug = 3
 const sofa = 4
 const cushions = 5
 
 fn den() -> Room { layered_den().rooms[0] }
-
-fn sized(width: Int, height: Int) -> Measure {
-  Measure.of([centimeters(width, height)]) else panic("it has no openings")
-}
 
 // Each surface's area, in square meters.
 fn areas(room: Room, basis: Basis) -> List<F64> {
@@ -107,7 +102,7 @@ test "a tall stack drops all the way down" {
   expect areas(room, :in_view).sum() == 1.0 and areas(room, :to_finish).sum() == 2.0
 }
 
-// A plain model, written from the ticket's words. Its areas are in square meters, and it leaves a
+// A plain model of README.md's rules for stacking. Its areas are in square meters, and it leaves a
 // surface out by deleting it from a copy.
 type Few = Int where 0 <= it <= 5
 type Small = Int where 1 <= it <= 6

@@ -1,7 +1,8 @@
 import json
 import random
 import test_tabs { BrowserTab, css }
-import ./helpers { open_project, small_flat }
+import ./helpers/page { open_project }
+import ./helpers/projects { small_flat }
 
 with test_tabs
 

@@ -2,31 +2,20 @@
 import random
 import test_tabs { BrowserTab, css }
 import ../catalog { Block }
-import ../helpers { add_surface, centimeters, knot, lay, open_project, small_flat, tiles_of }
+import ../helpers/page { open_project, tiles_of }
+import ../helpers/projects { add_surface, den_with_rug, knot, lay, small_flat }
 import ../material { Material }
-import ../measure { Opening }
 import ../project { Project }
 import ../room { Room }
 import ../units { Units }
 
 with test_tabs
 
-// The den has 60 m² in view, and the first two surfaces are noted as meeting.
-//   Floor 20 m², in W1 Oak parquet
-//   Walls 45 m² less 5 m² of openings, in P1 Chalk
-//   Rug 6 m², in F1 Berber wool, laid over Floor
+// The den with a rug, whose floor and walls have products that a client mustn't see.
 fn job(rug_size: (Int, Int) = (300, 200), rug_name: Str = "Berber wool") -> Project {
-  var project = Project("Job", :metric), den = Room("Den")
-  openings: List<Opening> = [
-    Opening { kind: :door, size: centimeters(100, 200) },
-    Opening { kind: :window, size: centimeters(150, 200) },
-  ]
-
-  floor = add_surface(edit project, edit den, "Floor", (500, 400), :oak)
-  walls = add_surface(edit project, edit den, "Walls", (1800, 250), :chalk, openings: openings)
-  rug = add_surface(edit project, edit den, "Rug", rug_size, :berber)
-  den.set_neighbors(floor, [walls])
-  lay(edit den, rug, floor)
+  var project = Project("Job", :metric)
+  den = den_with_rug(edit project, rug_size: rug_size)
+  (floor, walls, rug) = (1, 2, 3)
   for (id, material) in [
     (floor, Material { ..Block.oak.material(), product: "Harlow Mills 204" }),
     (walls, Material { ..Block.chalk.material(), product: "Estate emulsion" }),

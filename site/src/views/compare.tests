@@ -1,5 +1,6 @@
 import test_tabs { css }
-import ../helpers { arrangement_of, open_project, small_flat, tiles_of }
+import ../helpers/page { arrangement_of, open_project, tiles_of }
+import ../helpers/projects { small_flat }
 
 with test_tabs
 

@@ -1,7 +1,9 @@
 // Measures boards as the browser lays them out, wherever they're shown.
 import test_tabs { BoundingBox, BrowserTab, css }
 import ../catalog { Block }
-import ../helpers { add_surface, gap_between, open_project }
+import ../helpers/geometry { gap_between }
+import ../helpers/page { open_project }
+import ../helpers/projects { add_surface }
 import ../project { Project }
 import ../room { Room }
 import ../stems { Point }

@@ -1,6 +1,6 @@
 // Lengths in feet and inches, from what's typed to the figures that come of it.
 import test_tabs { BrowserTab, css }
-import ../helpers { open_project, tiles_of }
+import ../helpers/page { open_project, tiles_of }
 import ../project { Project }
 import ../room { Room }
 

@@ -1,5 +1,6 @@
 import test_tabs { BrowserTab, css, open_tab }
-import ../helpers { open_project, small_flat, tiles_of }
+import ../helpers/page { open_project, tiles_of }
+import ../helpers/projects { small_flat }
 
 with test_tabs
 

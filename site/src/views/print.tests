@@ -1,8 +1,7 @@
 import test_tabs { css }
 import ../catalog { Block }
-import ../helpers {
-  add_surface, arrangement_of, crowded_flat, knot, layered_den, open_project, small_flat,
-}
+import ../helpers/page { arrangement_of, open_project }
+import ../helpers/projects { add_surface, crowded_flat, knot, layered_den, small_flat }
 import ../project { Project }
 
 with test_tabs

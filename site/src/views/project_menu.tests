@@ -2,7 +2,8 @@ import json
 import test_tabs { BrowserTab, css, open_tab }
 import ../catalog { Block }
 import ../example { example_project }
-import ../helpers { layered_den, open_project, small_flat, tiles_of }
+import ../helpers/page { open_project, tiles_of }
+import ../helpers/projects { layered_den, small_flat }
 
 with test_tabs
 

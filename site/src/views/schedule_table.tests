@@ -1,5 +1,6 @@
 import test_tabs { BrowserTab, css }
-import ../helpers { layered_den, open_project, small_flat }
+import ../helpers/page { open_project }
+import ../helpers/projects { layered_den, small_flat }
 
 with test_tabs
 

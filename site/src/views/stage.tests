@@ -1,5 +1,6 @@
 import test_tabs { BoundingBox, css }
-import ../helpers { arrangement_of, knot, open_project, small_flat, tiles_of }
+import ../helpers/page { arrangement_of, open_project, tiles_of }
+import ../helpers/projects { knot, small_flat }
 
 with test_tabs
 

@@ -1,6 +1,7 @@
 // Sitting one surface on another, and leaving surfaces out, as a designer does it.
 import test_tabs { BrowserTab, css, open_tab, role }
-import ../helpers { add_surface, lay, layered_den, open_project, tiles_of }
+import ../helpers/page { open_project, tiles_of }
+import ../helpers/projects { add_surface, lay, layered_den }
 import ../room { Room }
 
 with test_tabs

@@ -1,5 +1,6 @@
 import test_tabs { BrowserTab, css, open_tab }
-import ../helpers { layered_den, open_project, small_flat, tiles_of }
+import ../helpers/page { open_project, tiles_of }
+import ../helpers/projects { layered_den, small_flat }
 
 with test_tabs
 

@@ -2,7 +2,7 @@
 import json
 import random { Rng }
 import test_tabs { BoundingBox, BrowserTab, css, open_tab, role }
-import ../helpers { open_project }
+import ../helpers/page { open_project }
 import ../project { Project }
 import ../room { Room }
 import ../units { meter }

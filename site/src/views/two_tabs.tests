@@ -2,7 +2,8 @@
 import json
 import test_tabs { BrowserTab, css, open_tab }
 import ../example { example_project }
-import ../helpers { open_project, small_flat }
+import ../helpers/page { open_project }
+import ../helpers/projects { small_flat }
 import ../material { Code, Material }
 import ../project { Project }
 import ../room { Surface }

@@ -1,15 +1,19 @@
-// What the page tests share.
-import json
-import test_tabs { BrowserTab, css, open_blank_tab }
-import ./catalog { Block }
-import ./measure { Measure, Opening, Piece }
-import ./project { Project }
-import ./room { Room, Surface }
-import ./stems { Point }
-import ./units { millimeter }
+// The sample projects that tests start from, and the means to build others.
+import ../catalog { Block }
+import ../measure { Measure, Opening, Piece }
+import ../project { Project }
+import ../room { Room, Surface }
+import ../units { meter, millimeter }
+
+pub const square_meter = meter * meter
 
 pub fn centimeters(width: Int, height: Int) -> Piece {
   Piece { width: width * 10 * millimeter, height: height * 10 * millimeter }
+}
+
+// In centimeters.
+pub fn sized(width: Int, height: Int, openings: List<Opening> = []) -> Measure {
+  Measure.of([centimeters(width, height)], openings) else panic("the openings fit")
 }
 
 pub fn add_surface(
@@ -20,7 +24,7 @@ pub fn add_surface(
   block: Block,
   openings: List<Opening> = [],
 ) -> Int {
-  measure = Measure.of([centimeters(size.0, size.1)], openings) else panic("the openings fit")
+  measure = sized(size.0, size.1, openings: openings)
   id = room.add_surface(Surface { name, measure }) catch _ { panic("it sits on nothing") }
   room.set_finish(room.chosen_id, id, project.add_material(block.material()))
   id
@@ -60,14 +64,12 @@ pub fn lay(edit room: Room, id: Int, host_id: Int, footprint: (Int, Int)? = none
   room.revise_surface(id, laid) catch _ { panic("it fits") }
 }
 
-// The surfaces have the ids 1 to 5, and only the first two are noted as meeting.
-//   Floor 20 m², in W1
-//   Walls 45 m² less 5 m² of openings, in P1
-//   Rug 6 m², in F1, laid over Floor
-//   Sofa 4 m², in F2, laid over 2 m² of Rug
-//   Cushions 0.5 m², in F3, laid over Sofa
-pub fn layered_den() -> Project {
-  var project = Project("Layers", :metric), den = Room("Den")
+// It has 60 m² in view. The surfaces have the ids 1 to 3, and the first two are noted as meeting.
+//   Floor 20 m², in W1 Oak parquet
+//   Walls 45 m² less 5 m² of openings, in P1 Chalk
+//   Rug 6 m², in F1 Berber wool, laid over Floor
+pub fn den_with_rug(edit project: Project, rug_size: (Int, Int) = (300, 200)) -> Room {
+  var den = Room("Den")
   openings: List<Opening> = [
     Opening { kind: :door, size: centimeters(100, 200) },
     Opening { kind: :window, size: centimeters(150, 200) },
@@ -75,41 +77,25 @@ pub fn layered_den() -> Project {
 
   floor = add_surface(edit project, edit den, "Floor", (500, 400), :oak)
   walls = add_surface(edit project, edit den, "Walls", (1800, 250), :chalk, openings: openings)
-  rug = add_surface(edit project, edit den, "Rug", (300, 200), :berber)
-  sofa = add_surface(edit project, edit den, "Sofa", (200, 200), :moss)
-  cushions = add_surface(edit project, edit den, "Cushions", (100, 50), :rust)
+  rug = add_surface(edit project, edit den, "Rug", rug_size, :berber)
   den.set_neighbors(floor, [walls])
   lay(edit den, rug, floor)
+  den
+}
+
+// The den with a rug, and two more surfaces, which have the ids 4 and 5.
+//   Sofa 4 m², in F2 Moss velvet, laid over 2 m² of Rug
+//   Cushions 0.5 m², in F3 Rust velvet, laid over Sofa
+pub fn layered_den() -> Project {
+  var project = Project("Layers", :metric)
+  var den = den_with_rug(edit project)
+  rug = 3
+  sofa = add_surface(edit project, edit den, "Sofa", (200, 200), :moss)
+  cushions = add_surface(edit project, edit den, "Cushions", (100, 50), :rust)
   lay(edit den, sofa, rug, footprint: (200, 100))
   lay(edit den, cushions, sofa)
   _ = project.add_room(den)
   project
-}
-
-pub fn open_project(project: Project, has_touch: Bool = false) -> BrowserTab {
-  tab = open_blank_tab()
-  if has_touch { tab.add_touch_screen() }
-  tab.visit("/")
-  tab.resize(1440, 900)
-  tab.store(:unsent, "project", json.encode(project))
-  tab.reload()
-  tab
-}
-
-// What each tile says to a screen reader, in alphabetical order.
-pub fn tiles_of(tab: BrowserTab) -> List<Text> {
-  List
-    .filled_by(tab.count(css(".tile")), at => tab.name_of(css(".tile:nth-child({at + 1})")))
-    .sorted()
-}
-
-// Where the den's four tiles are, on the first board that shows.
-pub fn arrangement_of(tab: BrowserTab) -> List<List<Text>> {
-  List.filled_by(4, at => {
-    tile = css(":is(.stage, [aria-label=Den], [aria-label='Scheme B']) .tile:nth-child({at + 1})")
-    style = tab.attribute(tile, "style") else panic("a tile has a place")
-    style.split(';').list().map(it => Text(it.trim())).sorted()
-  })
 }
 
 // Four materials that all meet, which is one pair more than a board can join.
@@ -137,37 +123,4 @@ pub fn crowded_flat() -> Project {
 
   _ = project.add_room(room)
   project
-}
-
-fn turn(a: Point, b: Point, c: Point) -> Int {
-  ((b.x - a.x) * (c.y - a.y) - (b.y - a.y) * (c.x - a.x)).clamp(-1, 1)
-}
-
-fn distance(point: Point, from: Point, to: Point) -> F64 {
-  (to_start, to_end) = (length(point, from), length(point, to))
-  span = length(from, to)
-  if span == 0.0 or (to_start * to_start - to_end * to_end).abs() >= span * span {
-    return min(to_start, to_end)
-  }
-
-  F64(((to.x - from.x) * (point.y - from.y) - (to.y - from.y) * (point.x - from.x)).abs()) / span
-}
-
-fn length(a: Point, b: Point) -> F64 { F64(a.x - b.x).hypot(F64(a.y - b.y)) }
-
-// How near the two come, in the pixels of a board that's 1200 wide. It's 0 if they cross.
-pub fn gap_between(one: [Point], other: [Point]) -> F64 {
-  var gap = 1.0e9
-  for i in 1..one.size {
-    for j in 1..other.size {
-      (a, b, c, d) = (one[i - 1], one[i], other[j - 1], other[j])
-      if turn(a, b, c) * turn(a, b, d) < 0 and turn(c, d, a) * turn(c, d, b) < 0 { return 0.0 }
-      gap = min(
-        gap,
-        min(min(distance(a, c, d), distance(b, c, d)), min(distance(c, a, b), distance(d, a, b))),
-      )
-    }
-  }
-
-  gap / 1000.0
 }
