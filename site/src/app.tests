@@ -1,5 +1,5 @@
 import test_tabs { css, open_tab }
-import ./helpers/page { open_project, tiles_of }
+import ./helpers/page { leave_bare, open_project, tiles_of }
 import ./helpers/projects { crowded_flat, small_flat }
 
 with test_tabs
@@ -18,8 +18,7 @@ test "the first visit shows the example, with all its neighbors together" {
 
 test "the keys undo, redo and print" {
   tab = open_project(small_flat())
-  tab.click("Choose a material for Sofa")
-  tab.click("Leave bare")
+  leave_bare(tab, "Sofa")
   tab.press("ctrl+z")
   expect tiles_of(tab).has("F1 Rust velvet, 9.8%")
   tab.press("ctrl+shift+z")

@@ -1,26 +1,27 @@
 import json
 import random
 import test_tabs { BrowserTab, css }
-import ./helpers/page { open_project }
+import ./helpers/page {
+  choose_material, delete_surface, download_project, material_of, open_example, open_project,
+  open_project_file,
+}
 import ./helpers/projects { small_flat }
 
 with test_tabs
 
-fn paint_walls(tab: BrowserTab, name: Str) {
-  tab.click("Choose a material for Walls")
-  tab.click(css(".picker [aria-label$='{name}']"))
+// A paint's label begins with its code once it has one, which a generated run doesn't track.
+fn label_of(tab: BrowserTab, paint: Str) -> Text {
+  tab.name_of(css(".materials [aria-label$='{paint}']"))
 }
-
-fn walls(tab: BrowserTab) -> Text { tab.texts(css(".details .finish"))[1] }
 
 test "a code that may have been printed isn't given to another material after Undo" {
   tab = open_project(small_flat())
-  paint_walls(tab, "Ochre")
-  expect walls(tab) == "P3 Ochre"
+  choose_material(tab, "Walls", "Ochre")
+  expect material_of(tab, "Walls") == "P3 Ochre"
   tab.click("Undo")
   tab.reload()
-  paint_walls(tab, "Forest")
-  expect walls(tab) == "P4 Forest"
+  choose_material(tab, "Walls", "Forest")
+  expect material_of(tab, "Walls") == "P4 Forest"
 }
 
 type Step = paint | undo | redo | reload | look_at_the_example | save_file | open_file
@@ -36,24 +37,15 @@ const paints: List<Text> = ["Ochre", "Forest", "Putty", "Butter", "Oxblood", "Ch
 
 fn take_any_step(tab: BrowserTab, steps: [Step], edit rng: random.Rng) {
   match steps[rng.below(steps.size)] {
-    :paint => paint_walls(tab, paints[rng.below(paints.size)])
+    :paint => choose_material(tab, "Walls", label_of(tab, paints[rng.below(paints.size)]))
     :undo => tab.press("ctrl+z")
     :redo => tab.press("ctrl+y")
     :reload => tab.reload()
-    :look_at_the_example => {
-      tab.click("Project")
-      tab.click("Open the example")
-      tab.click("Replace")
-    }
-    :save_file => {
-      tab.click("Project")
-      tab.click("Save to a file")
-    }
+    :look_at_the_example => open_example(tab)
+    :save_file => _ = download_project(tab)
     :open_file => {
       files = [json.encode(small_flat())] + tab.downloads().map(it => it.text())
-      tab.add_file("flat.json", "application/json", files[rng.below(files.size)])
-      tab.type("Open a project file", "flat.json")
-      tab.click("Replace")
+      open_project_file(tab, files[rng.below(files.size)])
     }
   }
 
@@ -87,12 +79,11 @@ test "a code also stands for one material whichever of the job's files are opene
 
 test "Bring back doesn't undo a later change that happened to put things as they were" {
   tab = open_project(small_flat())
-  tab.click("Edit Sofa")
-  tab.click("Delete surface")
-  paint_walls(tab, "Chalk")
-  paint_walls(tab, "Sage")
+  delete_surface(tab, "Sofa")
+  choose_material(tab, "Walls", "P2 Chalk")
+  choose_material(tab, "Walls", "P1 Sage")
   tab.click("Bring back")
-  expect walls(tab) == "P1 Sage"
+  expect material_of(tab, "Walls") == "P1 Sage"
 }
 
 // `done` has the walls' color after each step that still stands.
@@ -128,13 +119,16 @@ test "Bring back undoes its own deletion just when that's the last step, and nev
   runs = runs_of(2) + runs_of(3)
   run = runs[each(0..runs.size)]
   tab = open_project(small_flat())
-  tab.click("Edit Sofa")
-  tab.click("Delete surface")
+  delete_surface(tab, "Sofa")
   for step in run.steps {
-    if step is "Undo" | "Redo" { tab.click(step) } else { paint_walls(tab, step) }
+    if step is "Undo" | "Redo" {
+      tab.click(step)
+    } else {
+      choose_material(tab, "Walls", label_of(tab, step))
+    }
   }
 
   tab.click("Bring back")
   expect tab.texts(css(".details b")).has("Sofa") == run.done.is_empty()
-  expect walls(tab).ends_with(run.done.last() else "Sage")
+  expect material_of(tab, "Walls").ends_with(run.done.last() else "Sage")
 }

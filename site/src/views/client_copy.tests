@@ -2,7 +2,7 @@
 import random
 import test_tabs { BrowserTab, css }
 import ../catalog { Block }
-import ../helpers/page { open_project, tiles_of }
+import ../helpers/page { leave_bare, open_project, tiles_of, use_menu }
 import ../helpers/projects { add_surface, den_with_rug, knot, lay, small_flat }
 import ../material { Material }
 import ../project { Project }
@@ -73,8 +73,7 @@ fn everything_else(tab: BrowserTab) -> List<Text> {
   }
 
   tab.click("Download CSV")
-  tab.click("Project")
-  tab.click("Save to a file")
+  use_menu(tab, "Project", "Save to a file")
   files = tab.downloads().map(it => it.text())
   seen + files[files.size - 2..]
 }
@@ -103,8 +102,7 @@ test "the tick changes no other screen or file, and lasts until it's unticked or
 
 test "Undo and Redo pass over the tick, and the key for printing keeps it" {
   tab = open_project(job())
-  tab.click("Choose a material for Rug")
-  tab.click("Leave bare")
+  leave_bare(tab, "Rug")
   tab.click("Print")
   tab.click("Client copy")
   tab.press("ctrl+z")
@@ -119,8 +117,7 @@ test "Undo and Redo pass over the tick, and the key for printing keeps it" {
 
 test "a client copy names a bare surface, without its area" {
   tab = open_project(job())
-  tab.click("Choose a material for Rug")
-  tab.click("Leave bare")
+  leave_bare(tab, "Rug")
   tab.click("Print")
   tab.click("Client copy")
   expect tab.count(css(".tile .blank")) == 1 and tab.texts(css(".tag.bare")) == ["? Rug"]
@@ -142,8 +139,7 @@ test "a client copy prints a name as it was typed, and keys a material that's wh
 
 test "a client copy has no square feet either" {
   tab = open_project(job())
-  tab.click("Project")
-  tab.click("Feet and inches")
+  use_menu(tab, "Project", "Feet and inches")
   tab.click("Print")
   expect tab.screen().contains("ft²")
   tab.click("Client copy")

@@ -1,5 +1,5 @@
 import test_tabs { css }
-import ../helpers/page { arrangement_of, open_project, tiles_of }
+import ../helpers/page { arrangement_of, choose_material, leave_bare, open_project, tiles_of }
 import ../helpers/projects { small_flat }
 
 with test_tabs
@@ -8,8 +8,7 @@ test "two schemes are shown side by side, with what differs between them" {
   tab = open_project(small_flat())
   tab.click("Compare")
   tab.click("New scheme")
-  tab.click("Choose a material for Shelves")
-  tab.click(css(".picker [aria-label='P2 Chalk']"))
+  choose_material(tab, "Shelves", "P2 Chalk")
   tab.click("Compare")
   expect tab.texts(css("[aria-label='Scheme A'] .tag .share")).sorted()
     == ["30.0%", "60.0%", "9.8%"]
@@ -33,8 +32,7 @@ test "the overall tone follows the areas, and waits until nothing is bare" {
   expect tab.texts(css(".tone")) == ["Overall tone, reflecting about 75% of light"]
 
   tab.click("Design")
-  tab.click("Choose a material for Floor")
-  tab.click("Leave bare")
+  leave_bare(tab, "Floor")
   tab.click("Compare")
   expect tab.count(css(".tone")) == 0
 }

@@ -1,5 +1,5 @@
 import test_tabs { BrowserTab, css, wait }
-import ../helpers/page { open_project, tiles_of }
+import ../helpers/page { enter_size, in_picker, open_project, tiles_of }
 import ../helpers/projects { small_flat }
 
 with test_tabs
@@ -33,8 +33,7 @@ test "a drop on the landing asks for a surface, and adds nothing if that's cance
 
   tab.drag("Forest", css(".landing"))
   tab.type("Name", "Dado")
-  tab.type("Part 1 width", "12.5")
-  tab.type("Part 1 height", "1")
+  enter_size(tab, "Part 1", "12.5", "1")
   tab.click("Save")
   expect tiles_of(tab).has("P3 Forest, 20.0%")
 }
@@ -66,7 +65,7 @@ test "a click on a tile does the same as a drop, for those who can't drag" {
   tab = open_project(small_flat())
   tab.click("Change W1 Oak parquet")
   expect tab.is_visible("Material for Floor, Shelves")
-  tab.click(css(".picker [aria-label=Cherry]"))
+  tab.click(in_picker("Cherry"))
   expect tiles_of(tab).has("W2 Cherry, 30.0%")
 }
 

@@ -1,6 +1,9 @@
 // Lengths in feet and inches, from what's typed to the figures that come of it.
 import test_tabs { BrowserTab, css }
-import ../helpers/page { open_project, tiles_of }
+import ../helpers/page {
+  add_room, areas_of, begin_surface, choose_material, download_csv, download_project, open_project,
+  open_project_file, rooms_of, tiles_of,
+}
 import ../project { Project }
 import ../room { Room }
 
@@ -12,23 +15,16 @@ fn open_empty_den() -> BrowserTab {
   open_project(project)
 }
 
-fn areas(tab: BrowserTab) -> List<Text> { tab.texts(css(".details :is(.area, .areas)")) }
-
 test "a room isn't added with a full stop between its feet and inches" {
   tab = open_empty_den()
-  tab.click("Add room")
-  tab.type("Name", "Study")
-  tab.type("Length", "12ft.6in")
-  tab.type("Width", "10ft.6in")
-  tab.type("Height", "8")
-  tab.click("Create room")
-  expect tab.texts(css("[aria-label=Rooms] [role=tab]")) == ["Den"]
+  add_room(tab, "Study", sizes: ["12ft.6in", "10ft.6in", "8"])
+  expect rooms_of(tab) == ["Den"]
   expect tab.has_text(css(".alert"), "“12ft.6in” isn't a length")
 
   tab.type("Length", "12ft 6in")
   tab.type("Width", "10ft6in")
   tab.click("Create room")
-  expect areas(tab) == ["131.25 ft²", "368.00 ft²", "131.25 ft²"]
+  expect areas_of(tab) == ["131.25 ft²", "368.00 ft²", "131.25 ft²"]
 }
 
 test "inches that follow feet can't begin with a full stop or a comma, but can have one" {
@@ -39,7 +35,7 @@ test "inches that follow feet can't begin with a full stop or a comma, but can h
   for typed in ["12 ft.6 in", `12'.6"`, `12',6"`, `12' .5"`, `12'-.5"`] {
     tab.type("Part 1 width", typed)
     tab.click("Save")
-    expect areas(tab) == [] and tab.has_text(css(".alert"), "“{typed}” isn't a length")
+    expect areas_of(tab) == [] and tab.has_text(css(".alert"), "“{typed}” isn't a length")
   }
 
   for (typed, area) in [
@@ -55,11 +51,8 @@ const paints: List<Text> = ["Chalk", "Sage", "Ochre", "Forest", "Putty"]
 
 // It's 12' wide, and takes the next paint.
 fn add_strip(tab: BrowserTab, name: Str, height: Str, how: Str? = none) {
-  paint = paints[areas(tab).size]
-  tab.click("Add surface")
-  tab.type("Name", name)
-  tab.type("Part 1 width", "12'")
-  tab.type("Part 1 height", height)
+  paint = paints[areas_of(tab).size]
+  begin_surface(tab, name, "12'", height)
   if how is some(way) {
     tab.type("Sits on", "Wall")
     tab.type("How", way)
@@ -67,8 +60,7 @@ fn add_strip(tab: BrowserTab, name: Str, height: Str, how: Str? = none) {
 
   tab.click("Save")
   expect tab.texts(css("dialog .alert")) == []
-  tab.click("Choose a material for {name}")
-  tab.click(css(".picker [aria-label='{paint}']"))
+  choose_material(tab, name, paint)
 }
 
 fn open_wall() -> BrowserTab {
@@ -78,13 +70,12 @@ fn open_wall() -> BrowserTab {
 }
 
 // Each code in the spreadsheet, with its area to finish.
-fn scheduled(tab: BrowserTab) -> List<Text> {
+fn csv_areas(tab: BrowserTab) -> List<Text> {
   tab.click("Schedule")
-  tab.click("Download CSV")
-  text = (tab.downloads().last()?.text() else panic("it's downloaded")).replace("\"", "")
-  expect tab.texts(css("tbody b")) == text.lines()[1..].map(it => Text(it.cut(',').0))
+  lines = download_csv(tab)
+  expect tab.texts(css("tbody b")) == lines[1..].map(it => Text(it.cut(',').0))
   tab.click("Design")
-  text.lines()[1..].map(it => "{it.cut(',').0} {it.cut_last(',').1 else ""}")
+  lines[1..].map(it => "{it.cut(',').0} {it.cut_last(',').1 else ""}")
 }
 
 test "a wainscot and a paper fill their wall exactly, and a sixteenth more or less counts" {
@@ -93,7 +84,7 @@ test "a wainscot and a paper fill their wall exactly, and a sixteenth more or le
   add_strip(tab, "Wainscot", `32 1/4"`, how: "Set into")
   add_strip(tab, "Paper", `63 3/4"`, how: "Set into")
   expect tiles_of(tab) == ["P2 Sage, 33.6%", "P3 Ochre, 66.4%"]
-  expect scheduled(tab) == ["P2 32.2500", "P3 63.7500"]
+  expect csv_areas(tab) == ["P2 32.2500", "P3 63.7500"]
 
   tab.click("Edit Paper")
   tab.type("Part 1 height", `63 13/16"`)
@@ -102,7 +93,7 @@ test "a wainscot and a paper fill their wall exactly, and a sixteenth more or le
   tab.type("Part 1 height", `63 11/16"`)
   tab.click("Save")
   expect tiles_of(tab)[0] == "P1 Chalk, 0.07%" and tab.texts(css(".callout b")) == ["P1"]
-  expect scheduled(tab) == ["P1 0.0625", "P2 32.2500", "P3 63.6875"]
+  expect csv_areas(tab) == ["P1 0.0625", "P2 32.2500", "P3 63.6875"]
 }
 
 const strips: List<List<Text>> = [
@@ -119,7 +110,7 @@ test "strips that fill a wall leave none of it, through their forms, a reload an
   tab = open_wall()
   heights = strips[each(0, 1)]
   for at, height in heights { add_strip(tab, "Strip {at}", height, how: "Set into") }
-  lines = scheduled(tab)
+  lines = csv_areas(tab)
   expect not shows_wall(tab) and lines.size == heights.size and lines[0].starts_with("P2")
 
   for at, _ in heights {
@@ -127,23 +118,20 @@ test "strips that fill a wall leave none of it, through their forms, a reload an
     tab.click("Save")
   }
 
-  expect not shows_wall(tab) and scheduled(tab) == lines
+  expect not shows_wall(tab) and csv_areas(tab) == lines
   tab.reload()
-  expect not shows_wall(tab) and scheduled(tab) == lines
+  expect not shows_wall(tab) and csv_areas(tab) == lines
 
-  tab.click("Project")
-  tab.click("Save to a file")
-  tab.add_file("job.json", "application/json", tab.downloads().last()?.body else [])
+  file = download_project(tab)
   tab.click("Leave out Strip 0")
   expect shows_wall(tab)
-  tab.type("Open a project file", "job.json")
-  tab.click("Replace")
-  expect not shows_wall(tab) and scheduled(tab) == lines
+  open_project_file(tab, file.body)
+  expect not shows_wall(tab) and csv_areas(tab) == lines
 }
 
 test "strips that are laid over all of a wall hide it, and it's still finished" {
   set_time_limit(120s)
   tab = open_wall()
   for at, height in strips[each(0, 1)] { add_strip(tab, "Strip {at}", height, how: "Laid over") }
-  expect not shows_wall(tab) and scheduled(tab)[0] == "P1 96.0000"
+  expect not shows_wall(tab) and csv_areas(tab)[0] == "P1 96.0000"
 }

@@ -1,32 +1,26 @@
 import test_tabs { BrowserTab, css, open_tab }
-import ../helpers/page { open_project, tiles_of }
+import ../helpers/page { choose_material, leave_bare, open_project, tiles_of }
 import ../helpers/projects { small_flat }
 
 with test_tabs
-
-fn pick(tab: BrowserTab, surface: Str, material: Str) {
-  tab.click("Choose a material for {surface}")
-  tab.click(css(".picker [aria-label='{material}']"))
-}
 
 fn codes(tab: BrowserTab) -> List<Text> { tab.texts(css(".materials .face b")) }
 
 test "a block gets its code when it's first used, and has the same one in another room" {
   tab = open_project(small_flat())
-  pick(tab, "Shelves", "Walnut")
+  choose_material(tab, "Shelves", "Walnut")
   expect tiles_of(tab)[3..] == ["W1 Oak parquet, 24.0%", "W2 Walnut, 6.0%"]
   expect tab.count(css(".materials [aria-label$=Walnut]")) == 1
 
   tab.click("Hall")
-  pick(tab, "Floor", "W2 Walnut")
+  choose_material(tab, "Floor", "W2 Walnut")
   expect tiles_of(tab) == ["P2 Chalk, 75.0%", "W2 Walnut, 25.0%"]
   expect codes(tab) == ["P1", "P2", "W1", "W2", "F1", "M1"]
 }
 
 test "a surface can be left bare, and then given a material that's made on the spot" {
   tab = open_project(small_flat())
-  tab.click("Choose a material for Sofa")
-  tab.click("Leave bare")
+  leave_bare(tab, "Sofa")
   expect tiles_of(tab).has("Sofa (no material), 9.8%")
 
   tab.click("Choose a material for Sofa")
@@ -98,7 +92,7 @@ test "deleting a material leaves its surfaces bare, and its code unused" {
   tab.click("Delete material")
   expect tiles_of(tab).filter(it => it.contains("no material"))
     == ["Floor (no material), 24.0%", "Shelves (no material), 6.0%"]
-  pick(tab, "Floor", "Pale ash")
+  choose_material(tab, "Floor", "Pale ash")
   expect tiles_of(tab).has("W2 Pale ash, 24.0%")
     and tiles_of(tab).has("Shelves (no material), 6.0%")
 }

@@ -1,6 +1,6 @@
 import test_tabs { css }
 import ../catalog { Block }
-import ../helpers/page { arrangement_of, open_project }
+import ../helpers/page { arrangement_of, leave_bare, open_project }
 import ../helpers/projects { add_surface, crowded_flat, knot, layered_den, small_flat }
 import ../project { Project }
 
@@ -36,8 +36,7 @@ test "the key labels both areas where they differ" {
 test "the sheet has the chosen scheme as it was arranged, and keys what's still bare" {
   tab = open_project(small_flat())
   tab.click("New scheme")
-  tab.click("Choose a material for Sofa")
-  tab.click("Leave bare")
+  leave_bare(tab, "Sofa")
   tab.click("Rearrange")
   tab.click("Choose Scheme B")
   arranged = arrangement_of(tab)

@@ -1,10 +1,8 @@
 import test_tabs { BrowserTab, css }
-import ../helpers/page { open_project, tiles_of }
+import ../helpers/page { add_room, in_picker, open_project, rooms_of, tiles_of, use_menu }
 import ../helpers/projects { small_flat }
 
 with test_tabs
-
-fn room_names(tab: BrowserTab) -> List<Text> { tab.texts(css("[aria-label=Rooms] [role=tab]")) }
 
 test "a new room's size gives it a floor, four walls and a ceiling" {
   tab = open_project(small_flat())
@@ -21,46 +19,38 @@ test "a new room's size gives it a floor, four walls and a ceiling" {
   expect tab.has_text(css(".alert"), "“tall” isn't a length")
   tab.type("Height", "250 cm")
   tab.click("Create room")
-  expect room_names(tab) == ["Den", "Hall", "Study"]
+  expect rooms_of(tab) == ["Den", "Hall", "Study"]
   expect tab.texts(css(".details .area")) == ["15.00 m²", "40.00 m²", "15.00 m²"]
   expect tab.texts(css(".details .meets")) == ["Meets Walls", "Meets Floor, Ceiling", "Meets Walls"]
 
   tab.click("Undo")
-  expect room_names(tab) == ["Den", "Hall"] and tiles_of(tab).size == 4
+  expect rooms_of(tab) == ["Den", "Hall"] and tiles_of(tab).size == 4
 }
 
 test "with every room deleted the page asks for one, which can start with no surfaces" {
   tab = open_project(small_flat())
-  for _ in 0..2 {
-    tab.click("Room options")
-    tab.click("Delete room")
-  }
-
+  for _ in 0..2 { use_menu(tab, "Room options", "Delete room") }
   expect tab.is_visible("Start with a room")
-  tab.click("Add room")
-  tab.type("Name", "Porch")
-  tab.click("Create room")
+  add_room(tab, "Porch")
   expect tab.is_visible("This room has no surfaces yet. Add one, and it will fill the board.")
 }
 
 test "a room can be renamed, but not to nothing" {
   tab = open_project(small_flat())
-  tab.click("Room options")
-  tab.click("Rename room")
+  use_menu(tab, "Room options", "Rename room")
   tab.type("Name", " ")
   expect tab.is_disabled("Rename")
   tab.type("Name", "Snug")
   tab.press("enter")
-  expect room_names(tab) == ["Snug", "Hall"]
+  expect rooms_of(tab) == ["Snug", "Hall"]
 }
 
 test "a new scheme starts as a copy, and changes without touching the first" {
   tab = open_project(small_flat())
   tab.click("New scheme")
   tab.click("Change P1 Sage")
-  tab.click(css(".picker [aria-label=Ochre]"))
-  tab.click("Scheme options")
-  tab.click("Rename scheme")
+  tab.click(in_picker("Ochre"))
+  use_menu(tab, "Scheme options", "Rename scheme")
   tab.type("Name", "Sunny")
   tab.click("Rename")
   expect tiles_of(tab)[2..] == ["P3 Ochre, 60.0%", "W1 Oak parquet, 30.0%"]
@@ -71,7 +61,6 @@ test "a new scheme starts as a copy, and changes without touching the first" {
 
   tab.reload()
   expect tiles_of(tab).has("P3 Ochre, 60.0%") and tab.is_visible("Chosen for print")
-  tab.click("Scheme options")
-  tab.click("Delete scheme")
+  use_menu(tab, "Scheme options", "Delete scheme")
   expect tiles_of(tab).has("P1 Sage, 60.0%") and tab.is_visible("Chosen for print")
 }

@@ -1,5 +1,5 @@
 import test_tabs { BrowserTab, css }
-import ../helpers/page { open_project }
+import ../helpers/page { download_csv, leave_bare, open_project }
 import ../helpers/projects { layered_den, small_flat }
 
 with test_tabs
@@ -24,8 +24,7 @@ test "each material is scheduled once, with its area from every room" {
 test "a scheme is scheduled only once it's chosen, and what it leaves bare is named" {
   tab = open_project(small_flat())
   tab.click("New scheme")
-  tab.click("Choose a material for Sofa")
-  tab.click("Leave bare")
+  leave_bare(tab, "Sofa")
   tab.click("Schedule")
   expect column(tab, 1).has("F1") and tab.count(css(".unfinished")) == 0
 
@@ -39,9 +38,8 @@ test "a scheme is scheduled only once it's chosen, and what it leaves bare is na
 test "the spreadsheet has the same lines" {
   tab = open_project(small_flat())
   tab.click("Schedule")
-  tab.click("Download CSV")
+  lines = download_csv(tab)
   [file] = tab.downloads() else panic("one file is downloaded")
-  lines = file.text().replace("\"", "").lines().map(it => Text(it))
   expect file.name == "Small flat schedule.csv" and lines.size == 6
   expect lines[0].ends_with("Where,Area to finish (m²)")
   expect lines[3]

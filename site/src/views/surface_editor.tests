@@ -1,6 +1,9 @@
 // Sitting one surface on another, and leaving surfaces out, as a designer does it.
 import test_tabs { BrowserTab, css, open_tab, role }
-import ../helpers/page { open_project, tiles_of }
+import ../helpers/page {
+  areas_of, begin_surface, choose_material, delete_surface, download_project, enter_size, in_picker,
+  leave_bare, open_project, open_project_file, tiles_of,
+}
 import ../helpers/projects { add_surface, lay, layered_den }
 import ../room { Room }
 
@@ -13,25 +16,6 @@ const first_tiles: List<Text> = [
   "P1 Chalk, 64.5%",
   "W1 Oak parquet, 22.6%",
 ]
-
-fn enter_size(tab: BrowserTab, row: Str, width: Str, height: Str) {
-  tab.type("{row} width", width)
-  tab.type("{row} height", height)
-}
-
-fn begin_surface(tab: BrowserTab, name: Str, width: Str, height: Str, on: Str = "Nothing") {
-  tab.click("Add surface")
-  tab.type("Name", name)
-  enter_size(tab, "Part 1", width, height)
-  tab.type("Sits on", on)
-}
-
-fn finish(tab: BrowserTab, surface: Str, material: Str) {
-  tab.click("Choose a material for {surface}")
-  tab.click(css(".picker [aria-label$='{material}']"))
-}
-
-fn areas(tab: BrowserTab) -> List<Text> { tab.texts(css(".details :is(.area, .areas)")) }
 
 fn joined(pairs: Int) -> Text {
   "Materials that meet in the room are side by side: {pairs} of {pairs} pairs."
@@ -67,10 +51,7 @@ fn expect_refused(tab: BrowserTab, button: Str, surface: Str, scheme: Str, exces
 test "a stack is entered in the form, and each change is one step for Undo" {
   set_time_limit(120s)
   tab = open_project(layered_den())
-  for name in ["Cushions", "Sofa", "Rug"] {
-    tab.click("Edit {name}")
-    tab.click("Delete surface")
-  }
+  for name in ["Cushions", "Sofa", "Rug"] { delete_surface(tab, name) }
 
   begin_surface(tab, "Rug", "3", "2", on: "Floor")
   tab.click("Save")
@@ -82,9 +63,9 @@ test "a stack is entered in the form, and each change is one step for Undo" {
   tab.type("Part 1 count", "2")
   tab.click("Save")
   for (surface, material) in [
-    ("Rug", "Berber wool"), ("Sofa", "Moss velvet"), ("Cushions", "Rust velvet"),
+    ("Rug", "F1 Berber wool"), ("Sofa", "F2 Moss velvet"), ("Cushions", "F3 Rust velvet"),
   ] {
-    finish(tab, surface, material)
+    choose_material(tab, surface, material)
   }
 
   expect tiles_of(tab) == first_tiles and tab.is_visible(joined(4))
@@ -99,27 +80,23 @@ test "a stack is entered in the form, and each change is one step for Undo" {
 
 test "what sat on a deleted surface drops for good, and one Undo brings it all back" {
   tab = open_project(layered_den())
-  first = areas(tab)
-  tab.click("Edit Rug")
-  tab.click("Delete surface")
+  first = areas_of(tab)
+  delete_surface(tab, "Rug")
   expect tab.texts(css(".seat")) == ["Laid over Floor", "Laid over Sofa"]
-  expect areas(tab)[0] == "18.00 m² in view 20.00 m² to finish"
+  expect areas_of(tab)[0] == "18.00 m² in view 20.00 m² to finish"
   tab.click("Undo")
-  expect tiles_of(tab) == first_tiles and areas(tab) == first and tab.is_disabled("Undo")
+  expect tiles_of(tab) == first_tiles and areas_of(tab) == first and tab.is_disabled("Undo")
 }
 
 test "a surface that drops to nothing keeps its footprint for when it sits on something again" {
   tab = open_project(layered_den())
-  for name in ["Rug", "Floor"] {
-    tab.click("Edit {name}")
-    tab.click("Delete surface")
-  }
+  for name in ["Rug", "Floor"] { delete_surface(tab, name) }
 
   expect tab.texts(css(".seat")) == ["Laid over Sofa"]
   tab.click("Edit Sofa")
   tab.type("Sits on", "Walls")
   tab.click("Save")
-  expect areas(tab)[0] == "38.00 m² in view 40.00 m² to finish"
+  expect areas_of(tab)[0] == "38.00 m² in view 40.00 m² to finish"
 }
 
 test "a floor that's wholly covered has no swatch, and is finished only if the rug is laid over it" {
@@ -146,8 +123,7 @@ test "a floor that's wholly covered has no swatch, and is finished only if the r
   // A bare floor that's hidden still wants a material, but doesn't hold up the tone.
   is_bare = each(false, true)
   if is_bare {
-    tab.click("Choose a material for Floor")
-    tab.click("Leave bare")
+    leave_bare(tab, "Floor")
     expect scheduled(tab).last() == "Still without a material. Den: Floor."
     expect keyed(tab).last() == "? 0.00 m² in view 0.0% 20.00 m² to finish"
     tab.click("Compare")
@@ -172,8 +148,7 @@ test "a surface can't be made to sit on what sits on it, or on one that has gone
   expect tiles_of(tab) == first_tiles and tab.is_disabled("Undo")
 
   other = open_tab("/")
-  other.click("Edit Cushions")
-  other.click("Delete surface")
+  delete_surface(other, "Cushions")
   tab.click("Save")
   expect tab.has_text(role(:alert), "The surface that this was to sit on has gone.")
   tab.type("Sits on", "Nothing")
@@ -189,7 +164,7 @@ test "a half-filled footprint is a mistake only while it's shown" {
   expect tab.is_visible("Each row needs both a width and a height.")
   tab.type("Sits on", "Nothing")
   tab.click("Save")
-  expect areas(tab).last() == "1.00 m²" and tab.count(css(".details .seat")) == 3
+  expect areas_of(tab).last() == "1.00 m²" and tab.count(css(".details .seat")) == 3
 }
 
 test "two tabs can't cover a surface twice between them" {
@@ -212,7 +187,7 @@ fn den_without_rug() -> BrowserTab {
 fn expect_without_rug(tab: BrowserTab) {
   expect tab.has_text(css(".stage hgroup"), "· 62.00 m² in view")
   expect tiles_of(tab) == first_tiles[1..4] + ["W1 Oak parquet, 29.0%"]
-  expect areas(tab)[..3] == ["18.00 m² in view 20.00 m² to finish", "40.00 m²", "Left out"]
+  expect areas_of(tab)[..3] == ["18.00 m² in view 20.00 m² to finish", "40.00 m²", "Left out"]
   expect tab.texts(css(".details .meets"))
     == ["Meets Walls, Sofa", "Meets Floor", "Meets Floor, Cushions", "Meets Sofa"]
   expect tab.is_visible(joined(3))
@@ -225,12 +200,9 @@ test "a scheme leaves out the rug by itself, through a reload, a file and a copy
   match each("at once", "reload", "file") {
     "reload" => tab.reload()
     "file" => {
-      tab.click("Project")
-      tab.click("Save to a file")
+      file = download_project(tab)
       tab.click("Put back Rug")
-      tab.add_file("den.json", "application/json", tab.downloads()[0].body)
-      tab.type("Open a project file", "den.json")
-      tab.click("Replace")
+      open_project_file(tab, file.body)
     }
     else => {}
   }
@@ -252,10 +224,10 @@ test "a scheme leaves out the rug by itself, through a reload, a file and a copy
 
 test "changing a swatch leaves alone a left-out surface that had its material" {
   tab = open_project(layered_den())
-  finish(tab, "Rug", "Oak parquet")
+  choose_material(tab, "Rug", "W1 Oak parquet")
   tab.click("Leave out Rug")
   tab.click("Change W1 Oak parquet")
-  tab.click(css(".picker [aria-label='Walnut']"))
+  tab.click(in_picker("Walnut"))
   tab.click("Put back Rug")
   expect tab.texts(css(".details .finish"))[..3] == ["W2 Walnut", "P1 Chalk", "W1 Oak parquet"]
 }
@@ -269,10 +241,10 @@ test "a feature wall can be in one scheme only" {
   tab.type("How", "Set into")
   tab.click("Only in this scheme")
   tab.click("Save")
-  finish(tab, "Feature wall", "Forest")
+  choose_material(tab, "Feature wall", "Forest")
   tiles = tiles_of(tab)
   expect tiles[2..4] == ["P1 Chalk, 53.2%", "P2 Forest, 11.3%"] and tab.is_visible(joined(4))
-  expect areas(tab)[1] == "33.00 m²" and areas(tab).last() == "7.00 m²"
+  expect areas_of(tab)[1] == "33.00 m²" and areas_of(tab).last() == "7.00 m²"
   expect scheduled(tab)[..2] == ["P1 33.00", "P2 7.00"]
 
   tab.click("Compare")
@@ -280,7 +252,7 @@ test "a feature wall can be in one scheme only" {
   expect tab.texts(css("tbody td"))[20..] == ["Feature wall", "7.00 m²", "Left out", "P2 Forest"]
   expect tab.texts(css(".differs")) == ["F1 Berber wool", "Left out"]
   tab.click("Edit Scheme A")
-  expect tiles_of(tab) == first_tiles and areas(tab)[1] == "40.00 m²"
+  expect tiles_of(tab) == first_tiles and areas_of(tab)[1] == "40.00 m²"
 
   tab.click("Scheme B")
   tab.click("Edit Feature wall")
@@ -298,7 +270,8 @@ test "a change is refused for whichever scheme it would overfill, and the form k
     == ("Carpet", "4", "1")
   tab.click("Only in this scheme")
   tab.click("Save")
-  expect tiles_of(tab).has("W1 Oak parquet, 3.2%") and areas(tab)[0].starts_with("2.00 m² in view")
+  expect tiles_of(tab).has("W1 Oak parquet, 3.2%")
+    and areas_of(tab)[0].starts_with("2.00 m² in view")
 
   expect_refused(tab, "Put back Rug", "Floor", "Scheme B", "2.00")
   tab.click("Edit Rug")
@@ -322,7 +295,7 @@ test "a surface can't go if what's on it wouldn't fit below, and a room with non
   _ = project.add_room(room)
   tab = open_project(project)
   tab.click("Landing")
-  expect areas(tab).map(it => Text(it.cut(' ').0)) == ["3.00", "1.00", "5.00"]
+  expect areas_of(tab).map(it => Text(it.cut(' ').0)) == ["3.00", "1.00", "5.00"]
 
   tab.click("Edit Screen")
   expect_refused(tab, "Delete surface", "Floor", "Scheme A", "1.00")
@@ -332,7 +305,7 @@ test "a surface can't go if what's on it wouldn't fit below, and a room with non
 
   tab.click("Leave out Hanging")
   tab.click("Leave out Screen")
-  expect tiles_of(tab) == ["W1 Oak parquet, 100.0%"] and areas(tab)[0] == "4.00 m²"
+  expect tiles_of(tab) == ["W1 Oak parquet, 100.0%"] and areas_of(tab)[0] == "4.00 m²"
   tab.click("Print")
   expect tab.texts(css(".room-sheet h2")) == ["Den", "Landing"]
 

@@ -1,13 +1,10 @@
 import test_tabs { BrowserTab, css, open_tab }
-import ../helpers/page { open_project, tiles_of }
+import ../helpers/page {
+  areas_of, begin_surface, delete_surface, enter_size, open_project, tiles_of,
+}
 import ../helpers/projects { layered_den, small_flat }
 
 with test_tabs
-
-fn enter_size(tab: BrowserTab, row: Str, width: Str, height: Str) {
-  tab.type("{row} width", width)
-  tab.type("{row} height", height)
-}
 
 test "each surface is listed with its material, its net area and its neighbors" {
   tab = open_project(small_flat())
@@ -34,9 +31,7 @@ test "two windows come off the walls, on the board and after a reload" {
 
 test "a new surface takes its share as a blank, beside what it meets" {
   tab = open_project(small_flat())
-  tab.click("Add surface")
-  tab.type("Name", "Ceiling")
-  enter_size(tab, "Part 1", "4", "3")
+  begin_surface(tab, "Ceiling", "4", "3")
   tab.click("Add part")
   enter_size(tab, "Part 2", "1", "0.5")
   tab.click("Add part")
@@ -94,8 +89,7 @@ test "removing a row keeps what's typed in the others" {
 test "a deleted surface can be brought back with its neighbors, but not over a later change" {
   tab = open_project(small_flat())
   for is_changed_after in [false, true] {
-    tab.click("Edit Sofa")
-    tab.click("Delete surface")
+    delete_surface(tab, "Sofa")
     expect tab.texts(css(".details .meets"))[0] == "Meets Walls"
     if is_changed_after { tab.click("Rearrange") }
     tab.click("Bring back")
@@ -108,8 +102,7 @@ test "two tabs share the project, and neither can undo the other's work" {
   second = open_tab("/")
   first.click("Rearrange")
   first.click("Edit Floor")
-  second.click("Edit Sofa")
-  second.click("Delete surface")
+  delete_surface(second, "Sofa")
   enter_size(first, "Part 1", "5", "3")
   first.click("Save")
   for tab in [first, second] {
@@ -133,7 +126,7 @@ test "the board goes by what's in view, and the list labels both areas where the
   ]
   expect tab.texts(css(".callout b")) == ["F3"]
   expect tab.is_visible("Materials that meet in the room are side by side: 4 of 4 pairs.")
-  expect tab.texts(css(".details :is(.area, .areas)")) == [
+  expect areas_of(tab) == [
     "14.00 m² in view 20.00 m² to finish", "40.00 m²", "4.00 m² in view 6.00 m² to finish",
     "3.50 m² in view 4.00 m² to finish", "0.50 m²",
   ]

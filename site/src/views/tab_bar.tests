@@ -1,8 +1,7 @@
 // The bars of rooms and of schemes, when they have more tabs than fit.
-import json
 import random { Rng }
 import test_tabs { BoundingBox, BrowserTab, css, open_tab, role }
-import ../helpers/page { open_project }
+import ../helpers/page { add_room, open_project, store_project }
 import ../project { Project }
 import ../room { Room }
 import ../units { meter }
@@ -49,9 +48,7 @@ test "the fifteenth room's tab is in sight, on Design and on Compare, and clicks
   tab = open_project(project)
   width = each(1280, 390)
   tab.resize(width, 800)
-  tab.click("Add room")
-  tab.type("Name", "Loft")
-  tab.click("Create room")
+  add_room(tab, "Loft")
   expect_in_sight(tab, "Rooms", "Loft", width)
   tab.click("Compare")
   expect_in_sight(tab, "Rooms", "Loft", width)
@@ -117,7 +114,7 @@ test "however many tabs there are, those in view stay in sight and the board sta
     // Another tab renames everything, and chooses another scheme.
     (renamed, schemes) = (draw_names(edit rng, count), draw_names(edit rng, count))
     chosen = rng.below(count)
-    tab.store(:unsent, "project", json.encode(job_with(renamed, schemes, in_view, chosen)))
+    store_project(tab, job_with(renamed, schemes, in_view, chosen))
     tab.resize(width, 800)
     for turn in [0.0, 50_000.0, -50_000.0] {
       for bar in ["Rooms", "Schemes"] { tab.scroll_by(css("[aria-label={bar}]"), turn, 0.0) }

@@ -2,18 +2,15 @@
 import json
 import test_tabs { BrowserTab, css, open_tab }
 import ../example { example_project }
-import ../helpers/page { open_project }
+import ../helpers/page {
+  enter_size, in_picker, material_of, open_example, open_project, rooms_of, store_project, use_menu,
+}
 import ../helpers/projects { small_flat }
 import ../material { Code, Material }
 import ../project { Project }
 import ../room { Surface }
 
 with test_tabs
-
-fn choose(tab: BrowserTab, menu: Str, item: Str) {
-  tab.click(menu)
-  tab.click(item)
-}
 
 fn try_to_click(tab: BrowserTab, target: Str) {
   if tab.count(target) > 0 and tab.is_enabled(target) { tab.click(target) }
@@ -34,8 +31,7 @@ test "a form that's left open doesn't save into another project" {
   first = open_project(small_flat())
   second = open_tab("/")
   first.click("Edit Shelves")
-  choose(second, "Project", "Open the example")
-  second.click("Replace")
+  open_example(second)
   try_to_click(first, "Save")
   expect second.texts(css(".details b"))[..3] == ["Floor", "Walls", "Ceiling"]
 }
@@ -46,8 +42,8 @@ test "a material goes in no scheme but the one that it was being picked for" {
   second.click("New scheme")
   first.click("Choose a material for Walls")
   second.click("Choose Scheme B")
-  try_to_click(first, css(".picker [aria-label=Ochre]"))
-  expect second.texts(css(".details .finish"))[1] == "P1 Sage"
+  try_to_click(first, in_picker("Ochre"))
+  expect material_of(second, "Walls") == "P1 Sage"
 }
 
 test "a material doesn't go on a surface that has been left out since it was being picked for" {
@@ -55,8 +51,8 @@ test "a material doesn't go on a surface that has been left out since it was bei
   second = open_tab("/")
   first.click("Choose a material for Walls")
   second.click("Leave out Walls")
-  try_to_click(first, css(".picker [aria-label=Ochre]"))
-  expect second.texts(css(".details .finish"))[1] == "P1 Sage"
+  try_to_click(first, in_picker("Ochre"))
+  expect material_of(second, "Walls") == "P1 Sage"
 }
 
 test "what's typed for a material that has been deleted isn't dropped as if it were saved" {
@@ -74,9 +70,9 @@ test "sizes that were typed in meters aren't read as feet" {
   second = open_tab("/")
   first.click("Add room")
   for field in ["Name", "Length", "Width", "Height"] { first.type(field, "3") }
-  choose(second, "Project", "Feet and inches")
+  use_menu(second, "Project", "Feet and inches")
   try_to_click(first, "Create room")
-  expect second.texts(css("[aria-label=Rooms] [role=tab]")) == ["Den", "Hall"]
+  expect rooms_of(second) == ["Den", "Hall"]
 }
 
 test "a new surface waits while another scheme is in view, and its form can be closed" {
@@ -98,11 +94,10 @@ test "a surface that a dropped block started isn't saved into the next room" {
   for tab in [first, second] { tab.click("Kitchen") }
   first.drag("Ochre", css(".landing"))
   first.type("Name", "Pantry door")
-  first.type("Part 1 width", "0.8")
-  first.type("Part 1 height", "2")
-  choose(second, "Room options", "Delete room")
+  enter_size(first, "Part 1", "0.8", "2")
+  use_menu(second, "Room options", "Delete room")
   expect first.texts(css("dialog h2")) == []
-  expect first.texts(css("[aria-label=Rooms] [role=tab]")) == ["Living room", "Bedroom"]
+  expect rooms_of(first) == ["Living room", "Bedroom"]
   saved = first.stored(:unsent, "project") else panic("the deletion is saved")
   expect not saved.contains("Pantry door") and first.count(css(".block[aria-label=Ochre]")) == 1
 }
@@ -110,9 +105,8 @@ test "a surface that a dropped block started isn't saved into the next room" {
 test "a yes to replacing one project doesn't replace another" {
   first = open_project(small_flat())
   second = open_tab("/")
-  choose(first, "Project", "Start a new project")
-  choose(second, "Project", "Open the example")
-  second.click("Replace")
+  use_menu(first, "Project", "Start a new project")
+  open_example(second)
   first.click("Replace")
   expect second.texts(css("h1")) == ["Alder Street House"]
   expect first.is_visible("Replace “Alder Street House”?")
@@ -129,9 +123,9 @@ fn open_form(tab: BrowserTab, form: Form) -> Str {
     :material => tab.click(css(".block[aria-label^=P1]"))
     :surface => tab.click("Edit Floor")
     :picker => tab.click("Choose a material for Sofa")
-    :project_name => choose(tab, "Project", "Rename project")
-    :room_name => choose(tab, "Room options", "Rename room")
-    :scheme_name => choose(tab, "Scheme options", "Rename scheme")
+    :project_name => use_menu(tab, "Project", "Rename project")
+    :room_name => use_menu(tab, "Room options", "Rename room")
+    :scheme_name => use_menu(tab, "Scheme options", "Rename scheme")
   }
 
   match form {
@@ -219,13 +213,13 @@ test "no form takes back any change of another tab's, and none is held up by wor
     button = open_form(tab, form)
     var theirs = flat_with_two_schemes()
     make(change, edit theirs)
-    tab.store(:unsent, "project", json.encode(theirs))
+    store_project(tab, theirs)
     if change is :rearrange | :work_on_the_hall { expect tab.is_enabled(button) }
     try_to_click(tab, button)
     saved = json.try_decode<Project>(tab.stored(:unsent, "project") else "")
     expect (form, change, saved == theirs) == (form, change, true)
 
-    tab.store(:unsent, "project", json.encode(flat_with_two_schemes()))
+    store_project(tab, flat_with_two_schemes())
     if tab.count(css("dialog")) > 0 { tab.press("escape") }
   }
 }
@@ -248,9 +242,12 @@ fn open_by(tab: BrowserTab, opener: Opener) {
     :edit_surface => tab.click("Edit Floor")
     :click_row => tab.click("Choose a material for Floor")
     :click_swatch => tab.click("Change W1 Oak parquet")
-    :make_material => choose(tab, "Choose a material for Floor", "Make a new one")
-    :rename_room => choose(tab, "Room options", "Rename room")
-    :rename_scheme => choose(tab, "Scheme options", "Rename scheme")
+    :make_material => {
+      tab.click("Choose a material for Floor")
+      tab.click("Make a new one")
+    }
+    :rename_room => use_menu(tab, "Room options", "Rename room")
+    :rename_scheme => use_menu(tab, "Scheme options", "Rename scheme")
   }
 }
 
@@ -270,11 +267,11 @@ test "a form closes for good when its room leaves the screen, however it was ope
     (small_flat(), flat_without([den, hall])),
     (flat_without([den]), small_flat()),
   ] {
-    tab.store(:unsent, "project", json.encode(before))
+    store_project(tab, before)
     open_by(tab, opener)
     expect tab.count(css("dialog")) == 1
     for theirs in [after, before] {
-      tab.store(:unsent, "project", json.encode(theirs))
+      store_project(tab, theirs)
       expect (opener, tab.count(css("dialog"))) == (opener, 0)
       expect tab.stored(:unsent, "project") == json.encode(theirs)
     }
@@ -282,14 +279,10 @@ test "a form closes for good when its room leaves the screen, however it was ope
 }
 
 fn fill_in_and_send(tab: BrowserTab, opener: Opener) {
-  if opener is :click_row | :click_swatch { return tab.click(css(".picker [aria-label=Ochre]")) }
+  if opener is :click_row | :click_swatch { return tab.click(in_picker("Ochre")) }
 
   tab.type("Name", "Pantry door")
-  if opener is :add_surface | :drop_block {
-    tab.type("Part 1 width", "0.8")
-    tab.type("Part 1 height", "2")
-  }
-
+  if opener is :add_surface | :drop_block { enter_size(tab, "Part 1", "0.8", "2") }
   tab.click(css("dialog .primary"))
 }
 
@@ -298,7 +291,7 @@ test "a form saves into no other room, even if it hasn't yet heard that its own 
   opener = Opener.all[each(0..Opener.all.size)]
   tab = open_project(small_flat())
   open_by(tab, opener)
-  tab.store(:unsent, "project", json.encode(flat_without([den])), is_heard: false)
+  store_project(tab, flat_without([den]), is_heard: false)
   fill_in_and_send(tab, opener)
   saved = json.decode<Project>(tab.stored(:unsent, "project") else "")
   expect (opener, saved.rooms == flat_without([den]).rooms) == (opener, true)

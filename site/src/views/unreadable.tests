@@ -1,7 +1,7 @@
 import json
 import random
 import test_tabs { BrowserTab, becomes_true, css, open_tab }
-import ../helpers/page { open_project }
+import ../helpers/page { choose_material, material_of, open_project, start_new_project, use_menu }
 import ../helpers/projects { small_flat }
 
 with test_tabs
@@ -29,14 +29,7 @@ fn discard(tab: BrowserTab, number: Int, answer: Str = "Discard for good") {
 }
 
 fn switch_units(tab: BrowserTab) {
-  tab.click("Project")
-  tab.click(css("[role=menuitemradio][aria-checked=false]"))
-}
-
-fn start_new_project(tab: BrowserTab) {
-  tab.click("Project")
-  tab.click("Start a new project")
-  tab.click("Replace")
+  use_menu(tab, "Project", css("[role=menuitemradio][aria-checked=false]"))
 }
 
 test "an unreadable project can be downloaded from every screen, after a change and a reload" {
@@ -55,29 +48,22 @@ test "an unreadable project can be downloaded from every screen, after a change 
   expect not tab.is_visible(css(".alert"))
 }
 
-fn ceiling(tab: BrowserTab) -> Text { tab.texts(css(".details .finish"))[2] }
-
-fn paint_ceiling_ochre(tab: BrowserTab) {
-  tab.click("Choose a material for Ceiling")
-  tab.click(css(".picker [aria-label=Ochre]"))
-}
-
 test "two unreadable projects are discarded one at a time, and only after a yes" {
   tab = open_damaged("[1, 2")
   tab.click("Rearrange")
   tab.store(:unsent, "project", `{"name": "Café`)
   tab.reload()
-  paint_ceiling_ochre(tab)
+  choose_material(tab, "Ceiling", "Ochre")
   discard(tab, 1, answer: "Cancel")
   expect download_all(tab) == ["[1, 2", `{"name": "Café`]
   discard(tab, 1)
   expect download_all(tab) == [`{"name": "Café`] and tab.is_enabled("Undo")
   tab.reload()
-  expect download_all(tab) == [`{"name": "Café`] and ceiling(tab) == "P6 Ochre"
+  expect download_all(tab) == [`{"name": "Café`] and material_of(tab, "Ceiling") == "P6 Ochre"
   discard(tab, 1)
   expect tab.count(css(".alert")) == 0
   tab.reload()
-  expect tab.count(css(".alert")) == 0 and ceiling(tab) == "P6 Ochre"
+  expect tab.count(css(".alert")) == 0 and material_of(tab, "Ceiling") == "P6 Ochre"
 }
 
 test "a project that's discarded before any change doesn't come back" {
@@ -105,12 +91,12 @@ test "with storage full the text is still offered, and discarding it keeps the u
   tab.store(:unsent, "project", "[1, 2")
   tab.set_storage_full(true)
   tab.reload()
-  paint_ceiling_ochre(tab)
+  choose_material(tab, "Ceiling", "Ochre")
   expect download_all(tab) == ["[1, 2"]
   discard(tab, 1)
-  expect download_all(tab).is_empty() and ceiling(tab) == "P6 Ochre"
+  expect download_all(tab).is_empty() and material_of(tab, "Ceiling") == "P6 Ochre"
   tab.click("Undo")
-  expect ceiling(tab) == "P2 Chalk"
+  expect material_of(tab, "Ceiling") == "P2 Chalk"
 }
 
 test "a project that's damaged twice while it's open stays open, and both texts are offered" {
