@@ -1,15 +1,6 @@
-import ./board { compose }
-import ./coverage { Covering }
+import ./helpers/geometry { board_of }
 
 type Small = Int where 1 <= it <= 60
-
-fn board_of(areas: [Weight]) -> Board {
-  coverings = List.filled_by(areas.size, id => {
-    Covering { surface_id: id, surface: "", finish: :bare(id), area: areas[id] }
-  })
-
-  compose(coverings, [], 0)
-}
 
 test "only what's under a hundredth of the room is enlarged" {
   callouts = callouts_of(board_of([9791, 100, 99, 10])).sorted_by(it => it.tile.area)

@@ -1,17 +1,9 @@
 import random
-import ./board { Board, compose }
+import ./board { Board }
 import ./callouts { callouts_of }
-import ./coverage { Covering }
-import ./helpers/geometry { gap_between }
+import ./helpers/geometry { board_of, gap_between }
+import ./helpers/projects { largest_area, smallest_area }
 import ./room { Meeting }
-
-fn board_of(areas: [Int], seed: u32, meetings: List<Meeting> = []) -> Board {
-  coverings = List.filled_by(areas.size, id => {
-    Covering { surface_id: id, surface: "", finish: :bare(id), area: areas[id] }
-  })
-
-  compose(coverings, meetings, seed)
-}
 
 // Checks that each line joins its tile to its square and runs into no other, and returns the least
 // gap between two lines.
@@ -51,12 +43,12 @@ fn any_board(accents: Int, smallest: Int, seed: Int) -> Board {
     second: areas.size + at,
   })
 
-  board_of(areas + small, u32(seed), meetings: meetings)
+  board_of(areas + small, meetings: meetings, seed: u32(seed))
 }
 
 // A line is 1.3 pixels wide, and a pin is 10 across.
 test "six trims' lines keep well apart however the board is arranged" {
-  expect least_gap_on(board_of([5000] + List.filled(6, 9), u32(each(0..20)))) >= 11.9
+  expect least_gap_on(board_of([5000] + List.filled(6, 9), seed: u32(each(0..20)))) >= 11.9
 }
 
 test "accents of everyday sizes have lines that keep apart" {
@@ -74,9 +66,10 @@ test "no two lines cross, however many accents there are and however small" {
 
 test "a room can be nothing but accents" {
   set_time_limit(120s)
-  expect least_gap_on(board_of(List.filled(110, 1), 0)) > 0.0
+  expect least_gap_on(board_of(List.filled(110, 1))) > 0.0
 }
 
 test "accents that are too small to have a place of their own still get lines" {
-  expect hang(callouts_of(board_of([25_344_000_000_000_000] + List.filled(6, 6400), 0))).size == 6
+  board = board_of([largest_area] + List.filled(6, smallest_area))
+  expect hang(callouts_of(board)).size == 6
 }

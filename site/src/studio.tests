@@ -1,10 +1,7 @@
 import json
 import random
 import test_tabs { BrowserTab, css }
-import ./helpers/page {
-  choose_material, delete_surface, download_project, material_of, open_example, open_project,
-  open_project_file,
-}
+import ./helpers/page { choose_material, delete_surface, download_project, material_of, open_example, open_project, open_project_file }
 import ./helpers/projects { small_flat }
 
 with test_tabs

@@ -1,5 +1,49 @@
-// Measuring what's drawn.
+// Boards made straight from areas, and measuring the boxes and lines that are drawn.
+import test_tabs { BoundingBox }
+import ../board { Board, compose }
+import ../coverage { Covering }
+import ../material { Code }
+import ../room { Meeting }
 import ../stems { Point }
+
+// Each surface has its position as its id, and a finish of its own: a paint and a blank by turns.
+pub fn coverings_with(areas: [Int]) -> List<Covering> {
+  List.filled_by(areas.size, id => Covering {
+    surface_id: id,
+    surface: "Surface {id}",
+    finish: if id % 2 == 0 { :material(Code { kind: :paint, number: id }) } else { :bare(id) },
+    area: areas[id],
+  })
+}
+
+pub fn board_of(areas: [Int], meetings: List<Meeting> = [], seed: u32 = 0) -> Board {
+  compose(coverings_with(areas), meetings, seed)
+}
+
+// Chromium lays boxes out in sixty-fourths of a pixel, so an edge can be off by two of those.
+pub const slack = 2.0 / 64.0
+
+pub fn inset(box: BoundingBox, by_pixels: F64) -> BoundingBox {
+  BoundingBox {
+    x: box.x + by_pixels,
+    y: box.y + by_pixels,
+    width: box.width - 2.0 * by_pixels,
+    height: box.height - 2.0 * by_pixels,
+  }
+}
+
+// How far the two overlap, across and down.
+pub fn overlap(a: BoundingBox, b: BoundingBox) -> (F64, F64) {
+  (
+    min(a.x + a.width, b.x + b.width) - max(a.x, b.x),
+    min(a.y + a.height, b.y + b.height) - max(a.y, b.y),
+  )
+}
+
+pub fn is_within(inner: BoundingBox, outer: BoundingBox) -> Bool {
+  (across, down) = overlap(inner, outer)
+  across >= inner.width - slack and down >= inner.height - slack
+}
 
 fn turn(a: Point, b: Point, c: Point) -> Int {
   ((b.x - a.x) * (c.y - a.y) - (b.y - a.y) * (c.x - a.x)).clamp(-1, 1)

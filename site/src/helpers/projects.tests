@@ -7,6 +7,10 @@ import ../units { meter, millimeter }
 
 pub const square_meter = meter * meter
 
+// The least and the most that one row of a surface's form can come to.
+pub const smallest_area = millimeter * millimeter
+pub const largest_area = 99 * (200 * meter) * (200 * meter)
+
 pub fn centimeters(width: Int, height: Int) -> Piece {
   Piece { width: width * 10 * millimeter, height: height * 10 * millimeter }
 }

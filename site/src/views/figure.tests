@@ -1,7 +1,7 @@
 // Measures boards as the browser lays them out, wherever they're shown.
 import test_tabs { BoundingBox, BrowserTab, css }
 import ../catalog { Block }
-import ../helpers/geometry { gap_between }
+import ../helpers/geometry { gap_between, inset, is_within, overlap, slack }
 import ../helpers/page { open_project }
 import ../helpers/projects { add_surface }
 import ../project { Project }
@@ -53,31 +53,6 @@ const scheme_a: List<Expected> = [
 
 const scheme_b: List<Expected> =
   [Expected { code: "P1", percent: 84.99 }] + scheme_a[2..4] + scheme_a[5..]
-
-// Chromium lays boxes out in sixty-fourths of a pixel, so an edge can be off by two of those.
-const slack = 2.0 / 64.0
-
-fn inset(box: BoundingBox, by_pixels: F64) -> BoundingBox {
-  BoundingBox {
-    x: box.x + by_pixels,
-    y: box.y + by_pixels,
-    width: box.width - 2.0 * by_pixels,
-    height: box.height - 2.0 * by_pixels,
-  }
-}
-
-// How far the two overlap, across and down.
-fn overlap(a: BoundingBox, b: BoundingBox) -> (F64, F64) {
-  (
-    min(a.x + a.width, b.x + b.width) - max(a.x, b.x),
-    min(a.y + a.height, b.y + b.height) - max(a.y, b.y),
-  )
-}
-
-fn is_within(inner: BoundingBox, outer: BoundingBox) -> Bool {
-  (across, down) = overlap(inner, outer)
-  across >= inner.width - slack and down >= inner.height - slack
-}
 
 fn expect_area(box: BoundingBox, wanted: F64) {
   expect (box.width * box.height - wanted).abs() <= slack * (box.width + box.height)

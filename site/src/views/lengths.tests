@@ -1,9 +1,6 @@
 // Lengths in feet and inches, from what's typed to the figures that come of it.
 import test_tabs { BrowserTab, css }
-import ../helpers/page {
-  add_room, areas_of, begin_surface, choose_material, download_csv, download_project, open_project,
-  open_project_file, rooms_of, tiles_of,
-}
+import ../helpers/page { add_room, areas_of, begin_surface, choose_material, download_csv, download_project, open_project, open_project_file, rooms_of, tiles_of }
 import ../project { Project }
 import ../room { Room }
 

@@ -2,10 +2,7 @@ import json
 import test_tabs { BrowserTab, css, open_tab }
 import ../catalog { Block }
 import ../example { example_project }
-import ../helpers/page {
-  add_room, choose_material, download_project, material_of, offer_file, open_example, open_project,
-  open_project_file, start_new_project, tiles_of, use_menu,
-}
+import ../helpers/page { add_room, choose_material, download_project, material_of, offer_file, open_example, open_project, open_project_file, start_new_project, tiles_of, use_menu }
 import ../helpers/projects { layered_den, small_flat }
 
 with test_tabs

@@ -1,4 +1,5 @@
 import test_tabs { BoundingBox, css }
+import ../helpers/geometry { inset }
 import ../helpers/page { arrangement_of, open_project, tiles_of }
 import ../helpers/projects { knot, small_flat }
 
@@ -54,14 +55,7 @@ test "of four materials that all meet, the two that are drawn apart are the two 
   boxes = listed.split_text(" and ")
     .list()
     .map(it => tab.bounding_box(css(".tile[aria-label^={it[..2]}]")))
-  grown = BoundingBox {
-    x: boxes[0].x - 2.0,
-    y: boxes[0].y - 2.0,
-    width: boxes[0].width + 4.0,
-    height: boxes[0].height + 4.0,
-  }
-
-  expect not grown.overlaps(boxes[1])
+  expect not inset(boxes[0], -2.0).overlaps(boxes[1])
 
   tab.click("Show joins")
   expect (tab.count(css(".stitch")), tab.count(css(".missed"))) == (5, 1)

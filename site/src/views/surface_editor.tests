@@ -1,9 +1,6 @@
 // Sitting one surface on another, and leaving surfaces out, as a designer does it.
 import test_tabs { BrowserTab, css, open_tab, role }
-import ../helpers/page {
-  areas_of, begin_surface, choose_material, delete_surface, download_project, enter_size, in_picker,
-  leave_bare, open_project, open_project_file, tiles_of,
-}
+import ../helpers/page { areas_of, begin_surface, choose_material, delete_surface, download_project, enter_size, in_picker, leave_bare, open_project, open_project_file, tiles_of }
 import ../helpers/projects { add_surface, lay, layered_den }
 import ../room { Room }
 

@@ -1,7 +1,5 @@
 import test_tabs { BrowserTab, css, open_tab }
-import ../helpers/page {
-  areas_of, begin_surface, delete_surface, enter_size, open_project, tiles_of,
-}
+import ../helpers/page { areas_of, begin_surface, delete_surface, enter_size, open_project, tiles_of }
 import ../helpers/projects { layered_den, small_flat }
 
 with test_tabs

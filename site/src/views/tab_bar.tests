@@ -1,19 +1,13 @@
 // The bars of rooms and of schemes, when they have more tabs than fit.
 import random { Rng }
 import test_tabs { BoundingBox, BrowserTab, css, open_tab, role }
+import ../helpers/geometry { is_within }
 import ../helpers/page { add_room, open_project, store_project }
 import ../project { Project }
 import ../room { Room }
 import ../units { meter }
 
 with test_tabs
-
-fn is_within(inner: BoundingBox, outer: BoundingBox) -> Bool {
-  inner.x >= outer.x - 0.5
-    and inner.y >= outer.y - 0.5
-    and inner.x + inner.width <= outer.x + outer.width + 0.5
-    and inner.y + inner.height <= outer.y + outer.height + 0.5
-}
 
 fn window_of(width: Int) -> BoundingBox {
   BoundingBox { x: 0.0, y: 0.0, width: F64(width), height: 800.0 }

@@ -2,9 +2,7 @@
 import json
 import test_tabs { BrowserTab, css, open_tab }
 import ../example { example_project }
-import ../helpers/page {
-  enter_size, in_picker, material_of, open_example, open_project, rooms_of, store_project, use_menu,
-}
+import ../helpers/page { enter_size, in_picker, material_of, open_example, open_project, rooms_of, store_project, use_menu }
 import ../helpers/projects { small_flat }
 import ../material { Code, Material }
 import ../project { Project }
