@@ -27,14 +27,6 @@ test "the keys undo, redo and print" {
   expect tab.count(css(".room-sheet")) == 2
 }
 
-test "a saved project that can't be read is owned up to" {
-  tab = open_tab("/")
-  expect tab.count(css(".alert")) == 0
-  tab.store(:unsent, "project", "[1, 2")
-  tab.reload()
-  expect tab.has_text(css(".alert"), "can't be read")
-}
-
 test "every screen fits a phone, and still says what's enlarged" {
   tab = open_project(crowded_flat())
   tab.resize(360, 740)
@@ -44,13 +36,6 @@ test "every screen fits a phone, and still says what's enlarged" {
   }
 
   expect tab.texts(css(".callout em")).count(it => it.starts_with("Enlarged ×")) == 9
-}
-
-test "a long schedule is printed in full" {
-  tab = open_project(crowded_flat())
-  tab.click("Print")
-  tab.set_printing(true)
-  expect tab.count(css(".key li")) == 22 and tab.count(css("tbody b")) == 22
 }
 
 test "random use never breaks the page" {

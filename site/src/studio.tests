@@ -1,7 +1,10 @@
 import json
 import random
 import test_tabs { BrowserTab, css }
-import ./helpers/page { choose_material, delete_surface, download_project, material_of, open_example, open_project, open_project_file }
+import ./helpers/page {
+  choose_material, delete_surface, download_project, material_of, open_example, open_project,
+  open_project_file,
+}
 import ./helpers/projects { small_flat }
 
 with test_tabs
@@ -72,6 +75,17 @@ test "whatever is undone and redone, a code stands for one material, and a new o
 test "a code also stands for one material whichever of the job's files are opened on the way" {
   set_time_limit(120s)
   watch_codes(steps_with_files, each(0..6))
+}
+
+test "a deleted surface can be brought back with its neighbors, but not over a later change" {
+  tab = open_project(small_flat())
+  for is_changed_after in [false, true] {
+    delete_surface(tab, "Sofa")
+    expect tab.texts(css(".details .meets"))[0] == "Meets Walls"
+    if is_changed_after { tab.click("Rearrange") }
+    tab.click("Bring back")
+    expect tab.is_visible("Meets Walls, Sofa") != is_changed_after
+  }
 }
 
 test "Bring back doesn't undo a later change that happened to put things as they were" {

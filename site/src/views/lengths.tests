@@ -1,6 +1,10 @@
 // Lengths in feet and inches, from what's typed to the figures that come of it.
 import test_tabs { BrowserTab, css }
-import ../helpers/page { add_room, areas_of, begin_surface, choose_material, download_csv, download_project, open_project, open_project_file, rooms_of, tiles_of }
+import ../helpers/page {
+  add_room, areas_of, begin_surface, choose_material, download_csv, download_project, open_project,
+  open_project_file, rooms_of, tiles_of, use_menu,
+}
+import ../helpers/projects { small_flat }
 import ../project { Project }
 import ../room { Room }
 
@@ -42,6 +46,25 @@ test "inches that follow feet can't begin with a full stop or a comma, but can h
     tab.type("Part 1 width", typed)
     expect tab.texts(css(".sum")) == ["{area} ft² net"]
   }
+}
+
+test "feet change how sizes are written, and not what they are" {
+  tab = open_project(small_flat())
+  use_menu(tab, "Project", "Feet and inches")
+  expect tab.texts(css(".details .area"))[..2] == ["129.17 ft²", "322.92 ft²"]
+  tab.click("Edit Walls")
+  tab.click("Save")
+
+  // Saving changed nothing, so the one step to undo is the change of units.
+  tab.click("Undo")
+  expect tab.is_disabled("Undo")
+
+  tab.click("Redo")
+  tab.click("Edit Floor")
+  tab.type("Part 1 width", `12' 6"`)
+  tab.type("Part 1 height", "10")
+  tab.click("Save")
+  expect tab.texts(css(".details .area"))[0] == "125.00 ft²"
 }
 
 const paints: List<Text> = ["Chalk", "Sage", "Ochre", "Forest", "Putty"]

@@ -55,6 +55,13 @@ test "paper gets the sheets and what's enlarged, and none of the controls" {
   expect tab.is_visible("Enlarged ×10 in area") and tab.count(css("tbody b")) == 5
 }
 
+test "a long schedule is printed in full" {
+  tab = open_project(crowded_flat())
+  tab.click("Print")
+  tab.set_printing(true)
+  expect tab.count(css(".key li")) == 22 and tab.count(css("tbody b")) == 22
+}
+
 test "neighbors that are apart are listed on the sheet too" {
   tab = open_project(knot())
   listed = tab.texts(css(".neighbors li"))

@@ -1,8 +1,11 @@
 import json
-import test_tabs { BrowserTab, css, open_tab }
+import test_tabs { css, open_tab }
 import ../catalog { Block }
 import ../example { example_project }
-import ../helpers/page { add_room, choose_material, download_project, material_of, offer_file, open_example, open_project, open_project_file, start_new_project, tiles_of, use_menu }
+import ../helpers/page {
+  add_room, choose_material, download_project, material_of, offer_file, open_example, open_project,
+  open_project_file, start_new_project, tiles_of, use_menu,
+}
 import ../helpers/projects { layered_den, small_flat }
 
 with test_tabs
@@ -114,23 +117,4 @@ test "a file that covers too much of a surface, or has one sit on itself, is ref
   offer_file(tab, json.encode(layered_den()).replace(good, bad))
   expect tab.is_visible("That isn't a project file from this page, or it's damaged.")
   expect tab.texts(css("h1")) == ["Small flat"] and tab.is_disabled("Undo")
-}
-
-test "feet change how sizes are written, and not what they are" {
-  tab = open_project(small_flat())
-  use_menu(tab, "Project", "Feet and inches")
-  expect tab.texts(css(".details .area"))[..2] == ["129.17 ft²", "322.92 ft²"]
-  tab.click("Edit Walls")
-  tab.click("Save")
-
-  // Saving changed nothing, so the one step to undo is the change of units.
-  tab.click("Undo")
-  expect tab.is_disabled("Undo")
-
-  tab.click("Redo")
-  tab.click("Edit Floor")
-  tab.type("Part 1 width", `12' 6"`)
-  tab.type("Part 1 height", "10")
-  tab.click("Save")
-  expect tab.texts(css(".details .area"))[0] == "125.00 ft²"
 }

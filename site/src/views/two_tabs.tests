@@ -1,8 +1,11 @@
-// What an open form does when another tab changes the project under it.
+// Two tabs on one project, and what an open form does when the other tab changes that under it.
 import json
 import test_tabs { BrowserTab, css, open_tab }
 import ../example { example_project }
-import ../helpers/page { enter_size, in_picker, material_of, open_example, open_project, rooms_of, store_project, use_menu }
+import ../helpers/page {
+  delete_surface, enter_size, in_picker, material_of, open_example, open_project, rooms_of,
+  store_project, use_menu,
+}
 import ../helpers/projects { small_flat }
 import ../material { Code, Material }
 import ../project { Project }
@@ -12,6 +15,23 @@ with test_tabs
 
 fn try_to_click(tab: BrowserTab, target: Str) {
   if tab.count(target) > 0 and tab.is_enabled(target) { tab.click(target) }
+}
+
+test "two tabs share the project, and neither can undo the other's work" {
+  first = open_project(small_flat())
+  second = open_tab("/")
+  first.click("Rearrange")
+  first.click("Edit Floor")
+  delete_surface(second, "Sofa")
+  enter_size(first, "Part 1", "5", "3")
+  first.click("Save")
+  for tab in [first, second] {
+    expect tab.texts(css(".details .area")) == ["15.00 m²", "30.00 m²", "3.00 m²", "0.10 m²"]
+  }
+
+  expect second.is_disabled("Undo")
+  first.click("Undo")
+  expect first.is_disabled("Undo") and first.count(css(".details")) == 4
 }
 
 test "saving the walls doesn't put back a window's area that another tab has subtracted" {

@@ -32,6 +32,14 @@ fn switch_units(tab: BrowserTab) {
   use_menu(tab, "Project", css("[role=menuitemradio][aria-checked=false]"))
 }
 
+test "a saved project that can't be read is owned up to" {
+  tab = open_tab("/")
+  expect tab.count(css(".alert")) == 0
+  tab.store(:unsent, "project", "[1, 2")
+  tab.reload()
+  expect tab.has_text(css(".alert"), "can't be read")
+}
+
 test "an unreadable project can be downloaded from every screen, after a change and a reload" {
   set_time_limit(120s)
   tab = open_damaged("[1, 2")
