@@ -133,23 +133,40 @@ test "a yes to replacing one project doesn't replace another" {
   expect second.texts(css("h1")) == [if is_yes { "Untitled project" } else { "Alder Street House" }]
 }
 
-type Form = material | surface | picker | project_name | room_name | scheme_name
+// The forms, by how they're opened. An `idle_button` sends one, and would change nothing if it were
+// pressed at once.
+table Form       | saves_into_room: Bool | idle_button: Str? {
+  edit_material  | false                 | "Save"
+  rename_project | false                 | "Rename"
+  rename_room    | true                  | "Rename"
+  rename_scheme  | true                  | "Rename"
+  edit_surface   | true                  | "Save"
+  add_surface    | true                  | none
+  drop_block     | true                  | none
+  click_row      | true                  | "Leave bare"
+  click_swatch   | true                  | none
+  make_material  | true                  | none
+}
 
-// Returns the button that sends the form, which would change nothing if it were pressed at once.
-fn open_form(tab: BrowserTab, form: Form) -> Str {
-  match form {
-    :material => tab.click(css(".block[aria-label^=P1]"))
-    :surface => tab.click("Edit Floor")
-    :picker => tab.click("Choose a material for Sofa")
-    :project_name => use_menu(tab, "Project", "Rename project")
-    :room_name => use_menu(tab, "Room options", "Rename room")
-    :scheme_name => use_menu(tab, "Scheme options", "Rename scheme")
-  }
+const editing_forms = Form.all.filter(it => it.idle_button is not none)
+const room_forms = Form.all.filter(it => it.saves_into_room)
 
+// `row` is the surface that a material is to be picked for.
+fn open_form(tab: BrowserTab, form: Form, row: Str = "Floor") {
   match form {
-    :material | :surface => "Save"
-    :picker => "Leave bare"
-    else => "Rename"
+    :edit_material => tab.click(css(".block[aria-label^=P1]"))
+    :rename_project => use_menu(tab, "Project", "Rename project")
+    :rename_room => use_menu(tab, "Room options", "Rename room")
+    :rename_scheme => use_menu(tab, "Scheme options", "Rename scheme")
+    :edit_surface => tab.click("Edit Floor")
+    :add_surface => tab.click("Add surface")
+    :drop_block => tab.drag("Ochre", css(".landing"))
+    :click_row => tab.click("Choose a material for {row}")
+    :click_swatch => tab.click("Change W1 Oak parquet")
+    :make_material => {
+      open_form(tab, :click_row, row: row)
+      tab.click("Make a new one")
+    }
   }
 }
 
@@ -225,10 +242,11 @@ fn make(change: Change, edit project: Project) {
 
 test "no form takes back any change of another tab's, and none is held up by work elsewhere" {
   set_time_limit(120s)
-  form = Form.all[each(0..Form.all.size)]
+  form = editing_forms[each(0..editing_forms.size)]
+  button = form.idle_button else panic("it edits something")
   tab = open_project(flat_with_two_schemes())
   for change in Change.all {
-    button = open_form(tab, form)
+    open_form(tab, form, row: "Sofa")
     var theirs = flat_with_two_schemes()
     make(change, edit theirs)
     store_project(tab, theirs)
@@ -242,33 +260,6 @@ test "no form takes back any change of another tab's, and none is held up by wor
   }
 }
 
-// Every way to open a form that saves into the room in view.
-type Opener =
-  | add_surface
-  | drop_block
-  | edit_surface
-  | click_row
-  | click_swatch
-  | make_material
-  | rename_room
-  | rename_scheme
-
-fn open_by(tab: BrowserTab, opener: Opener) {
-  match opener {
-    :add_surface => tab.click("Add surface")
-    :drop_block => tab.drag("Ochre", css(".landing"))
-    :edit_surface => tab.click("Edit Floor")
-    :click_row => tab.click("Choose a material for Floor")
-    :click_swatch => tab.click("Change W1 Oak parquet")
-    :make_material => {
-      tab.click("Choose a material for Floor")
-      tab.click("Make a new one")
-    }
-    :rename_room => use_menu(tab, "Room options", "Rename room")
-    :rename_scheme => use_menu(tab, "Scheme options", "Rename scheme")
-  }
-}
-
 fn flat_without(room_ids: [Int]) -> Project {
   var project = small_flat()
   for id in room_ids { project.remove_room(id) }
@@ -278,7 +269,7 @@ fn flat_without(room_ids: [Int]) -> Project {
 // The first room is in view. It's deleted, or they all are, or Undo puts another in front of it.
 test "a form closes for good when its room leaves the screen, however it was opened" {
   set_time_limit(120s)
-  opener = Opener.all[each(0..Opener.all.size)]
+  form = room_forms[each(0..room_forms.size)]
   tab = open_project(small_flat())
   for (before, after) in [
     (small_flat(), flat_without([den])),
@@ -286,31 +277,31 @@ test "a form closes for good when its room leaves the screen, however it was ope
     (flat_without([den]), small_flat()),
   ] {
     store_project(tab, before)
-    open_by(tab, opener)
+    open_form(tab, form)
     expect tab.count(css("dialog")) == 1
     for theirs in [after, before] {
       store_project(tab, theirs)
-      expect (opener, tab.count(css("dialog"))) == (opener, 0)
+      expect (form, tab.count(css("dialog"))) == (form, 0)
       expect tab.stored(:unsent, "project") == json.encode(theirs)
     }
   }
 }
 
-fn fill_in_and_send(tab: BrowserTab, opener: Opener) {
-  if opener is :click_row | :click_swatch { return tab.click(in_picker("Ochre")) }
+fn fill_in_and_send(tab: BrowserTab, form: Form) {
+  if form is :click_row | :click_swatch { return tab.click(in_picker("Ochre")) }
 
   tab.type("Name", "Pantry door")
-  if opener is :add_surface | :drop_block { enter_size(tab, "Part 1", "0.8", "2") }
+  if form is :add_surface | :drop_block { enter_size(tab, "Part 1", "0.8", "2") }
   tab.click(css("dialog .primary"))
 }
 
 test "a form saves into no other room, even if it hasn't yet heard that its own was deleted" {
   set_time_limit(120s)
-  opener = Opener.all[each(0..Opener.all.size)]
+  form = room_forms[each(0..room_forms.size)]
   tab = open_project(small_flat())
-  open_by(tab, opener)
+  open_form(tab, form)
   store_project(tab, flat_without([den]), is_heard: false)
-  fill_in_and_send(tab, opener)
+  fill_in_and_send(tab, form)
   saved = json.decode<Project>(tab.stored(:unsent, "project") else "")
-  expect (opener, saved.rooms == flat_without([den]).rooms) == (opener, true)
+  expect (form, saved.rooms == flat_without([den]).rooms) == (form, true)
 }
