@@ -36,3 +36,22 @@ test "a length that was saved rounded stays as it was, and its form shows that" 
   expect Units.imperial.length_text(piece.height) == `2' 8.252"`
   expect json.encode(piece) == saved
 }
+
+test "a size with fractions of an inch is saved in this form" {
+  [width, height] = [`32 1/16"`, `63 3/4"`].filter_map(it => Units.imperial.read_length(it))
+    else panic("they're lengths")
+  saved = `{"width":8143,"height":16192,"count":2,"width_eighths":7,"height_eighths":4}`
+  expect json.encode(Piece { width, height, count: 2 }) == saved
+  expect json.decode<Piece>(saved) == Piece { width, height, count: 2 }
+}
+
+test "a saved side is loaded only if it's a length that could have been typed" {
+  for (width, is_loaded) in [
+    ("9", false), ("10", true), ("2000000", true), ("2000001", false),
+    (`15,"width_eighths":7`, true), (`15,"width_eighths":6`, false),
+    (`15,"width_eighths":0`, false), (`15,"width_eighths":8`, false),
+  ] {
+    piece = json.try_decode<Piece>(`{"height":10,"width":` + width + `}`)
+    expect (width, piece is not none) == (width, is_loaded)
+  }
+}

@@ -2,10 +2,10 @@ import json
 import random
 import test_tabs { BrowserTab, css }
 import ./helpers/page {
-  choose_material, delete_surface, download_project, material_of, open_example, open_project,
-  open_project_file,
+  areas_of, choose_material, delete_surface, download_project, material_of, open_example,
+  open_project, open_project_file,
 }
-import ./helpers/projects { small_flat }
+import ./helpers/projects { den_in_numbered_paints, small_flat }
 
 with test_tabs
 
@@ -75,6 +75,21 @@ test "whatever is undone and redone, a code stands for one material, and a new o
 test "a code also stands for one material whichever of the job's files are opened on the way" {
   set_time_limit(120s)
   watch_codes(steps_with_files, each(0..6))
+}
+
+test "the last 200 changes can be undone, and no more" {
+  set_time_limit(5m)
+  tab = open_project(den_in_numbered_paints([("Wall", 400, 250), ("Door", 80, 200)]))
+  for at in 0..201 {
+    tab.click(if at % 2 == 0 { "Leave out Door" } else { "Put back Door" })
+  }
+
+  for _ in 0..200 {
+    expect tab.is_enabled("Undo")
+    tab.click("Undo")
+  }
+
+  expect tab.is_disabled("Undo") and areas_of(tab) == ["10.00 m²", "Left out"]
 }
 
 test "a deleted surface can be brought back with its neighbors, but not over a later change" {

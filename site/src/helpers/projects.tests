@@ -1,5 +1,6 @@
 // The sample projects that tests start from, and the means to build others.
 import ../catalog { Block }
+import ../material { Material }
 import ../measure { Measure, Opening, Piece }
 import ../project { Project }
 import ../room { Room, Surface }
@@ -99,6 +100,23 @@ pub fn layered_den() -> Project {
   lay(edit den, sofa, rug, footprint: (200, 100))
   lay(edit den, cushions, sofa)
   _ = project.add_room(den)
+  project
+}
+
+// Each surface has a name, a size in centimeters and a paint of its own. Those are Paint 1, Paint 2
+// and so on, and have no product.
+pub fn den_in_numbered_paints(surfaces: [(Text, Int, Int)]) -> Project {
+  var project = Project("Job", :metric), room = Room("Den")
+  for at, (name, width, height) in surfaces {
+    id = room.add_surface(Surface { name, measure: sized(width, height) }) catch _ {
+      panic("it sits on nothing")
+    }
+
+    paint = Material { name: "Paint {at + 1}", look: Block.sage.material().look }
+    room.set_finish(room.chosen_id, id, project.add_material(paint))
+  }
+
+  _ = project.add_room(room)
   project
 }
 

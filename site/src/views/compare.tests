@@ -1,6 +1,8 @@
+import colors
 import test_tabs { css }
 import ../helpers/page { arrangement_of, choose_material, leave_bare, open_project, tiles_of }
-import ../helpers/projects { small_flat }
+import ../helpers/projects { den_in_numbered_paints, lay, small_flat }
+import ../material { Look, Material }
 
 with test_tabs
 
@@ -35,6 +37,28 @@ test "the overall tone follows the areas, and waits until nothing is bare" {
   leave_bare(tab, "Floor")
   tab.click("Compare")
   expect tab.count(css(".tone")) == 0
+}
+
+test "the overall tone is of what's in view, in each scheme" {
+  var project = den_in_numbered_paints([("Floor", 500, 400), ("Rug", 250, 200)])
+  (floor, rug) = (1, 2)
+  for at, color in [colors.rgb(255, 255, 255), colors.rgb(0, 0, 0)] {
+    paint = copy project.library.entries[at]
+    look = Look { ..paint.material.look, color }
+    project.revise_material(paint.code, Material { ..paint.material, look })
+  }
+
+  project.change_room(0, den => {
+    lay(edit den, rug, floor)
+    den.set_left_out(den.copy_scheme(den.chosen_id), rug, true)
+  })
+
+  tab = open_project(project)
+  tab.click("Compare")
+  for (scheme, percent) in [("Scheme A", 75), ("Scheme B", 100)] {
+    expect tab.texts(css("[aria-label='{scheme}'] .tone"))
+      == ["Overall tone, reflecting about {percent}% of light"]
+  }
 }
 
 test "a scheme is compared as it was arranged" {

@@ -2,7 +2,7 @@
 import test_tabs { BrowserTab, css }
 import ../helpers/page {
   add_room, areas_of, begin_surface, choose_material, download_csv, download_project, open_project,
-  open_project_file, rooms_of, tiles_of, use_menu,
+  open_project_file, rooms_of, start_new_project, tiles_of, use_menu,
 }
 import ../helpers/projects { small_flat }
 import ../project { Project }
@@ -46,6 +46,29 @@ test "inches that follow feet can't begin with a full stop or a comma, but can h
     tab.type("Part 1 width", typed)
     expect tab.texts(css(".sum")) == ["{area} ft² net"]
   }
+}
+
+test "a new project stays in feet, and so do its usual openings and its spreadsheet" {
+  tab = open_project(small_flat())
+  use_menu(tab, "Project", "Feet and inches")
+  start_new_project(tab)
+  add_room(tab, "Study", sizes: ["12", "10", "8"])
+  tab.click("Edit Walls")
+  for opening in ["Door", "Window"] { tab.click(opening) }
+  expect (tab.value("Door 1 width"), tab.value("Door 1 height")) == (`2' 8"`, `6' 8"`)
+  expect (tab.value("Window 1 width"), tab.value("Window 1 height")) == ("3'", "4'")
+  expect tab.texts(css(".sum")) == ["352.00 ft² − 29.78 ft² = 322.22 ft² net"]
+  tab.click("Save")
+
+  tab.click("Schedule")
+  expect tab.is_visible("No surface has a material yet.") and tab.is_disabled("Download CSV")
+  expect tab.is_visible("Still without a material. Study: Floor, Walls, Ceiling.")
+  tab.click("Design")
+  choose_material(tab, "Walls", "Sage")
+  tab.click("Schedule")
+  [heads, line] = download_csv(tab) else panic("there's one line")
+  expect heads.ends_with(",Area to finish (ft²)")
+  expect line == "P1,Sage,Paint,Limewash, two coats,Study: Walls,322.2222"
 }
 
 test "feet change how sizes are written, and not what they are" {

@@ -1,6 +1,6 @@
 import test_tabs { BrowserTab, css }
 import ../helpers/page { download_csv, leave_bare, open_project }
-import ../helpers/projects { layered_den, small_flat }
+import ../helpers/projects { den_in_numbered_paints, layered_den, small_flat }
 
 with test_tabs
 
@@ -19,6 +19,20 @@ test "each material is scheduled once, with its area from every room" {
 
   tab.click("Area to finish")
   expect column(tab, 1) == ["M1", "F1", "P2", "W1", "P1"]
+}
+
+test "codes go by number, and sorting the screen doesn't sort the spreadsheet or the sheets" {
+  walls = List.filled_by(11, at => ("Wall {at + 1}", 100 * (11 - at), 100))
+  codes = List.filled_by(11, at => "P{at + 1}")
+  tab = open_project(den_in_numbered_paints(walls))
+  tab.click("Schedule")
+  expect column(tab, 1) == codes
+  tab.click("Area to finish")
+  expect column(tab, 1) == codes.reversed()
+
+  expect download_csv(tab)[1..].map(it => Text(it.cut(',').0)) == codes
+  tab.click("Print")
+  expect tab.texts(css(".key b")) == codes and column(tab, 1) == codes
 }
 
 test "a scheme is scheduled only once it's chosen, and what it leaves bare is named" {

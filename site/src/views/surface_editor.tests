@@ -67,6 +67,25 @@ test "a form with a mistake says what it is, and saves nothing" {
   expect tab.count(css(".details")) == 5 and tab.is_disabled("Undo")
 }
 
+test "a length runs from 1 mm to 200 m, and a count up to 99" {
+  tab = open_project(small_flat())
+  begin_surface(tab, "Cord", "1 mm", "200")
+  tab.type("Part 1 count", "100")
+  tab.click("Save")
+  expect tab.texts(css(".alert")) == ["A count has to be a whole number from 1 to 99."]
+
+  tab.type("Part 1 count", "99")
+  for (width, height, wrong) in [("0.9 mm", "200", "0.9 mm"), ("1 mm", "200.001", "200.001")] {
+    enter_size(tab, "Part 1", width, height)
+    tab.click("Save")
+    expect tab.has_text(css(".alert"), "“{wrong}” isn't a length from 1 mm to 200 m.")
+  }
+
+  enter_size(tab, "Part 1", "1 mm", "200")
+  tab.click("Save")
+  expect areas_of(tab)[5..] == ["19.80 m²"]
+}
+
 test "removing a row keeps what's typed in the others" {
   tab = open_project(small_flat())
   tab.click("Edit Walls")

@@ -3,8 +3,8 @@ import json
 import test_tabs { BrowserTab, css, open_tab }
 import ../example { example_project }
 import ../helpers/page {
-  delete_surface, enter_size, in_picker, material_of, open_example, open_project, rooms_of,
-  store_project, use_menu,
+  choose_material, delete_surface, enter_size, in_picker, material_of, open_example, open_project,
+  rooms_of, store_project, use_menu,
 }
 import ../helpers/projects { small_flat }
 import ../material { Code, Material }
@@ -71,6 +71,16 @@ test "a material doesn't go on a surface that has been left out since it was bei
   second.click("Leave out Walls")
   try_to_click(first, in_picker("Ochre"))
   expect material_of(second, "Walls") == "P1 Sage"
+}
+
+test "going back to the picker from a new material doesn't let it overwrite another tab's choice" {
+  first = open_project(small_flat())
+  second = open_tab("/")
+  open_form(first, :make_material, row: "Walls")
+  choose_material(second, "Walls", "Forest")
+  first.click("Close this form")
+  try_to_click(first, in_picker("Ochre"))
+  expect material_of(second, "Walls") == "P3 Forest"
 }
 
 test "what's typed for a material that has been deleted isn't dropped as if it were saved" {
