@@ -1,15 +1,13 @@
 #!/usr/bin/env python3
 """Prints long schedules to PDF, and reads back how they're split into pages."""
 import itertools
-import json
-import os
 import random
 import sys
 
 sys.dont_write_bytecode = True
-from paper import chromium
-from printed_pages import (A4, LETTER, before_schedule, count, expect_named, open_saved, paint,
-                           printed, project, room, toggle_client_copy)
+from paper.jobs import Job, Room, Surface, numbered_walls, paint, room_of_walls
+from paper.printing import (PAPERS, before_schedule, count, expect_named, open_job, printed,
+                            run_checks, toggle_client_copy)
 
 TITLE = "Schedule of finishes"
 FULL_HEADS = "Code Material Kind Product Where Area to finish"
@@ -19,11 +17,11 @@ MARGIN = 11 / 25.4 * 72
 
 def schedules_of(tab, job):
     """The schedule's pages and its column heads, on each paper, in full and as a client copy."""
-    open_saved(tab, json.dumps(job))
+    open_job(tab, job)
     for heads in [FULL_HEADS, CLIENT_HEADS]:
         if heads == CLIENT_HEADS:
             toggle_client_copy(tab)
-        for paper in [LETTER, A4]:
+        for paper in PAPERS:
             pages = printed(tab, paper)
             yield pages[len(before_schedule(pages)):], heads
 
@@ -44,7 +42,7 @@ def expect_legible(pages):
 
 
 def rooms_in_six_paints(rooms):
-    return project("Job", [room(f"Room {it}", 6) for it in range(1, rooms + 1)])
+    return Job("Job", [room_of_walls(f"Room {it}", 6) for it in range(1, rooms + 1)])
 
 
 def check_lines_stay_whole(tab):
@@ -66,10 +64,8 @@ def check_lines_taller_than_a_page(tab):
 
 def check_bare_surfaces_are_under_a_heading(tab):
     for walls in range(17, 22):
-        den = room("Den", walls + 1)
-        den["surfaces"][-1][1]["name"] = "Trim"
-        den["schemes"][0][1]["finishes"].pop()
-        for pages, _ in schedules_of(tab, project("Job", [den])):
+        den = Room("Den", numbered_walls(walls) + [Surface("Trim", None)])
+        for pages, _ in schedules_of(tab, Job("Job", [den])):
             assert count(pages[-1], "Still without a material. Den: Trim.")
             expect_named(pages, [TITLE, "Job"])
 
@@ -77,21 +73,17 @@ def check_bare_surfaces_are_under_a_heading(tab):
 def drawn_job(seed):
     """A job, and the surfaces on each line of its schedule. The last line is of the bare ones."""
     draw = random.Random(seed)
-    rooms = [room(f"Room {it}", 0) for it in range(draw.choice([2, 12, 45]))]
+    rooms = [Room(f"Room {it}", []) for it in range(draw.choice([2, 12, 45]))]
     lines = [[] for _ in range(draw.randint(3, 12))]
-    [(_, wall)] = room("", 1)["surfaces"]
     for number, line in enumerate(lines, 1):
+        material = paint(number) if number < len(lines) else None
         for _ in range(draw.choice([1, 1, 3, 8, 20, draw.randint(30, 50), 90])):
-            owner = draw.choice(rooms)
+            room = draw.choice(rooms)
             line.append(f"[{number}/{len(line)}]")
             name = line[-1] + draw.choice(["", "", " window reveal and architrave"])
-            owner["surfaces"].append([owner["next_id"], {**wall, "name": name}])
-            if number < len(lines):
-                owner["schemes"][0][1]["finishes"].append([owner["next_id"], paint(number)])
-            owner["next_id"] += 1
+            room.surfaces.append(Surface(name, material))
 
-    job = project(draw.choice(["Job", "Job " + "W" * 56]), [room("", len(lines))])
-    return {**job, "rooms": list(enumerate(rooms)), "next_id": len(rooms)}, lines
+    return Job(draw.choice(["Job", "Job " + "W" * 56]), rooms), lines
 
 
 def check_drawn_schedules(tab):
@@ -99,7 +91,7 @@ def check_drawn_schedules(tab):
         job, lines = drawn_job(seed)
         starts = [f"P{it} Paint {it}" for it in range(1, len(lines))] + ["Still without a material"]
         for pages, heads in schedules_of(tab, job):
-            expect_named(pages, [TITLE, job["name"]])
+            expect_named(pages, [TITLE, job.name])
             expect_legible(pages)
             used = set()
             for start, surfaces in zip(starts, lines):
@@ -116,8 +108,5 @@ def check_drawn_schedules(tab):
             assert len(used) == len(pages), f"seed {seed}: only the pages {used} have a line"
 
 
-if __name__ == "__main__":
-    for check in [check_lines_stay_whole, check_lines_taller_than_a_page,
-                  check_bare_surfaces_are_under_a_heading, check_drawn_schedules]:
-        with chromium.open_tab(os.environ["SITE"]) as tab:
-            check(tab)
+run_checks(check_lines_stay_whole, check_lines_taller_than_a_page,
+           check_bare_surfaces_are_under_a_heading, check_drawn_schedules)
