@@ -3,6 +3,7 @@ import icons { Icon }
 import widgets/dialog
 import widgets/menus
 import widgets/tabs
+import ../box_room { box_room }
 import ../measure_draft { Problem }
 import ../room { Room }
 import ../studio
@@ -125,5 +126,5 @@ fn read_room(name: Str, typed: [Text]) -> Room {
       else fail Mistake { message: Problem.bad_length(it.trim()).message(studio.units) }
   })
 
-  Room.box(name, sizes[0], sizes[1], sizes[2])
+  box_room(name, sizes[0], sizes[1], sizes[2])
 }

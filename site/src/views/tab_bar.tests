@@ -2,6 +2,7 @@
 import random { Rng }
 import test_tabs { BoundingBox, BrowserTab, css, open_tab, role }
 import ../helpers/geometry { is_within }
+import ../box_room { box_room }
 import ../helpers/page { add_room, open_project, store_project }
 import ../project { Project }
 import ../room { Room }
@@ -81,7 +82,7 @@ fn draw_names(edit rng: Rng, count: Int) -> List<Text> {
 fn job_with(rooms: [Text], schemes: [Text], in_view: Int, chosen: Int) -> Project {
   var project = Project("Job", :metric)
   for at, name in rooms {
-    var room = Room.box(name, 3 * meter, 3 * meter, 3 * meter)
+    var room = box_room(name, 3 * meter, 3 * meter, 3 * meter)
     if at == in_view {
       for _ in schemes[1..] { _ = room.copy_scheme(0) }
       ids = room.schemes.keys()
