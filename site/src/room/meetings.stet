@@ -1,16 +1,19 @@
 // Which of a room's surfaces meet.
 part of room
 
-pub fn between(one: Int, other: Int) -> Meeting? {
+// It's none if the two are the same surface.
+pub fn Meeting.between(one: Int, other: Int) -> Meeting? {
   if one == other { none } else { Meeting { first: min(one, other), second: max(one, other) } }
 }
 
 pub fn Room.neighbors_of(self, id: Int) -> List<Int> {
   claim every other: Int { result.has(other) == @meets(id, other) }
 
-  @surfaces.keys().filter(other => {
-    other != id and @meetings.has(Meeting { first: min(id, other), second: max(id, other) })
-  })
+  @surfaces.keys().filter(other => Meeting.between(id, other) is some(it) and @meetings.has(it))
+}
+
+fn Room.meetings_without(self, id: Int) -> List<Meeting> {
+  @meetings.filter(it => it.first != id and it.second != id)
 }
 
 // A pair can be here twice, if it's noted and one also sits on the other.
@@ -19,7 +22,7 @@ pub fn Room.meetings_in(self, scheme: Scheme) -> List<Meeting> {
 
   noted =
     @meetings.filter(it => not scheme.left_out.has(it.first) and not scheme.left_out.has(it.second))
-  noted + @layers(scheme).filter_map(it => between(it.surface_id, try it.host_id))
+  noted + @layers(scheme).filter_map(it => Meeting.between(it.surface_id, try it.host_id))
 }
 
 // Meeting goes both ways, so this changes what the others meet too.
@@ -37,7 +40,7 @@ pub fn Room.set_neighbors(edit self, id: Int, neighbors: [Int]) {
 
   if not @surfaces.has(id) { return }
 
-  var meetings = @meetings.filter(meeting => meeting.first != id and meeting.second != id)
+  var meetings = @meetings_without(id)
   for other, _ in @surfaces {
     invariant every it: Meeting {
       meetings.has(it)
@@ -49,9 +52,7 @@ pub fn Room.set_neighbors(edit self, id: Int, neighbors: [Int]) {
         }
     }
 
-    if other != id and neighbors.has(other) {
-      meetings.push(Meeting { first: min(id, other), second: max(id, other) })
-    }
+    if neighbors.has(other) and Meeting.between(id, other) is some(it) { meetings.push(it) }
   }
 
   // A fixed order means that saving the same neighbors again isn't a change.

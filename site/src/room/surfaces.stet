@@ -126,7 +126,7 @@ pub fn Room.remove_surface(edit self, id: Int) {
   }
 
   check(surfaces, schemes)
-  meetings = @meetings.filter(meeting => meeting.first != id and meeting.second != id)
+  meetings = @meetings_without(id)
   self = Room { ..self, surfaces, meetings, schemes }
 }
 

@@ -2,7 +2,7 @@
 import icons { Icon }
 import widgets/toasts
 import ../coverage { Covering, Finish, finish_of, total_area }
-import ../room { Meeting, Room, Scheme, between }
+import ../room { Meeting, Room, Scheme }
 import ../stacking { Layer }
 import ../studio
 import ../units { percent_text }
@@ -104,7 +104,7 @@ view FinishName(finish: Finish) {
 view Details(room: Room, layer: Layer, finish: Finish, meetings: Set<Meeting>, total: Int) {
   surface = room.surfaces.get(layer.surface_id) else return
   neighbors = room.surfaces.filter_map((id, it) => {
-    if meetings.has(try between(id, layer.surface_id)) { it.name } else { none }
+    if meetings.has(try Meeting.between(id, layer.surface_id)) { it.name } else { none }
   })
 
   <b>{surface.name}</b>
