@@ -1,8 +1,9 @@
 // A scheme's board: a tile for each finish, and what became of the finishes that meet.
 import ./arrange { arrange }
-import ./coverage { Covering, Finish, Swatch, area_of, is_tally, tally }
+import ./coverage { Covering, Finish, Swatch, are_coverings_of, area_of, coverings_of, is_tally, tally }
+import ./library { Library }
 import ./rect { Rect, are_clear, is_inside, whole_board }
-import ./room { Meeting }
+import ./room { Meeting, Room, Scheme }
 import ./tiling { Cut, Weight, is_share, tile }
 
 pub data Tile { key finish: Finish, area: Weight, rect: Rect }
@@ -12,6 +13,26 @@ pub data Board { tiles: List<Tile> = [], together: List<Pair> = [], apart: List<
 pub fn Pair.touches(self) -> Bool { @first.rect.touches(@second.rect) }
 
 pub fn Board.total_area(self) -> Int { @tiles.sum(it => it.area) }
+
+// What a scheme's board is made from. The search for an arrangement is slow, so a view keeps the
+// plan in one live value and its board in another. The search then runs only if the plan changes.
+// Keep both in the same view, since a live value that reads only parameters is worked out again
+// each time that the view is drawn.
+pub data BoardPlan { coverings: List<Covering>, meetings: List<Meeting>, seed: u32 }
+
+pub fn BoardPlan.of(library: Library, room: Room, scheme: Scheme) -> BoardPlan {
+  claim are_coverings_of(result.coverings, library, room, scheme, :in_view)
+  claim every it: Meeting { result.meetings.has(it) == room.meets_in(scheme, it.first, it.second) }
+  claim result.seed == scheme.seed
+
+  BoardPlan {
+    coverings: coverings_of(library, room, scheme, :in_view),
+    meetings: room.meetings_in(scheme),
+    seed: scheme.seed,
+  }
+}
+
+pub fn BoardPlan.board(self) -> Board { compose(@coverings, @meetings, @seed) }
 
 pub fn compose(coverings: [Covering], meetings: [Meeting], seed: u32) -> Board {
   claim is_proportional(result.tiles, coverings)
@@ -42,10 +63,10 @@ pub fn compose(coverings: [Covering], meetings: [Meeting], seed: u32) -> Board {
 }
 
 // Two seeds often lead to the same board, so this looks a little further for one that doesn't.
-pub fn Board.another_seed(self, coverings: [Covering], meetings: [Meeting], seed: u32) -> u32 {
-  var next = seed +% 1
+pub fn Board.another_seed(self, plan: BoardPlan) -> u32 {
+  var next = plan.seed +% 1
   for _ in 0..8 {
-    if place(coverings, meetings, next).any(it => not @tiles.has(it)) { break }
+    if place(plan.coverings, plan.meetings, next).any(it => not @tiles.has(it)) { break }
     next = next +% 1
   }
 

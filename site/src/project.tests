@@ -1,5 +1,5 @@
 import json
-import ./board { Board, compose }
+import ./board { Board, BoardPlan }
 import ./catalog { Block }
 import ./coverage { coverings_of }
 import ./example { example_project }
@@ -29,13 +29,9 @@ test "a file from the first release opens as it was, and is saved in the same fo
 const cut_out_example: [u8] = embed "golden/cut_out_example.json"
 
 fn boards_of(project: Project) -> List<Board> {
-  project.rooms.values().flat_map(room => room.schemes.map((_, scheme) => {
-    compose(
-      coverings_of(project.library, room, scheme, :in_view),
-      room.meetings_in(scheme),
-      scheme.seed,
-    )
-  }))
+  project.rooms.values().flat_map(room => {
+    room.schemes.map((_, scheme) => BoardPlan.of(project.library, room, scheme).board())
+  })
 }
 
 // In square meters.

@@ -1,8 +1,8 @@
 // A room's schemes, side by side.
 import fields
 import extra/data_table
-import ../board { compose }
-import ../coverage { Finish, coverings_of, finish_of }
+import ../board { BoardPlan }
+import ../coverage { Finish, finish_of }
 import ../room { Room, Scheme }
 import ../studio
 import ../tone { tone_of }
@@ -45,11 +45,9 @@ pub view Compare(room: Room, on.edit) {
 
 view Candidate(room: Room, id: Int, on.edit) {
   live scheme = room.schemes[id]
-  live coverings = coverings_of(studio.library, room, @scheme, :in_view)
-  live meetings = room.meetings_in(@scheme)
-  live seed = @scheme.seed
   live left_out = room.surfaces.filter((it, _) => @scheme.left_out.has(it)).map((_, it) => it.name)
-  live board = compose(@coverings, @meetings, @seed)
+  live plan = BoardPlan.of(studio.library, room, @scheme)
+  live board = @plan.board()
 
   <section class="paper" aria-label={@scheme.name}>
     <RunningHead>
@@ -63,16 +61,16 @@ view Candidate(room: Room, id: Int, on.edit) {
           <Whose room={room}/>
         </header>
       }
-      <Figure board={@board} coverings={@coverings}/>
+      <Figure board={@board} coverings={@plan.coverings}/>
       <footer>
         if not @left_out.is_empty() { <p class="left-out">"Left out: {@left_out.join(", ")}"</p> }
-        if tone_of(studio.library, @coverings) is some(tone) {
+        if tone_of(studio.library, @plan.coverings) is some(tone) {
           <p class="tone">
             <span class="swatch" style.background-color="{tone.color}"></span>
             "Overall tone, reflecting about {tone.reflectance.to_fixed(0)}% of light"
           </p>
         }
-        <Neighbors board={@board} coverings={@coverings}/>
+        <Neighbors board={@board} coverings={@plan.coverings}/>
       </footer>
     </RunningHead>
   </section>

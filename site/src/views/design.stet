@@ -1,6 +1,6 @@
 // The screen on which a room is designed, and the dialogs that open over it.
+import ../board { BoardPlan }
 import ../catalog { Pick }
-import ../coverage { coverings_of }
 import ../room { Room }
 import ../studio
 import ./hand { InHand }
@@ -15,7 +15,8 @@ pub view Design(room: Room, scheme_id: Int) {
   // It's kept here, and nowhere that outlasts the room, so that a form closes when its room goes.
   var opened: Dialog? = none
 
-  live coverings = coverings_of(studio.library, room, room.schemes[scheme_id], :in_view)
+  live plan = BoardPlan.of(studio.library, room, room.schemes[scheme_id])
+  live board = @plan.board()
 
   task open_for_dropped_block {
     restart on hand.dropped
@@ -27,16 +28,11 @@ pub view Design(room: Room, scheme_id: Int) {
 
   <div class="design">
     <Materials/>
-    <Stage
-      room={room}
-      scheme_id={scheme_id}
-      coverings={@coverings}
-      on.choose={@opened = :picker(value)}
-    />
+    <Stage room={room} scheme_id={scheme_id} plan={@plan} board={@board} on.choose={@opened = :picker(value)}/>
     <Surfaces
       room={room}
       scheme={room.schemes[scheme_id]}
-      coverings={@coverings}
+      coverings={@plan.coverings}
       on.add={@opened = :new_surface(none)}
       on.choose={@opened = :picker([value])}
       on.edit={@opened = :surface(value)}

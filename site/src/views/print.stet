@@ -1,7 +1,7 @@
 // What's printed, in full or as a client copy: a sheet for each room's chosen scheme, and then the
 // schedule.
 import icons { Icon }
-import ../board { compose }
+import ../board { BoardPlan }
 import ../coverage { Covering, Finish, area_under, coverings_of, total_area }
 import ../room { Room }
 import ../schedule { Line, Usage, schedule }
@@ -47,9 +47,9 @@ view ClientCopyBox() {
 }
 
 view RoomSheet(room: Room) {
-  live coverings = coverings_of(studio.library, room, room.chosen(), :in_view)
   live to_finish = coverings_of(studio.library, room, room.chosen(), :to_finish)
-  live board = compose(@coverings, room.meetings_in(room.chosen()), room.chosen().seed)
+  live plan = BoardPlan.of(studio.library, room, room.chosen())
+  live board = @plan.board()
 
   <section class="paper sheet room-sheet" aria-label={room.name}>
     <RunningHead>
@@ -61,10 +61,10 @@ view RoomSheet(room: Room) {
       }
       <div class="spread">
         <div class="board">
-          <Figure board={@board} coverings={@coverings} is_client_copy={@is_client_copy}/>
-          <Neighbors board={@board} coverings={@coverings} is_client_copy={@is_client_copy}/>
+          <Figure board={@board} coverings={@plan.coverings} is_client_copy={@is_client_copy}/>
+          <Neighbors board={@board} coverings={@plan.coverings} is_client_copy={@is_client_copy}/>
         </div>
-        <Key in_view={@coverings} to_finish={@to_finish}/>
+        <Key in_view={@plan.coverings} to_finish={@to_finish}/>
       </div>
     </RunningHead>
   </section>

@@ -1,7 +1,7 @@
 // The board that's being worked on, with the room's schemes above it.
 import icons { Icon }
 import widgets/tabs
-import ../board { compose }
+import ../board { Board, BoardPlan }
 import ../coverage { Covering, Finish }
 import ../room { Room }
 import ../studio
@@ -12,16 +12,11 @@ import ./neighbors { Neighbors }
 import ./running_head { RunningHead }
 import ./schemes { Schemes }
 
-pub view Stage(room: Room, scheme_id: Int, coverings: List<Covering>, on.choose: List<Int>) {
+pub view Stage(room: Room, scheme_id: Int, plan: BoardPlan, board: Board, on.choose: List<Int>) {
   var shows_joins = false
 
-  // These are named so that the search runs again only when one of them changes.
-  live meetings = room.meetings_in(room.schemes[scheme_id])
-  live seed = room.schemes[scheme_id].seed
-  live board = compose(coverings, @meetings, @seed)
-
   fn rearrange() {
-    (id, next) = (scheme_id, @board.another_seed(coverings, @meetings, @seed))
+    (id, next) = (scheme_id, board.another_seed(plan))
     studio.change_room(it => it.set_seed(id, next))
   }
 
@@ -34,7 +29,7 @@ pub view Stage(room: Room, scheme_id: Int, coverings: List<Covering>, on.choose:
             <hgroup>
               <h2>{room.name}</h2>
               <p>
-                "{room.schemes[scheme_id].name} · {studio.units.area_text(@board.total_area())} in view, shown in proportion"
+                "{room.schemes[scheme_id].name} · {studio.units.area_text(board.total_area())} in view, shown in proportion"
               </p>
             </hgroup>
             <p class="project print-only">{studio.project.name}</p>
@@ -45,24 +40,24 @@ pub view Stage(room: Room, scheme_id: Int, coverings: List<Covering>, on.choose:
             >
               <Icon name={icons.link}/>"Show joins"
             </button>
-            <button class="ghost small" disabled={@board.tiles.size < 2} on.click={rearrange()}>
+            <button class="ghost small" disabled={board.tiles.size < 2} on.click={rearrange()}>
               <Icon name={icons.shuffle}/>"Rearrange"
             </button>
           </header>
         }
         if room.surfaces.is_empty() {
           <p class="empty">"This room has no surfaces yet. Add one, and it will fill the board."</p>
-        } else if coverings.is_empty() {
+        } else if plan.coverings.is_empty() {
           <p class="empty">
             "This scheme leaves out every surface. Put one back, and it will fill the board."
           </p>
         } else {
-          <Figure board={@board} coverings={coverings} shows_joins={@shows_joins}>
+          <Figure board={board} coverings={plan.coverings} shows_joins={@shows_joins}>
             view cover(tile) {
-              <Target finish={tile.finish} coverings={coverings} on.choose={on.choose(value)}/>
+              <Target finish={tile.finish} coverings={plan.coverings} on.choose={on.choose(value)}/>
             }
           </Figure>
-          <Neighbors board={@board} coverings={coverings}/>
+          <Neighbors board={board} coverings={plan.coverings}/>
         }
       </RunningHead>
     </tabs.Panel>
