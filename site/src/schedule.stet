@@ -1,6 +1,6 @@
 // The schedule of finishes: each material that's used, once, with how much of it goes where.
 import ./coverage {
-  Covering, are_coverings_of, area_given, area_of, coverings_add_up, coverings_of,
+  Covering, are_coverings_of, area_given, area_of, area_under, coverings_add_up, coverings_of,
 }
 import ./library { Library }
 import ./material { Code, Material }
@@ -107,11 +107,7 @@ spec fn area_in(usages: [Usage], code: Code) -> Int {
 fn area_used(usages: [Usage], code: Code) -> Area {
   claim result == area_in(usages, code)
 
-  usages.sum(usage => usage.coverings.sum(it => if it.finish == :material(code) {
-    it.area
-  } else {
-    0
-  }))
+  usages.sum(usage => area_under(usage.coverings, :material(code)))
 }
 
 // The surfaces that the schedule leaves out, because they have no material yet.

@@ -7,7 +7,7 @@ import ../room { Room, Scheme }
 import ../studio
 import ../tone { tone_of }
 import ./figure { Figure }
-import ./finishes { Chip, title_of }
+import ./finishes { Chip, material_title }
 import ./neighbors { Neighbors }
 import ./running_head { RunningHead }
 import ./schemes { Choice }
@@ -130,7 +130,7 @@ view FinishCell(room: Room, scheme_id: Int, surface_id: Int) {
   <span class="finish" class.differs={finish != finish_in(room.chosen(), surface_id)}>
     if finish is some(it) {
       <Chip finish={it}/>
-      if it is :bare(_) { "No material" } else { {title_of(it, [])} }
+      if it is :material(code) { {material_title(code)} } else { "No material" }
     } else {
       "Left out"
     }

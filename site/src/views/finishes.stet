@@ -1,23 +1,29 @@
 // How a finish is named and shown, wherever it appears.
 import ../coverage { Covering, Finish }
 import ../drawing/patterns { Cloth }
+import ../material { Code }
 import ../studio
 
 pub fn code_text(finish: Finish) -> Text {
   if finish is :material(code) { code.text() } else { "?" }
 }
 
+fn material_name(code: Code) -> Text { studio.library.get(code)?.name else "" }
+
+// Such as "P1 Sage".
+pub fn material_title(code: Code) -> Text { "{code.text()} {material_name(code)}" }
+
 // A blank goes by the name of its surface.
 pub fn name_of(finish: Finish, coverings: [Covering]) -> Text {
   match finish {
-    :material(code) => studio.library.get(code)?.name else ""
+    :material(code) => material_name(code)
     :bare(id) => coverings.first_where(it => it.surface_id == id)?.surface else ""
   }
 }
 
 pub fn title_of(finish: Finish, coverings: [Covering]) -> Text {
   match finish {
-    :material(code) => "{code.text()} {name_of(finish, coverings)}"
+    :material(code) => material_title(code)
     :bare(_) => "{name_of(finish, coverings)} (no material)"
   }
 }

@@ -6,7 +6,7 @@ import ../room { Meeting, Room, Scheme }
 import ../stacking { Layer }
 import ../studio
 import ../units { percent_text }
-import ./finishes { Chip, title_of }
+import ./finishes { Chip, material_title }
 import ./hand
 
 // `coverings` has what's in view.
@@ -97,7 +97,7 @@ fn set_left_out(id: Int, name: Str, is_left_out: Bool) {
 
 view FinishName(finish: Finish) {
   <span class="finish">
-    if finish is :bare(_) { "No material yet" } else { {title_of(finish, [])} }
+    if finish is :material(code) { {material_title(code)} } else { "No material yet" }
   </span>
 }
 
