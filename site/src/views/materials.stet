@@ -9,7 +9,7 @@ import ../studio
 import ../topic { Topic }
 import ./hand
 import ./material_editor { MaterialEditor, new_material }
-import ./while_current { WhileCurrent }
+import ./while_current { WhileCurrent, watch_topic }
 
 live shelved = choices(studio.library)
 
@@ -49,14 +49,16 @@ pub view Materials() {
 
 pub view Picker(room: Room, surface_ids: List<Int>, on.close) {
   var is_creating = false
-  var at_first = studio.sight
 
   live names = surface_ids.filter_map(id => room.surfaces.get(id)?.name).join(", ")
   live topic = Topic.finishes(surface_ids)
 
-  // Saving a new material reads the project afresh, which may put another room in view.
+  // Turning the controls off isn't enough here. Saving a new material reads the project afresh,
+  // which may put another room in view just before the material is chosen.
+  live watch = watch_topic(@topic)
+
   fn choose(pick: Pick?) {
-    if @at_first.agrees_with(studio.sight, @topic) { studio.finish_surfaces(surface_ids, pick) }
+    if @watch.is_current { studio.finish_surfaces(surface_ids, pick) }
     on.close()
   }
 

@@ -2,13 +2,18 @@
 import ../studio
 import ../topic { Topic }
 
-// Turns the controls off while the topic isn't as it was when they appeared. What's typed stays.
-pub view WhileCurrent(topic: Topic, children: view(), on.close) {
+// Tells whether the topic is still as it was when the view that uses this appeared.
+pub helper watch_topic(topic: Topic) {
   var at_first = studio.sight
 
-  live is_stale = not @at_first.agrees_with(studio.sight, topic)
+  pub live is_current = @at_first.agrees_with(studio.sight, topic)
+}
 
-  if @is_stale {
+// Turns the controls off while the topic isn't as it was when they appeared. What's typed stays.
+pub view WhileCurrent(topic: Topic, children: view(), on.close) {
+  live watch = watch_topic(topic)
+
+  if not @watch.is_current {
     <div class="alert warning" role="alert">
       <p>
         "The project has changed under this form, perhaps in another tab, so it can't be saved. Close it and open it again."
@@ -16,5 +21,5 @@ pub view WhileCurrent(topic: Topic, children: view(), on.close) {
       <button type="button" autofocus on.click={on.close()}>"Close this form"</button>
     </div>
   }
-  <fieldset disabled={@is_stale}>children()</fieldset>
+  <fieldset disabled={not @watch.is_current}>children()</fieldset>
 }
