@@ -1,6 +1,8 @@
 // A scheme's board: a tile for each finish, and what became of the finishes that meet.
 import ./arrange { arrange }
-import ./coverage { Covering, Finish, Swatch, are_coverings_of, area_of, coverings_of, is_tally, tally }
+import ./coverage {
+  Covering, Finish, Swatch, are_coverings_of, area_of, coverings_of, is_tally, tally,
+}
 import ./library { Library }
 import ./rect { Rect, are_clear, is_inside, whole_board }
 import ./room { Meeting, Room, Scheme }
@@ -22,7 +24,10 @@ pub data BoardPlan { coverings: List<Covering>, meetings: List<Meeting>, seed: u
 
 pub fn BoardPlan.of(library: Library, room: Room, scheme: Scheme) -> BoardPlan {
   claim are_coverings_of(result.coverings, library, room, scheme, :in_view)
-  claim every it: Meeting { result.meetings.has(it) == room.meets_in(scheme, it.first, it.second) }
+  claim every it: Meeting {
+    result.meetings.has(it) == room.meets_in(scheme, it.first, it.second)
+  }
+
   claim result.seed == scheme.seed
 
   BoardPlan {

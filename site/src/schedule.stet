@@ -75,7 +75,7 @@ spec fn area_chosen(project: Project, code: Code) -> Int {
     .sum(room => area_given(room, room.schemes[room.chosen_id], code, :to_finish))
 }
 
-pub fn schedule(library: Library, usages: [Usage]) -> List<Line> {
+fn schedule(library: Library, usages: [Usage]) -> List<Line> {
   claim every line in result {
     line.area == area_in(usages, line.code)
       and line.area > 0

@@ -31,7 +31,8 @@ def toggle_client_copy(tab):
     tab.click("Print")
     tab.wait_for(".room-sheet")
     tab.click("Client copy")
-    tab.wait_for(".desk:has(:checked):not(:has(.basis)), .desk:has(.basis):not(:has(:checked))")
+    tab.wait_for(".desk:has(:checked):not(:has(.proportion-note)), "
+                 ".desk:has(.proportion-note):not(:has(:checked))")
 
 
 def printed(tab, paper, screen="Print"):

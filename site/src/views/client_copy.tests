@@ -49,7 +49,7 @@ test "a client copy has codes, names and surfaces, with every swatch where it wa
   expect tiles_of(tab) == ["F1 Berber wool", "P1 Chalk", "W1 Oak parquet"]
   expect tab.bounding_boxes(css(".tile")) == swatches
   expect tab.texts(css(".room-sheet header")) == heading
-  expect tab.count(css(".neighbors, .basis")) == 0 and tab.count(css(".key .swatch")) == 3
+  expect tab.count(css(".neighbors, .proportion-note")) == 0 and tab.count(css(".key .swatch")) == 3
   expect tab.texts(css(".key li"))
     == ["P1 Chalk Walls", "W1 Oak parquet Floor", "F1 Berber wool Rug"]
   expect tab.texts(css(".schedule hgroup")) == ["Schedule of finishes Job"]

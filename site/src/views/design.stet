@@ -28,7 +28,13 @@ pub view Design(room: Room, scheme_id: Int) {
 
   <div class="design">
     <Materials/>
-    <Stage room={room} scheme_id={scheme_id} plan={@plan} board={@board} on.choose={@opened = :picker(value)}/>
+    <Stage
+      room={room}
+      scheme_id={scheme_id}
+      plan={@plan}
+      board={@board}
+      on.choose={@opened = :picker(value)}
+    />
     <Surfaces
       room={room}
       scheme={room.schemes[scheme_id]}

@@ -121,7 +121,8 @@ fn expect_to_scale(tab: BrowserTab, place: Str, swatches: [Expected]) {
   }
 
   // Nothing covers a callout, or the words that say how much it's enlarged.
-  others = tab.bounding_boxes(css("{place} :is(.callout b, .neighbors, .key li, .basis, .tone)"))
+  others =
+    tab.bounding_boxes(css("{place} :is(.callout b, .neighbors, .key li, .proportion-note, .tone)"))
   expect_clear([board] + squares + labels + others)
   expect not tab.overflows_horizontally(css("{place} .callout p"))
 }

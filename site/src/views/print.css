@@ -16,45 +16,15 @@ hgroup { display: flex; flex-wrap: wrap; align-items: baseline; gap: 0 .8rem }
   margin: 0 0 .5rem var(--gutter);
 }
 
-.legend { line-height: 0; orphans: 1; widows: 1 }
-.key { --swatch: 2.3em; display: contents; font-size: .82rem; line-height: 1.25; list-style: none }
-
-.key li, .basis {
-  display: inline-flex;
-  align-items: center;
-  gap: .65em;
-  width: calc(33.33% - var(--gutter));
-  margin: 0 0 0 var(--gutter);
-  padding: .42em 0;
-  border-top: 1px solid var(--border);
-  vertical-align: top;
-  break-inside: avoid;
-}
-
-.key li:first-child { border-top-color: var(--ink) }
-.key b { min-width: 1.9em }
-.key small { display: block; color: var(--soft-ink); font-size: .84em; line-height: inherit }
-.what { flex: 1; min-width: 0; overflow-wrap: anywhere }
-.amount { text-align: right; white-space: nowrap; font-variant-numeric: tabular-nums }
-.basis { color: var(--soft-ink); font-size: .7rem; line-height: 1.35 }
-
 @media screen {
   .spread { margin-top: 1rem }
 }
 
 @media screen and (width < 760px) {
   .desk-bar { flex-wrap: wrap }
-  .board, .key li, .basis { width: calc(100% - var(--gutter)) }
-  .board { float: none; margin-bottom: 1.6rem }
+  .board { float: none; width: calc(100% - var(--gutter)); margin-bottom: 1.6rem }
 }
 
 @media print {
   .room-sheet { break-after: page }
-  .key { font-size: .74rem }
-
-  /* The last row may hold only the note, so it takes the row before with it if it runs on. */
-  .legend:has(> .basis:last-child) { widows: 2 }
-
-  /* With nothing after it, a line that's taller than a page would end on the next sheet's page. */
-  .legend::after { content: ""; display: block }
 }

@@ -1,8 +1,8 @@
 // The bars of rooms and of schemes, when they have more tabs than fit.
 import random { Rng }
 import test_tabs { BoundingBox, BrowserTab, css, open_tab, role }
-import ../helpers/geometry { is_within }
 import ../box_room { box_room }
+import ../helpers/geometry { is_within }
 import ../helpers/page { add_room, open_project, store_project }
 import ../project { Project }
 import ../room { Room }
