@@ -2,7 +2,7 @@
 import json { Json }
 
 // Lengths count eightieths of a millimeter, the largest unit in which both of these are whole.
-const tenth_mm = 8
+pub const tenth_mm = 8
 const sixteenth = 127
 
 pub const millimeter = 10 * tenth_mm
@@ -10,9 +10,12 @@ pub const meter = 1000 * millimeter
 const inch = 16 * sixteenth
 const foot = 12 * inch
 
-// From 1 mm to 200 m, in whole tenths of a millimeter or whole sixteenths of an inch.
+pub const shortest_length = millimeter
+pub const longest_length = 200 * meter
+
+// It's in whole tenths of a millimeter, or whole sixteenths of an inch.
 pub type Length = Int
-  where millimeter <= it <= 200 * meter and (it % tenth_mm == 0 or it % sixteenth == 0)
+  where shortest_length <= it <= longest_length and (it % tenth_mm == 0 or it % sixteenth == 0)
 
 // A Length times a Length.
 pub type Area = Int where it >= 0
@@ -104,16 +107,24 @@ fn read_fraction(text: Str) -> F64? {
   if divisor == 0 { none } else { F64(try top.to_int()) / F64(divisor) }
 }
 
+// A sixteenth of an inch is 0.0015875 m or 0.0625", and no length needs more decimal places.
+const meter_places = 7
+const most_inch_places = 4
+
+// Fewer would give nothing shorter, since zeros are trimmed from the end.
+const fewest_inch_places = 2
+
 // It has enough places to read back exactly, so opening a form and saving it never moves a length.
 pub fn Units.length_text(self, length: Length) -> Text {
-  if self is :metric { return "{trimmed(F64(length) / F64(meter), 7)} m" }
+  if self is :metric { return "{trimmed(F64(length) / F64(meter), meter_places)} m" }
 
-  for places in 2..4 {
+  // What was typed as 0.6" is kept as 15.2 mm, and should come back as 0.6", not 0.5984".
+  for places in fewest_inch_places..most_inch_places {
     rounded = feet_and_inches(length, places)
     if @read_length(rounded) == length { return rounded }
   }
 
-  feet_and_inches(length, 4)
+  feet_and_inches(length, most_inch_places)
 }
 
 fn feet_and_inches(length: Length, places: Int) -> Text {

@@ -105,6 +105,7 @@ expect Units.imperial.read_length(Units.imperial.length_text(200 * meter)) == 20
 
 expect Units.metric.length_text(10 * meter) == "10 m"
 expect Units.imperial.length_text(80 * inch) == `6' 8"`
+expect Units.imperial.length_text(152 * tenth_mm) == `0.6"`
 expect Units.imperial.length_text(5 * inch / 2) == `2.5"`
 expect Units.imperial.length_text(32 * inch + sixteenth) == `2' 8.0625"`
 expect Units.metric.length_text(32 * inch + sixteenth) == "0.8143875 m"
