@@ -149,11 +149,11 @@ A code may have been printed, so the page avoids giving it out again, and the nu
 - **Proved:** Deleting a material doesn't free its code.
 - **Proved:** A file is taken for the same job if its project has exactly the open project's name.
   Opening it then keeps every code that either has issued from going to a new material. Any other
-  file, the example and a new project take no codes from the open project. A file's own rooms,
-  materials and codes are unchanged, even a code that the open project gave to something else.
+  file, the example and a new project take no codes from the open project. The file's rooms,
+  materials and codes stay as they loaded, even a code that the open project gave to something else.
+- Since the name decides, a job's older file can still reissue a code if it's opened after the job
+  has been renamed, or while another job is open.
 - Undo, Redo and reloading free no code.
-- A job's older file can therefore still reissue a code, if it's opened after the job has been
-  renamed, or while another job is open.
 
 ### The board
 
