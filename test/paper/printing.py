@@ -1,4 +1,5 @@
 """Opens a job in the built site, prints it, and finds words on its pages."""
+import concurrent.futures
 import json
 import os
 
@@ -10,10 +11,14 @@ STORAGE_KEY = "stet-account/:unsent/project"
 
 
 def run_checks(*checks):
-    """Each check gets a browser of its own."""
-    for check in checks:
+    """Each check gets a browser of its own. Two run at once, which keeps a script under a minute."""
+    def run(check):
         with chromium.open_tab(os.environ["SITE"]) as tab:
             check(tab)
+
+    with concurrent.futures.ThreadPoolExecutor(2) as pool:
+        for outcome in [pool.submit(run, it) for it in checks]:
+            outcome.result()
 
 
 def open_saved(tab, text):
